@@ -1,0 +1,71 @@
+// Judges what the player did with the animal's unusual features: whether they made a caricature of
+// them, or made them ordinary. It goes by the slips, so a puppet that's merely large isn't taken
+// for a caricature.
+import ./anatomy { Figure, Place, Step }
+import ./score { Score }
+
+// A bone is unusual if it's at least this many steps from the ordinary length.
+const unusual_steps = 3
+
+pub fn is_unusual(step: Step) -> Bool { step.abs() >= unusual_steps }
+
+pub type Treatment = kept | exaggerated | toned_down | reversed
+
+// An unusual bone's step in the original, and the player's slip there, in half steps.
+pub data Feature { place: Place, step: Step, slip: Int }
+
+pub fn features(original: Figure, marks: Score) -> List<Feature> {
+  claim result.map(feature => feature.place)
+    == Place.all.filter(place => is_unusual(original[Int(place)]))
+  claim every feature in result {
+    feature.step == original[Int(feature.place)] and feature.slip == marks.slip(feature.place)
+  }
+
+  Place.all
+    .filter(place => is_unusual(original[Int(place)]))
+    .map(place => Feature { place, step: original[Int(place)], slip: marks.slip(place) })
+}
+
+// How far the original was from ordinary, in half steps.
+fn Feature.oddness(self) -> Int { 2 * @step.abs() }
+
+// How much further from ordinary the player pushed it, which is negative if they pulled it back.
+fn Feature.push(self) -> Int {
+  if @step > 0 { @slip } else { -@slip }
+}
+
+pub fn Feature.treatment(self) -> Treatment {
+  require is_unusual(@step)
+  claim (result == :kept) == (@slip == 0)
+  claim (result == :exaggerated) == (@step > 0 and @slip > 0 or @step < 0 and @slip < 0)
+
+  // Whatever is called toned down has really ended up nearer to ordinary.
+  claim if result == :toned_down { (2 * @step + @slip).abs() < (2 * @step).abs() }
+
+  if @push() == 0 { return :kept }
+  if @push() > 0 { return :exaggerated }
+  if @oddness() + @push() <= -2 * unusual_steps { :reversed } else { :toned_down }
+}
+
+pub type Verdict = faithful | caricature | ordinary | mixed
+
+// `percent` is how much of the animal's oddness is in the player's puppet. So 100 is true to life,
+// and 0 is an ordinary animal.
+pub data Lean { verdict: Verdict, percent: Int }
+
+pub fn judge(all: [Feature]) -> Lean {
+  claim (result.verdict == :faithful) == all.all(feature => feature.slip == 0)
+
+  // Nobody is told that they lean a way in which they moved nothing.
+  claim if result.verdict == :caricature { all.any(feature => feature.push() > 0) }
+  claim if result.verdict == :ordinary { all.any(feature => feature.push() < 0) }
+
+  // A feature can't become more ordinary than ordinary, so a pull counts only that far.
+  push = all.sum(feature => max(feature.push(), -feature.oddness()))
+  oddness = all.sum(feature => feature.oddness())
+  if all.all(feature => feature.slip == 0) { return Lean { verdict: :faithful, percent: 100 } }
+  if push == 0 { return Lean { verdict: :mixed, percent: 100 } }
+
+  percent = (100.0 * F64(oddness + push) / F64(oddness)).round().to_int_clamped()
+  Lean { verdict: if push > 0 { :caricature } else { :ordinary }, percent }
+}
