@@ -55,7 +55,7 @@ pub fn strike(lengths: Lengths, posture: Posture) -> Pose {
 }
 
 fn trunk(lengths: Lengths, posture: Posture, spine: Rod) -> List<Part> {
-  tail = Rod { start: spine.start, degrees: 190.0 + posture.tail, length: lengths[Int(Place.tail)] }
+  tail = Rod { start: spine.start, degrees: 200.0 + posture.tail, length: lengths[Int(Place.tail)] }
   neck = Rod { start: spine.end(), degrees: -52.0 - posture.neck, length: lengths[Int(Place.neck)] }
   skull = Rod { start: neck.end(), degrees: 12.0 - posture.head, length: lengths[Int(Place.skull)] }
   [(Place.tail, tail), (Place.neck, neck), (Place.spine, spine), (Place.skull, skull)].map(

@@ -7,10 +7,10 @@ pub type Step = Int where -6 <= it <= 6
 pub const step_ratio = 1.15
 
 pub table Shape | label: Str       | ordinary_length: F64 {
-  skull         | "Skull"          | 72.0
+  skull         | "Skull"          | 66.0
   neck          | "Neck"           | 74.0
-  spine         | "Spine"          | 150.0
-  tail          | "Tail"           | 100.0
+  spine         | "Spine"          | 135.0
+  tail          | "Tail"           | 90.0
   upper_leg     | "Upper leg bone" | 64.0
   lower_leg     | "Lower leg bone" | 64.0
 }
@@ -42,6 +42,6 @@ pub fn growth(steps: F64) -> F64 { step_ratio.pow(steps) }
 pub fn Bone.length(self) -> F64 { @shape.ordinary_length * growth(F64(@step)) }
 
 expect Place.all.size == place_count
-expect Bone { shape: :tail, step: 0 }.length() == 100.0
-expect Bone { shape: :tail, step: 2 }.length().is_near(132.25, 0.001)
-expect Bone { shape: :spine, step: -1 }.length().is_near(130.435, 0.001)
+expect Bone { shape: :tail, step: 0 }.length() == 90.0
+expect Bone { shape: :tail, step: 2 }.length().is_near(119.025, 0.001)
+expect Bone { shape: :spine, step: -1 }.length().is_near(117.391, 0.001)

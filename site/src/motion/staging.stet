@@ -1,0 +1,93 @@
+// Fits an animal's show onto the stage. The dance, the heap and the chart all share one camera, so
+// that a bone is the same size wherever it's seen. The camera is set from the heap alone.
+import ../rules/anatomy { Figure, Place, place_count }
+import ../rules/deal { Heap }
+import ./dance { Routine }
+import ./pile { Pile }
+import ./point { Point }
+import ./pose { Pose }
+import ./silhouette
+
+// The picture's size, and the height in it of the floor that the puppets stand on.
+pub const width = 640.0
+pub const height = 500.0
+pub const floor = 458.0
+
+// The part of the picture that the curtains leave clear.
+const clear_width = 600.0
+const clear_height = 410.0
+
+const closest_zoom = 1.25
+
+// `shift` moves a puppet sideways, to center one whose head sticks out further than its tail.
+pub data Camera { zoom: F64, shift: F64 }
+
+// Takes a point of a pose to its place in the picture.
+pub fn Camera.project(self, point: Point) -> Point {
+  Point { x: width / 2.0 + @shift * @zoom, y: floor } + point * @zoom
+}
+
+pub fn Camera.svg(self) -> Text {
+  "translate({@project(Point {}).svg()}) scale({@zoom.to_fixed(3)})"
+}
+
+pub data Staging { camera: Camera, routine: Routine, pile: Pile }
+
+pub fn stage(heap: Heap, seed: Int) -> Staging {
+  routine = dance.routine(seed)
+  var camera = framing(largest_figures(heap).flat_map(figure => reach(figure, routine)))
+  loop {
+    piled = pile.pile_up(heap, clear_width / camera.zoom, seed)
+    if piled.height * camera.zoom <= clear_height {
+      return Staging { camera, routine, pile: piled }
+    }
+
+    camera.zoom *= 0.96
+  }
+}
+
+// The camera for the heap, which is centered on the floor.
+pub fn Staging.floor_camera(self) -> Camera { Camera { ..@camera, shift: 0.0 } }
+
+// The closest camera that sees all of these points.
+pub fn framing(points: [Point]) -> Camera {
+  left = points.map(point => point.x).min() else 0.0
+  right = points.map(point => point.x).max() else 0.0
+  top = points.map(point => point.y).min() else 0.0
+  zoom = min(closest_zoom, min(clear_width / (right - left), clear_height / -top))
+  Camera { zoom, shift: -(left + right) / 2.0 }
+}
+
+// The longest bones that the heap offers, and the same on shorter legs, which tilts the back.
+fn largest_figures(heap: Heap) -> List<Figure> {
+  var longest: Figure = [-6; place_count], shortest: Figure = [6; place_count]
+  for at, place in Place.all {
+    for bone in heap.filter(bone => bone.shape == place.shape) {
+      longest[at] = max(longest[at], bone.step)
+      shortest[at] = min(shortest[at], bone.step)
+    }
+  }
+
+  var stooping = longest, rearing = longest
+  for place in [Place.upper_arm, Place.forearm] { stooping[Int(place)] = shortest[Int(place)] }
+  for place in [Place.thigh, Place.shin] { rearing[Int(place)] = shortest[Int(place)] }
+  [longest, stooping, rearing]
+}
+
+// The corners of a figure's bones, at each quarter of a beat of the routine.
+fn reach(figure: Figure, routine: Routine) -> List<Point> {
+  var points = List<Point>()
+  for tick in 0..64 {
+    posture = dance.posture_at(routine, F64(tick) / 4.0 / dance.beats_per_second)
+    points.append(corners(pose.strike(pose.lengths_of(figure), posture)))
+  }
+
+  points
+}
+
+pub fn corners(struck: Pose) -> List<Point> {
+  struck.parts.flat_map(part => {
+    silhouette.corners(part.place.shape, part.rod.length)
+      .map(point => part.rod.at(point.x, point.y))
+  })
+}

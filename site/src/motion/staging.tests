@@ -1,0 +1,40 @@
+import random
+import ../rules/animal { Number }
+
+fn is_in_picture(camera: Camera, point: Point) -> Bool {
+  seen = camera.project(point)
+  0.0 <= seen.x <= width and 20.0 <= seen.y <= height
+}
+
+test "every bone lands once, inside the picture, and clear of the others" {
+  number = each(1..=25)
+  heap = animal.invent(number).deal.heap()
+  staged = stage(heap, number)
+  pieces = staged.pile.pieces
+  expect pieces.map(piece => piece.id).sorted() == List.filled_by(40, id => id)
+  for piece in pieces {
+    expect piece.rod.length == heap[piece.id].length()
+    for corner in silhouette.corners(heap[piece.id].shape, piece.rod.length) {
+      expect is_in_picture(staged.floor_camera(), piece.rod.at(corner.x, corner.y))
+    }
+
+    expect pieces.count(other => (other.rod.middle() - piece.rod.middle()).length() < 15.0) == 1
+  }
+}
+
+test "whatever the player builds stays in the picture as it dances" {
+  number = each(1..=25)
+  heap = animal.invent(number).deal.heap()
+  staged = stage(heap, number)
+  var rng = random.new(number)
+  for _ in 0..12 {
+    // The longest and the shortest bones are the ones that might not fit.
+    var figure: Figure = [0; place_count]
+    for at, place in Place.all {
+      steps = heap.filter(bone => bone.shape == place.shape).map(bone => bone.step).sorted()
+      figure[at] = if rng.chance(0.7) { steps[steps.size - 1] } else { steps[0] }
+    }
+
+    expect reach(figure, staged.routine).all(point => is_in_picture(staged.camera, point))
+  }
+}
