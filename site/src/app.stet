@@ -1,26 +1,20 @@
-import ./art/bones { Puppet }
-import ./motion/dance
-import ./motion/pose
-import ./rules/animal
-
-var seconds = 0.0
-
-task keep_time {
-  started = await Window.next_frame()
-  loop { @seconds = (await Window.next_frame() - started) / 1000.0 }
-}
+// Put the Bones Back, a game of remembering a skeleton's proportions.
+import ./art/theater { Paints }
+import ./game
+import ./screens/playbill { Playbill }
+import ./screens/show { Show }
 
 view Page() {
-  <main class="dark">
-    for number in 1..=6 {
-      beast = animal.invent(number)
-      posture = dance.posture_at(dance.routine(number), @seconds)
-      <svg viewBox="-300 -420 640 440" width="420" role="img" aria-label={beast.name}>
-        <Puppet
-          pose={pose.strike(pose.lengths_of(beast.deal.original()), posture)}
-          looks={beast.looks}
-        />
-      </svg>
-    }
-  </main>
+  <div class="house dark">
+    <Paints/>
+    <header>
+      <h1>"Put the Bones Back"</h1>
+    </header>
+    <main>
+      match game.phase {
+        :waiting => <Playbill/>
+        :watching => <Show/>
+      }
+    </main>
+  </div>
 }

@@ -1,10 +1,37 @@
-import test_tabs { css, open_tab, wait }
+import test_tabs { css, open_tab, role, wait }
 
-test "the puppets are drawn whole, and move" with test_tabs {
+with test_tabs
+
+test "a puppet dances on the first screen" {
   tab = open_tab("/")
-  expect tab.count(css("svg:first-child [data-place]")) == 12
-  neck = css("svg:first-child [data-place=neck] > g")
+  expect tab.count(css("[data-place]")) == 12
+  neck = css("[data-place=neck] > g")
   before = tab.attribute(neck, "transform")
   wait(300ms)
   expect tab.attribute(neck, "transform") != before
+}
+
+test "the animal dances for as long as the player chose, once the curtain is open" {
+  (choice, seconds) = each(("Glance · 4 s", 4), ("Look · 8 s", 8), ("Study · 16 s", 16))
+  tab = open_tab("/")
+  tab.set_frame_rate(10)
+  tab.click(choice)
+  tab.click("Raise the curtain")
+  wait(900ms)
+  expect tab.is_visible(role(:timer, "{seconds} s left"))
+  wait(1s * seconds - 200ms)
+  expect tab.is_visible(role(:timer, "1 s left"))
+  wait(500ms)
+  expect tab.count(role(:timer)) == 0
+}
+
+test "the dance waits while the tab is hidden" {
+  tab = open_tab("/")
+  tab.click("Raise the curtain")
+  wait(2200ms)
+  tab.hide()
+  wait(1m)
+  tab.show()
+  wait(100ms)
+  expect tab.is_visible(role(:timer, "7 s left"))
 }

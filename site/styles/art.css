@@ -12,3 +12,31 @@ svg { --bone: #f4ead2; --bone-shade: #b3a488; --bone-edge: #2a1c16; }
 .hoof { fill: #c5482f; stroke: var(--bone-edge); stroke-linejoin: round; }
 .far .hoof { fill: #8b3222; }
 .pin { fill: #e2ac45; stroke: var(--bone-edge); stroke-width: 0.9; }
+
+/* The theater. */
+.paints { position: absolute; width: 0; height: 0; }
+.theater {
+  display: block;
+  width: 100%;
+  overflow: hidden;
+  border-radius: 10px;
+  box-shadow: 0 0 0 2px #8a6428, 0 14px 40px #0009;
+  user-select: none;
+}
+.moon { fill: #f4ead2; opacity: 0.13; }
+.hills { fill: #0a1b24; opacity: 0.4; }
+.plank { stroke: #2a170d; opacity: 0.45; }
+.shadow { fill: #1c0f08; opacity: 0.4; }
+.string { stroke: #f4ead2; stroke-width: 0.7; opacity: 0.42; }
+.control { stroke: #b9834c; stroke-width: 6; stroke-linecap: round; }
+.drapes, .curtain { fill: url(#folds); pointer-events: none; }
+.braid { fill: none; stroke: #e2ac45; stroke-width: 2.5; }
+.curtain { animation: open-curtain 0.9s 0.1s ease-in-out both; }
+.curtain.left { --open: -320px; }
+.curtain.right { --open: 320px; }
+
+@keyframes open-curtain { to { translate: var(--open); } }
+
+@media (prefers-reduced-motion: reduce) {
+  .curtain { display: none; }
+}

@@ -1,0 +1,51 @@
+// The state of a round, from the first look at an animal to the comparison.
+import ./motion/dance
+import ./motion/staging
+import ./rules/animal { Number, animal_count }
+
+pub type Phase = waiting | watching
+
+pub table Look | label: Str | seconds: F64 {
+  study        | "Study"    | 16.0
+  look         | "Look"     | 8.0
+  glance       | "Glance"   | 4.0
+}
+
+// The curtain takes this long to open, which isn't counted as part of the look.
+const curtain_seconds = 1.0
+
+pub var phase = Phase.waiting
+pub var look = Look.look
+pub var beast = animal.invent(any_number())
+
+// How long the current phase has been going.
+pub var seconds = 0.0
+
+pub live staged = staging.stage(@beast.deal.heap(), @beast.number)
+pub live posture = dance.posture_at(@staged.routine, @seconds)
+pub live seconds_left = min(@look.seconds, curtain_seconds + @look.seconds - @seconds)
+
+fn any_number() -> Number { 1 + Random.below(animal_count) }
+
+fn enter(next: Phase) {
+  @phase = next
+  @seconds = 0.0
+}
+
+pub fn choose_look(chosen: Look) { @look = chosen }
+
+pub fn raise_curtain() {
+  if @phase == :waiting { enter(:watching) }
+}
+
+task keep_time {
+  var last_frame = await Window.next_frame()
+  loop {
+    now = await Window.next_frame()
+
+    // A hidden tab gets no frames. A long gap counts as a short one, so the dance isn't missed.
+    @seconds += min(now - last_frame, 250.0) / 1000.0
+    last_frame = now
+    if @phase == :watching and @seconds_left <= 0.0 { enter(:waiting) }
+  }
+}

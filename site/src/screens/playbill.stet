@@ -1,0 +1,50 @@
+// The first screen, which explains the game while another animal dances.
+import ../art/theater { Marionette, Theater }
+import ../game { Look }
+import ../motion/dance { Routine }
+import ../motion/pose
+import ../motion/staging { Camera }
+import ../rules/animal { Looks }
+
+const mascot = pose.lengths_of([2, 4, 0, 0, 1, 1, 0, 0])
+const mascot_looks = Looks { head: :horned, ridge: :humped, tail_tip: :spiked }
+const mascot_routine: Routine = [:trot, :cancan, :shuffle, :pronk, :buck, :howl]
+
+pub view Playbill() {
+  <div class="panels">
+    <Theater role="img" aria-label="A long-necked skeleton puppet, dancing in a toy theater">
+      <Marionette
+        pose={pose.strike(mascot, dance.posture_at(mascot_routine, game.seconds))}
+        looks={mascot_looks}
+        camera={Camera { zoom: 1.05, shift: -35.0 }}
+      />
+    </Theater>
+    <section class="playbill paper">
+      <h2>"How well do you remember a shape?"</h2>
+      <ol>
+        <li>
+          <strong>"Watch. "</strong>"An animal you've never seen dances, and then falls to pieces."
+        </li>
+        <li>
+          <strong>"Restring. "</strong>"Find its eight lengths in a heap that's full of spares."
+        </li>
+        <li>
+          <strong>"Compare. "</strong>
+          "See whether your memory draws caricatures, or makes everything ordinary."
+        </li>
+      </ol>
+      <LookChooser/>
+      <button class="primary big" on.click={game.raise_curtain()}>"Raise the curtain"</button>
+    </section>
+  </div>
+}
+
+pub view LookChooser() {
+  <div class="segmented" role="group" aria-label="How long the animal dances">
+    for look in Look.all {
+      <button aria-pressed={look == game.look} on.click={game.choose_look(look)}>
+        "{look.label} · {look.seconds.to_fixed(0)} s"
+      </button>
+    }
+  </div>
+}
