@@ -1,5 +1,6 @@
 @import "stet/look";
 @import "./styles/art.css";
 @import "./styles/house.css";
+@import "./styles/workshop.css";
 
 @palette { color: #e2ac45; gray: warm }

@@ -3,6 +3,7 @@ import ./art/theater { Paints }
 import ./game
 import ./screens/playbill { Playbill }
 import ./screens/show { Show }
+import ./screens/workshop { Workshop }
 
 view Page() {
   <div class="house dark">
@@ -13,7 +14,8 @@ view Page() {
     <main>
       match game.phase {
         :waiting => <Playbill/>
-        :watching => <Show/>
+        :watching | :collapsing => <Show/>
+        :building => <Workshop/>
       }
     </main>
   </div>

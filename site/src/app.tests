@@ -22,7 +22,7 @@ test "the animal dances for as long as the player chose, once the curtain is ope
   wait(1s * seconds - 200ms)
   expect tab.is_visible(role(:timer, "1 s left"))
   wait(500ms)
-  expect tab.count(role(:timer)) == 0
+  expect tab.is_visible(role(:timer, "0 s left")) and tab.count(css(".falling")) == 1
 }
 
 test "the dance waits while the tab is hidden" {
@@ -34,4 +34,15 @@ test "the dance waits while the tab is hidden" {
   tab.show()
   wait(100ms)
   expect tab.is_visible(role(:timer, "7 s left"))
+}
+
+test "a link names the animal, whose own bones are among the forty in the heap" {
+  tab = open_tab("/?animal=7")
+  tab.set_frame_rate(5)
+  tab.click("Raise the curtain")
+  expect tab.is_visible("The Moorland Plodinger")
+  wait(13s)
+  expect tab.count(css(".piece")) == 40
+  expect tab.count(css("[aria-label='Neck, 42 mm']")) == 1
+  expect tab.count(css("[aria-label='Lower leg bone, 112 mm']")) == 1
 }

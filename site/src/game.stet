@@ -1,9 +1,10 @@
 // The state of a round, from the first look at an animal to the comparison.
+import router
 import ./motion/dance
 import ./motion/staging
 import ./rules/animal { Number, animal_count }
 
-pub type Phase = waiting | watching
+pub type Phase = waiting | watching | collapsing | building
 
 pub table Look | label: Str | seconds: F64 {
   study        | "Study"    | 16.0
@@ -13,17 +14,22 @@ pub table Look | label: Str | seconds: F64 {
 
 // The curtain takes this long to open, which isn't counted as part of the look.
 const curtain_seconds = 1.0
+const collapse_seconds = 2.6
 
 pub var phase = Phase.waiting
 pub var look = Look.look
-pub var beast = animal.invent(any_number())
+pub var beast = animal.invent(linked_number() else any_number())
 
 // How long the current phase has been going.
 pub var seconds = 0.0
 
 pub live staged = staging.stage(@beast.deal.heap(), @beast.number)
 pub live posture = dance.posture_at(@staged.routine, @seconds)
+pub live last_posture = dance.posture_at(@staged.routine, curtain_seconds + @look.seconds)
 pub live seconds_left = min(@look.seconds, curtain_seconds + @look.seconds - @seconds)
+
+// A link may name an animal, as in ?animal=7.
+pub fn linked_number() -> Number? { Number.of(try (try router.query("animal")).to_int()) }
 
 fn any_number() -> Number { 1 + Random.below(animal_count) }
 
@@ -39,6 +45,8 @@ pub fn raise_curtain() {
 }
 
 task keep_time {
+  run while @phase != :building
+
   var last_frame = await Window.next_frame()
   loop {
     now = await Window.next_frame()
@@ -46,6 +54,7 @@ task keep_time {
     // A hidden tab gets no frames. A long gap counts as a short one, so the dance isn't missed.
     @seconds += min(now - last_frame, 250.0) / 1000.0
     last_frame = now
-    if @phase == :watching and @seconds_left <= 0.0 { enter(:waiting) }
+    if @phase == :watching and @seconds_left <= 0.0 { enter(:collapsing) }
+    if @phase == :collapsing and @seconds >= collapse_seconds { enter(:building) }
   }
 }

@@ -1,7 +1,6 @@
 /* The bones, and the rig that they hang from. */
-svg { --bone: #f4ead2; --bone-shade: #b3a488; --bone-edge: #2a1c16; }
+svg { --bone: #f4ead2; --bone-shade: #b3a488; --bone-edge: #2a1c16; stroke-width: 1.2; }
 
-.puppet { stroke-width: 1.2; }
 .far { --bone: var(--bone-shade); }
 .bone { fill: var(--bone); fill-rule: evenodd; stroke: var(--bone-edge); stroke-linejoin: round; }
 .horn { fill: color-mix(in srgb, var(--bone) 72%, #a9702f); fill-rule: nonzero; }
@@ -37,6 +36,28 @@ svg { --bone: #f4ead2; --bone-shade: #b3a488; --bone-edge: #2a1c16; }
 
 @keyframes open-curtain { to { translate: var(--open); } }
 
+/* The collapse, which has to be over in game.stet's collapse_seconds. */
+.cut { animation: whip-away 0.5s ease-in both; }
+.falling { animation: fade 0.4s 0.75s both; }
+.rising { animation: fade 1.2s 1s reverse both; }
+.raining { animation: rain 0.6s both; }
+.dust {
+  fill: url(#dust);
+  transform-box: fill-box;
+  transform-origin: center;
+  animation: billow 1.7s 0.35s ease-out both;
+}
+
+@keyframes whip-away { to { translate: 0 -460px; } }
+@keyframes fade { to { opacity: 0; } }
+@keyframes billow { 0% { scale: 0; } 35% { opacity: 0.9; } 100% { scale: 1.7; opacity: 0; } }
+@keyframes rain {
+  0% { translate: 0 -900px; animation-timing-function: ease-in; }
+  70% { translate: 0 0; animation-timing-function: ease-out; }
+  85% { translate: 0 -12px; animation-timing-function: ease-in; }
+}
+
 @media (prefers-reduced-motion: reduce) {
-  .curtain { display: none; }
+  .curtain, .dust, .cut { display: none; }
+  .raining { animation: fade 0.6s reverse both; }
 }

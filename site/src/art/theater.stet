@@ -29,6 +29,26 @@ pub view Paints() {
         <stop offset="0.45" stop-color="#a52a2f"/>
         <stop offset="1" stop-color="#5c131b"/>
       </linearGradient>
+      <radialGradient id="dust">
+        <stop offset="0.3" stop-color="#d9c49a"/>
+        <stop offset="1" stop-color="#d9c49a" stop-opacity="0"/>
+      </radialGradient>
+      <radialGradient id="sawdust" cy="0.3" r="0.75">
+        <stop offset="0" stop-color="#5d4029"/>
+        <stop offset="1" stop-color="#2e1d14"/>
+      </radialGradient>
+      <pattern
+        id="shavings"
+        width="47"
+        height="37"
+        patternUnits="userSpaceOnUse"
+        patternTransform="rotate(17)"
+      >
+        <path
+          d="M 4 6 l 5 2 M 24 12 l 3 -4 M 38 27 l 5 1 M 12 28 l 2 4 M 36 4 l 2 2 M 23 24 l 2 0"
+          stroke="#a9805088"
+        />
+      </pattern>
     </defs>
   </svg>
 }
@@ -93,7 +113,7 @@ pub view Marionette(pose: Pose, looks: Looks, camera: Camera, ...g) {
 }
 
 // The bar is as long for one puppet as for another, so it's no ruler for the spine.
-view Strings(pose: Pose, camera: Camera) {
+pub view Strings(pose: Pose, camera: Camera) {
   live bar = point.Rod.centered(
     Point {
       x: camera.project(pose.rod(:spine).middle()).x + 14.0,

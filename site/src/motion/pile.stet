@@ -10,7 +10,10 @@ const column_width = 5.0
 const throws_per_bone = 70
 
 // A spot at the pile's edge counts as this much higher than it is, which makes a mound.
-const edge_penalty = 110.0
+const edge_penalty = 210.0
+
+// Each bone sinks this far into those below it, so that they touch but none is buried.
+const nestling = 3.0
 
 pub data Piece { key id: BoneId, rod: Rod }
 
@@ -35,7 +38,7 @@ pub fn pile_up(heap: Heap, width: F64, seed: Int) -> Pile {
     pieces.push(Piece { id, rod })
   }
 
-  Pile { pieces, height: -(ground.tops.min() else 0.0) }
+  Pile { pieces, height: nestling - (ground.tops.min() else 0.0) }
 }
 
 // Throws the bone several times, and keeps the throw that settles lowest.
@@ -70,6 +73,6 @@ fn Ground.column(self, x: F64) -> Int {
 fn Ground.cover(edit self, points: [Point]) {
   for point in points {
     column = @column(point.x)
-    @tops[column] = min(@tops[column], point.y)
+    @tops[column] = min(@tops[column], point.y + nestling)
   }
 }

@@ -1,0 +1,51 @@
+// Steps that the page's tests share. They play animal 7, whose lengths are worked out here by hand.
+import test_tabs { BrowserTab, css, open_tab, wait }
+
+// Its steps are 0, -4, -1, 0, -1, -1, 3 and 4, so it has a short neck and long hind legs.
+pub const true_bones: List<Text> = [
+  "Skull, 66 mm", "Neck, 42 mm", "Spine, 117 mm", "Tail, 90 mm", "Upper leg bone, 56 mm",
+  "Lower leg bone, 56 mm", "Upper leg bone, 97 mm", "Lower leg bone, 112 mm",
+]
+
+pub fn watch_the_show(tab: BrowserTab) {
+  tab.set_frame_rate(4)
+  tab.click("Glance · 4 s")
+  tab.click("Raise the curtain")
+  wait(9s)
+}
+
+pub fn open_workshop() -> BrowserTab {
+  tab = open_tab("/?animal=7")
+  watch_the_show(tab)
+  tab
+}
+
+pub fn pick_all(tab: BrowserTab, bones: [Text]) {
+  for bone in bones { tab.click(bone) }
+}
+
+pub fn current_place(tab: BrowserTab) -> List<Text> {
+  tab.texts(css("[role=tab][aria-selected=true]"))
+}
+
+// Measures a drawn bone, as the distance between the pin that it hangs from and the next one's.
+pub fn drawn_length(tab: BrowserTab, within: Str, place: Str, next: Str) -> Text {
+  (from, to) = (joint(tab, within, place), joint(tab, within, next))
+  (to.0 - from.0).hypot(to.1 - from.1).to_fixed(0)
+}
+
+pub fn transform_of(tab: BrowserTab, within: Str, place: Str) -> Text {
+  tab.attribute(css("{within} [data-place={place}]:not(.far) > g"), "transform")
+    else panic("it isn't placed")
+}
+
+fn joint(tab: BrowserTab, within: Str, place: Str) -> (F64, F64) {
+  transform = transform_of(tab, within, place)
+  numbers = transform
+    .replace("translate(", "")
+    .replace(")", "")
+    .words()
+    .list()
+    .filter_map(word => word.to_float())
+  (numbers[0], numbers[1])
+}

@@ -1,0 +1,61 @@
+// The screen where the player restrings the puppet.
+import icons { Icon }
+import widgets/tabs
+import ../bench
+import ../rules/anatomy { Place }
+import ./chart_panel { ChartPanel }
+import ./heap_panel { HeapPanel }
+
+pub view Workshop() {
+  <div class="workshop">
+    <div class="panels"><HeapPanel/><ChartPanel/></div>
+    <div class="bench">
+      <tabs.Tabs
+        id="places"
+        aria-label="Places on the chart"
+        items={Place.all}
+        selected={bench.current}
+        on.select={bench.select(value)}
+      >
+        view label(place) {
+          <span class="knot" class.tied={bench.strung.id_at(place) is not none}></span>
+          {place.label}
+        }
+      </tabs.Tabs>
+      <tabs.Panel id="places"><Tools/></tabs.Panel>
+    </div>
+  </div>
+}
+
+view Tools() {
+  <p class="advice" role="status"><span class="sr-only">"{bench.news} "</span>{advice()}</p>
+  <div class="row tools">
+    <button
+      disabled={bench.strung.next_bone(bench.current, :shorter) is none}
+      on.click={bench.exchange(:shorter)}
+    >
+      <Icon name={icons.minus}/>"Shorter"
+    </button>
+    <button
+      disabled={bench.strung.next_bone(bench.current, :longer) is none}
+      on.click={bench.exchange(:longer)}
+    >
+      <Icon name={icons.plus}/>"Longer"
+    </button>
+    <button
+      disabled={bench.strung.id_at(bench.current) is none}
+      on.click={bench.take_down(bench.current)}
+    >
+      "Take down"
+    </button>
+  </div>
+}
+
+fn advice() -> Text {
+  name = bench.current.label.lower_ascii()
+  if bench.strung.id_at(bench.current) is none {
+    "Which {name} was it? Pick one of the lit bones."
+  } else {
+    "Does the {name} look right beside the rest?"
+  }
+}

@@ -1,0 +1,68 @@
+import test_tabs { css, role }
+import ../helpers { current_place, drawn_length, open_workshop, pick_all, true_bones }
+
+with test_tabs
+
+test "the chart starts empty, and only the bones that fit the current place are lit" {
+  tab = open_workshop()
+  expect tab.count(css("#chart .gap")) == 8 and tab.count(css("#chart [data-place]")) == 0
+  expect tab.count(css(".piece.fits")) == 5 and tab.count(css(".fits[aria-label^=Skull]")) == 5
+  tab.click(role(:tab, "Thigh"))
+  expect tab.count(css(".piece.fits")) == 10 and tab.count(css(".fits[aria-label^=Upper]")) == 10
+  expect tab.has_text(css(".advice"), "Which thigh was it?")
+}
+
+test "each bone that's picked leaves the heap, and hangs at its own length" {
+  tab = open_workshop()
+  tab.click("Skull, 66 mm")
+  expect current_place(tab) == ["Neck"] and not tab.is_visible("Skull, 66 mm")
+  pick_all(tab, true_bones[1..])
+  expect tab.count(css(".piece")) == 32 and tab.count(css("#chart .gap")) == 0
+  expect tab.count(css(".knot.tied")) == 8
+  expect drawn_length(tab, "#chart", "neck", "skull") == "42"
+  expect drawn_length(tab, "#chart", "spine", "neck") == "117"
+  expect drawn_length(tab, "#chart", "upper_arm", "forearm") == "56"
+  expect drawn_length(tab, "#chart", "thigh", "shin") == "97"
+}
+
+test "a bone of another shape goes to its own place, and sends back the one that was there" {
+  tab = open_workshop()
+  tab.click("Neck, 42 mm")
+  tab.click("Neck, 56 mm")
+  expect tab.is_visible("Neck, 42 mm") and not tab.is_visible("Neck, 56 mm")
+  expect current_place(tab) == ["Neck"] and tab.count(css("#chart .gap")) == 7
+}
+
+test "Shorter and Longer go through the heap's lengths, and stop at the ends" {
+  tab = open_workshop()
+  expect tab.is_disabled("Shorter") and tab.is_disabled("Longer") and tab.is_disabled("Take down")
+  pick_all(tab, ["Skull, 66 mm", "Neck, 42 mm"])
+  tab.click(css("#chart .tag", text: "Neck"))
+  tab.click("Longer")
+  expect drawn_length(tab, "#chart", "neck", "skull") == "49"
+  tab.click("Longer")
+  expect drawn_length(tab, "#chart", "neck", "skull") == "56" and tab.is_disabled("Longer")
+  for _ in 0..4 { tab.click("Shorter") }
+  expect drawn_length(tab, "#chart", "neck", "skull") == "32" and tab.is_disabled("Shorter")
+  tab.click("Take down")
+  expect tab.count(css(".piece[aria-label^=Neck]")) == 5 and current_place(tab) == ["Neck"]
+}
+
+test "pointing at a bone tries it on the chart, without taking it" {
+  tab = open_workshop()
+  tab.click("Skull, 66 mm")
+  tab.hover("Neck, 56 mm")
+  expect drawn_length(tab, "#chart", "neck", "skull") == "56" and tab.count(css(".piece")) == 39
+  tab.hover(role(:tab, "Tail"))
+  expect tab.count(css("#chart [data-place=neck]")) == 0
+}
+
+test "the whole chart can be filled from the keyboard" {
+  tab = open_workshop()
+  for _ in 0..8 {
+    tab.press("tab")
+    tab.press("enter")
+  }
+
+  expect tab.count(css(".knot.tied")) == 8
+}
