@@ -2,10 +2,10 @@
 // that a bone is the same size wherever it's seen. The camera is set from the heap alone.
 import ../rules/anatomy { Figure, Place, place_count }
 import ../rules/deal { Heap }
-import ./dance { Routine }
+import ./dance { Posture, Routine }
 import ./pile { Pile }
 import ./point { Point }
-import ./pose { Pose }
+import ./pose { Lengths, Pose }
 import ./silhouette
 
 // The picture's size, and the height in it of the floor that the puppets stand on.
@@ -33,9 +33,14 @@ pub fn Camera.svg(self) -> Text {
 
 pub data Staging { camera: Camera, routine: Routine, pile: Pile }
 
+// There has to be room for the largest animal that this heap could have come from to dance, and for
+// the largest that could be built from it to stand on the chart.
 pub fn stage(heap: Heap, seed: Int) -> Staging {
   routine = dance.routine(seed)
-  var camera = framing(largest_figures(heap).flat_map(figure => reach(figure, routine)))
+  dancing = reach(pose.lengths_of(deal.longest_original(heap)), routine)
+  standing = largest_figures(heap)
+    .flat_map(figure => corners(pose.strike(pose.lengths_of(figure), Posture {})))
+  var camera = framing(dancing + standing)
   loop {
     piled = pile.pile_up(heap, clear_width / camera.zoom, seed)
     if piled.height * camera.zoom <= clear_height {
@@ -49,8 +54,13 @@ pub fn stage(heap: Heap, seed: Int) -> Staging {
 // The camera for the heap, which is centered on the floor.
 pub fn Staging.floor_camera(self) -> Camera { Camera { ..@camera, shift: 0.0 } }
 
+// One camera for puppets that dance beside each other, so that their sizes can be compared.
+pub fn camera_for(puppets: [Lengths], routine: Routine) -> Camera {
+  framing(puppets.flat_map(lengths => reach(lengths, routine)))
+}
+
 // The closest camera that sees all of these points.
-pub fn framing(points: [Point]) -> Camera {
+fn framing(points: [Point]) -> Camera {
   left = points.map(point => point.x).min() else 0.0
   right = points.map(point => point.x).max() else 0.0
   top = points.map(point => point.y).min() else 0.0
@@ -74,18 +84,18 @@ fn largest_figures(heap: Heap) -> List<Figure> {
   [longest, stooping, rearing]
 }
 
-// The corners of a figure's bones, at each quarter of a beat of the routine.
-fn reach(figure: Figure, routine: Routine) -> List<Point> {
+// The corners of a puppet's bones, at each quarter of a beat of the routine.
+fn reach(lengths: Lengths, routine: Routine) -> List<Point> {
   var points = List<Point>()
   for tick in 0..64 {
     posture = dance.posture_at(routine, F64(tick) / 4.0 / dance.beats_per_second)
-    points.append(corners(pose.strike(pose.lengths_of(figure), posture)))
+    points.append(corners(pose.strike(lengths, posture)))
   }
 
   points
 }
 
-pub fn corners(struck: Pose) -> List<Point> {
+fn corners(struck: Pose) -> List<Point> {
   struck.parts.flat_map(part => {
     silhouette.corners(part.place.shape, part.rod.length)
       .map(point => part.rod.at(point.x, point.y))

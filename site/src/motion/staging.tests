@@ -22,7 +22,15 @@ test "every bone lands once, inside the picture, and clear of the others" {
   }
 }
 
-test "whatever the player builds stays in the picture as it dances" {
+test "the original stays in the picture as it dances" {
+  number = each(1..=60)
+  dealt = animal.invent(number).deal
+  staged = stage(dealt.heap(), number)
+  points = reach(pose.lengths_of(dealt.original()), staged.routine)
+  expect points.all(point => is_in_picture(staged.camera, point))
+}
+
+test "whatever the player builds stays in the picture, on the chart and as it dances" {
   number = each(1..=25)
   heap = animal.invent(number).deal.heap()
   staged = stage(heap, number)
@@ -35,6 +43,10 @@ test "whatever the player builds stays in the picture as it dances" {
       figure[at] = if rng.chance(0.7) { steps[steps.size - 1] } else { steps[0] }
     }
 
-    expect reach(figure, staged.routine).all(point => is_in_picture(staged.camera, point))
+    lengths = pose.lengths_of(figure)
+    expect corners(pose.strike(lengths, Posture {}))
+      .all(point => is_in_picture(staged.camera, point))
+    camera = camera_for([lengths], staged.routine)
+    expect reach(lengths, staged.routine).all(point => is_in_picture(camera, point))
   }
 }

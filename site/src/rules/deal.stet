@@ -47,6 +47,13 @@ pub fn Deal.original(self) -> Figure {
   figure
 }
 
+// The largest skeleton that could have left this heap, which has the top inner rung of each ladder.
+pub fn longest_original(heap: Heap) -> Figure {
+  var figure: Figure = [0; place_count]
+  for at in 0..place_count { figure[at] = heap[at * rungs + rungs - 2].step }
+  figure
+}
+
 // Where the animal's own bone for this place is in the heap.
 pub fn Deal.true_bone(self, place: Place) -> BoneId { Int(place) * rungs + 2 + @picks[Int(place)] }
 

@@ -13,3 +13,5 @@ test "the heap has a ladder for each place, and ladders of one shape may overlap
   expect heap.filter(bone => bone.shape == :upper_leg).map(bone => bone.step).sorted()
     == [-2, -1, 0, 1, 2, 2, 3, 4, 5, 6]
 }
+
+expect longest_original(giraffe.heap()) == [-3, 5, 1, 1, 5, 1, 1, 1]
