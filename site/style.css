@@ -2,5 +2,6 @@
 @import "./styles/art.css";
 @import "./styles/house.css";
 @import "./styles/workshop.css";
+@import "./styles/comparison.css";
 
 @palette { color: #e2ac45; gray: warm }

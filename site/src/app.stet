@@ -1,6 +1,7 @@
 // Put the Bones Back, a game of remembering a skeleton's proportions.
 import ./art/theater { Paints }
 import ./game
+import ./screens/comparison { Comparison }
 import ./screens/playbill { Playbill }
 import ./screens/show { Show }
 import ./screens/workshop { Workshop }
@@ -16,6 +17,7 @@ view Page() {
         :waiting => <Playbill/>
         :watching | :collapsing => <Show/>
         :building => <Workshop/>
+        :comparing(rebuilt) => <Comparison rebuilt={rebuilt}/>
       }
     </main>
   </div>

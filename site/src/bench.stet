@@ -49,3 +49,14 @@ pub fn take_down(place: Place) {
   @current = place
   @news = "{place.label} taken down."
 }
+
+pub fn finish() {
+  if @strung.figure() is some(figure) { game.compare(figure) }
+}
+
+// Makes the bench ready for the game's current animal.
+pub fn clear() {
+  @strung = Chart(game.beast.deal.heap())
+  @pointed_at = none
+  select(:skull)
+}

@@ -2,9 +2,10 @@
 import router
 import ./motion/dance
 import ./motion/staging
+import ./rules/anatomy { Figure }
 import ./rules/animal { Number, animal_count }
 
-pub type Phase = waiting | watching | collapsing | building
+pub type Phase = waiting | watching | collapsing | building | comparing(Figure)
 
 pub table Look | label: Str | seconds: F64 {
   study        | "Study"    | 16.0
@@ -22,6 +23,7 @@ pub var beast = animal.invent(linked_number() else any_number())
 
 // How long the current phase has been going.
 pub var seconds = 0.0
+pub var is_paused = prefers_stillness()
 
 pub live staged = staging.stage(@beast.deal.heap(), @beast.number)
 pub live posture = dance.posture_at(@staged.routine, @seconds)
@@ -36,7 +38,12 @@ fn any_number() -> Number { 1 + Random.below(animal_count) }
 fn enter(next: Phase) {
   @phase = next
   @seconds = 0.0
+
+  // The dance that has to be remembered always plays. The others wait if motion isn't wanted.
+  @is_paused = next is :comparing(_) and prefers_stillness()
 }
+
+fn prefers_stillness() -> Bool { Window.matches_media("(prefers-reduced-motion: reduce)") }
 
 pub fn choose_look(chosen: Look) { @look = chosen }
 
@@ -44,8 +51,21 @@ pub fn raise_curtain() {
   if @phase == :waiting { enter(:watching) }
 }
 
+pub fn compare(rebuilt: Figure) {
+  if @phase == :building { enter(:comparing(rebuilt)) }
+}
+
+pub fn toggle_pause() { @is_paused = not @is_paused }
+
+pub fn next_animal() {
+  // A reload shouldn't bring back an animal from a link once the player has moved on.
+  if router.query("animal") is not none { router.replace("?") }
+  @beast = animal.invent(any_number())
+  enter(:watching)
+}
+
 task keep_time {
-  run while @phase != :building
+  run while @phase != :building and not @is_paused
 
   var last_frame = await Window.next_frame()
   loop {

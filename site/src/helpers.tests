@@ -24,6 +24,25 @@ pub fn pick_all(tab: BrowserTab, bones: [Text]) {
   for bone in bones { tab.click(bone) }
 }
 
+// It has a shorter neck and a longer shin than the original, by two steps and by one.
+pub const caricature: List<Text> = [
+  "Skull, 66 mm", "Neck, 32 mm", "Spine, 117 mm", "Tail, 90 mm", "Upper leg bone, 56 mm",
+  "Lower leg bone, 56 mm", "Upper leg bone, 97 mm", "Lower leg bone, 129 mm",
+]
+
+// Every bone is a step longer than the original's.
+pub const large_copy: List<Text> = [
+  "Skull, 76 mm", "Neck, 49 mm", "Spine, 135 mm", "Tail, 103 mm", "Upper leg bone, 64 mm",
+  "Lower leg bone, 64 mm", "Upper leg bone, 112 mm", "Lower leg bone, 129 mm",
+]
+
+pub fn play(bones: [Text]) -> BrowserTab {
+  tab = open_workshop()
+  pick_all(tab, bones)
+  tab.click("Make them dance")
+  tab
+}
+
 pub fn current_place(tab: BrowserTab) -> List<Text> {
   tab.texts(css("[role=tab][aria-selected=true]"))
 }

@@ -20,13 +20,14 @@ body { background: radial-gradient(120% 720px at 50% 0%, #33191a, #17100f 80%) n
   background: none;
 }
 .house > header { display: flex; align-items: center; gap: 4px; min-height: 68px; }
-.house > main { padding-bottom: 20px; outline: none; }
+.house > main { padding-bottom: 20px; }
 
 h1, h2, h3 { margin-block: 0; font-family: var(--font-heading); letter-spacing: 0; }
 h1 { margin-inline-end: auto; font-size: 1.75rem; color: var(--gold); }
 
 .panels { display: grid; grid-template-columns: 1fr 1fr; gap: var(--panel-gap); }
 .panels > * { min-width: 0; }
+main [tabindex="-1"]:is(div, svg) { outline: none; }
 .panels.solo { grid-template-columns: calc(50% - var(--panel-gap) / 2); justify-content: center; }
 
 .paper {

@@ -1,5 +1,4 @@
 /* The heap, the chart and the bench below them. */
-#heap { outline: none; }
 .grip { fill: transparent; }
 .piece { --bone: #94846a; --bone-shade: #6c5d49; cursor: grab; outline: none; }
 .piece :is(.bone, .rib) { transition: fill 0.2s, stroke 0.2s; }
@@ -38,6 +37,7 @@
 .knot.tied { border: none; background: var(--gold); }
 .advice { flex: 1 1 240px; margin: 0; font: 1.2rem/1.25 var(--font-heading); }
 .tools button { min-height: 46px; padding-inline: 16px; font-size: 1rem; }
+.bench .primary { min-width: 200px; }
 
 /* The stage slides aside to make room for the chart. */
 @media (min-width: 761px) and (prefers-reduced-motion: no-preference) {
@@ -53,6 +53,6 @@
   .bench [role=tab] { min-height: 38px; padding-inline: 2px; font-size: 0.85rem; }
   .bench [role=tabpanel] { gap: 8px; padding-top: 8px; }
   .advice { flex-basis: 100%; font-size: 1rem; text-align: center; }
-  .tools { flex: 1 1 100%; }
+  .tools, .bench .primary { flex: 1 1 100%; }
   .tools button { flex: 1; min-height: 42px; padding-inline: 8px; font-size: 0.9rem; }
 }

@@ -2,7 +2,7 @@
 import ../motion/dance { Posture }
 import ../motion/point { Rod }
 import ../motion/pose { Part, Pose, hoof_height }
-import ../rules/anatomy { Place, Shape }
+import ../rules/anatomy { Place, Shape, place_count }
 import ../rules/animal { Head, Looks }
 import ./outlines
 import ./skulls
@@ -48,8 +48,8 @@ view SkullArt(length: F64, head: Head, jaw: F64) {
 }
 
 // One of a puppet's bones, in its place.
-pub view PartArt(part: Part, posture: Posture, looks: Looks, ...g) {
-  <g class.far={part.is_far} data-place={part.place.name} ...>
+pub view PartArt(part: Part, posture: Posture, looks: Looks) {
+  <g class.far={part.is_far} data-place={part.place.name}>
     if part.place.shape == :lower_leg { <Hoof leg={part.rod}/> }
     <g transform={placement(part.rod)}>
       <BoneArt
@@ -78,11 +78,13 @@ pub view Pins(pose: Pose) {
   }
 }
 
-pub view Puppet(pose: Pose, looks: Looks, ...g) {
-  <g class="puppet" ...>
-    for at, part in pose.parts key at {
+// A bone that has slipped is tinted, to show whether it's too long or too short.
+pub view Puppet(pose: Pose, looks: Looks, slips: [Int; place_count] = [0; place_count]) {
+  for at, part in pose.parts key at {
+    slip = slips[Int(part.place)]
+    <g class.long={slip > 0} class.short={slip < 0}>
       <PartArt part={part} posture={pose.posture} looks={looks}/>
-    }
-    <Pins pose={pose}/>
-  </g>
+    </g>
+  }
+  <Pins pose={pose}/>
 }

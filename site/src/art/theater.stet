@@ -2,6 +2,7 @@
 import ../motion/point { Point }
 import ../motion/pose { Pose }
 import ../motion/staging { Camera, floor, height, width }
+import ../rules/anatomy { place_count }
 import ../rules/animal { Looks }
 import ./bones { Puppet }
 
@@ -95,10 +96,15 @@ view Drapes() {
 }
 
 // A puppet on its strings, with its shadow.
-pub view Marionette(pose: Pose, looks: Looks, camera: Camera, ...g) {
+pub view Marionette(
+  pose: Pose,
+  looks: Looks,
+  camera: Camera,
+  slips: [Int; place_count] = [0; place_count],
+) {
   live spine = pose.rod(:spine)
 
-  <g ...>
+  <g class="marionette">
     <Strings pose={pose} camera={camera}/>
     <g transform={camera.svg()}>
       <ellipse
@@ -107,7 +113,7 @@ pub view Marionette(pose: Pose, looks: Looks, camera: Camera, ...g) {
         rx={@spine.length * 0.5 + 60.0 - pose.posture.hop * 0.5}
         ry="8"
       />
-      <Puppet pose={pose} looks={looks}/>
+      <Puppet pose={pose} looks={looks} slips={slips}/>
     </g>
   </g>
 }

@@ -22,7 +22,7 @@ pub view Show() {
   live is_dancing = game.phase == :watching
   live seconds_left = if @is_dancing { game.seconds_left } else { 0.0 }
 
-  <div class="panels solo">
+  <div class="panels solo" tabindex="-1" autofocus>
     <div class="stack">
       <Theater is_opening role="img" aria-label="The original: {describe(@original)}">
         if @is_dancing {

@@ -28,6 +28,8 @@ pub view Workshop() {
 }
 
 view Tools() {
+  live missing = bench.strung.empty_count()
+
   <p class="advice" role="status"><span class="sr-only">"{bench.news} "</span>{advice()}</p>
   <div class="row tools">
     <button
@@ -49,6 +51,9 @@ view Tools() {
       "Take down"
     </button>
   </div>
+  <button class="primary big" disabled={@missing > 0} on.click={bench.finish()}>
+    if @missing > 0 { "{@missing.with_noun("bone", "bones")} to go" } else { "Make them dance" }
+  </button>
 }
 
 fn advice() -> Text {
