@@ -3,5 +3,6 @@
 @import "./styles/house.css";
 @import "./styles/workshop.css";
 @import "./styles/comparison.css";
+@import "./styles/report.css";
 
 @palette { color: #e2ac45; gray: warm }

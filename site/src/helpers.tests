@@ -1,5 +1,5 @@
 // Steps that the page's tests share. They play animal 7, whose lengths are worked out here by hand.
-import test_tabs { BrowserTab, css, open_tab, wait }
+import test_tabs { BoundingBox, BrowserTab, css, open_tab, wait }
 
 // Its steps are 0, -4, -1, 0, -1, -1, 3 and 4, so it has a short neck and long hind legs.
 pub const true_bones: List<Text> = [
@@ -41,6 +41,14 @@ pub fn play(bones: [Text]) -> BrowserTab {
   pick_all(tab, bones)
   tab.click("Make them dance")
   tab
+}
+
+// Points at a box on the screen, by way of the picture's own coordinates, which are 640 wide.
+pub fn point_at_middle(tab: BrowserTab, picture: Str, box: BoundingBox) {
+  frame = tab.bounding_box(css(picture))
+  scale = 640.0 / frame.width
+  (x, y) = (box.x + box.width / 2.0 - frame.x, box.y + box.height / 2.0 - frame.y)
+  tab.point_at(css(picture), x * scale, y * scale)
 }
 
 pub fn current_place(tab: BrowserTab) -> List<Text> {

@@ -50,9 +50,10 @@
   .tag text { font-size: 19px; }
   .bench { margin-top: 4px; }
   .bench [role=tablist] { grid-template-columns: repeat(4, 1fr); }
-  .bench [role=tab] { min-height: 38px; padding-inline: 2px; font-size: 0.85rem; }
+  .bench [role=tab] { min-height: 34px; padding-block: 0; padding-inline: 2px; font-size: 0.85rem; }
   .bench [role=tabpanel] { gap: 8px; padding-top: 8px; }
-  .advice { flex-basis: 100%; font-size: 1rem; text-align: center; }
-  .tools, .bench .primary { flex: 1 1 100%; }
+  .advice { flex-basis: 0; font-size: 1rem; }
+  .bench .primary { min-width: 0; min-height: 42px; padding-inline: 14px; font-size: 0.95rem; }
+  .tools { flex: 1 1 100%; order: -1; }
   .tools button { flex: 1; min-height: 42px; padding-inline: 8px; font-size: 0.9rem; }
 }

@@ -26,8 +26,8 @@ pub view Grip(shape: Shape, length: F64) {
 // A mound behind the pile, so that taking a bone out doesn't leave the others in midair.
 pub view Sawdust(staged: Staging) {
   live rise = staged.pile.height * staged.camera.zoom * 0.92
-  live outline = "M 0 {staging.floor} c 70 {-0.45 * @rise} 150 {-@rise} 320 {-@rise}"
-    + " s 250 {0.55 * @rise} 320 {@rise} q -320 34 -640 0 Z"
+  live outline = "M 0 {staging.floor} c 20 {-0.6 * @rise} 140 {-@rise} 320 {-@rise}"
+    + " s 300 {0.4 * @rise} 320 {@rise} q -320 34 -640 0 Z"
 
   <path fill="url(#sawdust)" d={@outline}/>
   <path fill="url(#shavings)" d={@outline}/>

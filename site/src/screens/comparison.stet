@@ -8,6 +8,7 @@ import ../motion/pose { Lengths }
 import ../motion/staging
 import ../rules/anatomy { Figure, growth }
 import ../rules/score { Score }
+import ./report { Report }
 import ./show { describe }
 
 pub view Comparison(rebuilt: Figure) {
@@ -16,6 +17,7 @@ pub view Comparison(rebuilt: Figure) {
 
   <div class="comparison" tabindex="-1" autofocus>
     <Duet original={@original} rebuilt={rebuilt} marks={@marks}/>
+    <Report original={@original} rebuilt={rebuilt} marks={@marks}/>
   </div>
 }
 

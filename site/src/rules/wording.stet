@@ -1,0 +1,79 @@
+// Puts a score into words.
+import ./anatomy { Step, growth }
+import ./lean { Feature, Lean, Verdict }
+import ./score { Score }
+
+// How many percent longer something is for this many half steps. It's negative if it's shorter.
+pub fn percent(half_steps: F64) -> Int {
+  (100.0 * (growth(half_steps / 2.0) - 1.0)).round().to_int_clamped()
+}
+
+pub fn size(marks: Score) -> Text {
+  change = percent(F64(marks.size))
+  if change == 0 {
+    "Just right"
+  } else if change > 0 {
+    "{change}% too large"
+  } else {
+    "{-change}% too small"
+  }
+}
+
+pub fn slip(half_steps: F64) -> Text {
+  change = percent(half_steps)
+  if change == 0 {
+    "In proportion"
+  } else if change > 0 {
+    "{change}% too long"
+  } else {
+    "{-change}% too short"
+  }
+}
+
+// What's unusual about a bone of the original, if anything is.
+pub fn oddity(step: Step) -> Text? {
+  if not lean.is_unusual(step) { return none }
+  if step > 0 { "unusually long" } else { "unusually short" }
+}
+
+pub fn headline(marks: Score, leaning: Lean) -> Text {
+  match leaning.verdict {
+    :caricature => "You made a caricature of it."
+    :ordinary => "You made it more ordinary."
+    :mixed => "You played one oddity up and another down."
+    :faithful if marks.points() < 100 => "You caught its character."
+    :faithful if marks.size != 0 => "The very same animal, at another size."
+    :faithful => "Bone for bone, that's the animal."
+  }
+}
+
+pub table verdict(judged: Verdict) -> Str {
+  :caricature => "Caricature"
+  :ordinary   => "Toned down"
+  :mixed      => "Both ways"
+  :faithful   => "Faithful"
+}
+
+pub fn oddness(leaning: Lean) -> Text {
+  match leaning.verdict {
+    :caricature => "Its odd features came out {leaning.percent - 100}% odder."
+    :ordinary => "Its odd features kept {leaning.percent}% of their oddness."
+    :mixed => "Your exaggerations and understatements cancel out."
+    :faithful => "Its odd features are just as odd as they were."
+  }
+}
+
+pub fn remark(feature: Feature) -> Text {
+  (was, further, opposite) = if feature.step > 0 {
+    ("long", "longer", "short")
+  } else {
+    ("short", "shorter", "long")
+  }
+
+  "Its {feature.place.label.lower_ascii()} was {was}, " + match feature.treatment() {
+    :kept => "and you kept it so."
+    :exaggerated => "and you made it {further} still."
+    :toned_down => "and you made it more ordinary."
+    :reversed => "but you made it {opposite}."
+  }
+}

@@ -1,0 +1,85 @@
+import test_tabs { BrowserTab, css }
+import ../helpers {
+  caricature, large_copy, open_workshop, pick_all, play, point_at_middle, true_bones,
+}
+
+with test_tabs
+
+fn marks(tab: BrowserTab) -> List<Text> { tab.texts(css(".report .mark")) }
+
+fn column(tab: BrowserTab, number: Int) -> List<Text> {
+  tab.texts(css(".report tbody tr > :nth-child({number})"))
+}
+
+test "the true bones get full marks" {
+  tab = play(true_bones)
+  expect tab.texts(css(".report h2")) == ["Bone for bone, that's the animal."]
+  expect marks(tab) == ["100 out of 100", "Just right", "Faithful"]
+  expect column(tab, 4) == List.filled(8, "In proportion")
+}
+
+test "a large copy is wrong only in size" {
+  tab = play(large_copy)
+  expect tab.texts(css(".report h2")) == ["The very same animal, at another size."]
+  expect marks(tab) == ["100 out of 100", "15% too large", "Faithful"]
+  expect column(tab, 4) == List.filled(8, "In proportion")
+}
+
+// Three steps are added to the animal's eleven steps of oddness, and each costs six points.
+test "a shorter neck and a longer shin are a caricature" {
+  tab = play(caricature)
+  expect tab.texts(css(".report h2")) == ["You made a caricature of it."]
+  expect marks(tab) == ["82 out of 100", "Just right", "Caricature"]
+  expect tab.has_text(css(".marks"), "Its odd features came out 27% odder.")
+  expect tab.attribute(css(".report .dial span"), "style") == "left: 77%;"
+  expect tab.texts(css(".remarks li")) == [
+    "Its neck was short, and you made it shorter still.",
+    "Its thigh was long, and you kept it so.",
+    "Its shin was long, and you made it longer still.",
+  ]
+
+  expect column(tab, 1) == [
+    "Skull",
+    "Neck unusually short",
+    "Spine",
+    "Tail",
+    "Upper arm",
+    "Forearm",
+    "Thigh unusually long",
+    "Shin unusually long",
+  ]
+  expect column(tab, 2) == [66, 42, 117, 90, 56, 56, 97, 112].map(length => "{length} mm")
+  expect column(tab, 3) == [66, 32, 117, 90, 56, 56, 97, 129].map(length => "{length} mm")
+  expect tab.texts(css(".slip.short")) == ["24% too short"] and column(tab, 4)[1] == "24% too short"
+  expect tab.texts(css(".slip.long")) == ["15% too long"] and column(tab, 4)[7] == "15% too long"
+  expect tab.attribute(css(".slip.short .track span"), "style") == "width: 25%;"
+}
+
+// The neck and the thigh are the original's own, but the rest have shrunk by a step.
+test "right bones among small ones are out of proportion" {
+  tab = play([
+    "Skull, 57 mm", "Neck, 42 mm", "Spine, 102 mm", "Tail, 78 mm", "Upper leg bone, 48 mm",
+    "Lower leg bone, 48 mm", "Upper leg bone, 97 mm", "Lower leg bone, 97 mm",
+  ])
+
+  expect marks(tab) == ["88 out of 100", "13% too small", "Both ways"]
+  expect tab.texts(css(".slip.long")) == ["15% too long", "15% too long"]
+}
+
+// The heap has two upper leg bones of 85 mm. That's a step short for the thigh, as is the shin.
+test "it makes no difference which of two equal bones is used" {
+  which = each(0, 1)
+  tab = open_workshop()
+  pick_all(tab, true_bones[..6])
+  twins = tab.bounding_boxes("Upper leg bone, 85 mm")
+  expect twins.size == 2
+  point_at_middle(tab, "#heap", twins[which])
+  tab.pointer_down()
+  tab.pointer_up()
+  expect tab.bounding_boxes("Upper leg bone, 85 mm") == [twins[1 - which]]
+
+  tab.click("Lower leg bone, 97 mm")
+  tab.click("Make them dance")
+  expect marks(tab) == ["88 out of 100", "Just right", "Toned down"]
+  expect tab.has_text(css(".marks"), "Its odd features kept 82% of their oddness.")
+}
