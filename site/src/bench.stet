@@ -1,4 +1,9 @@
 // The state of the workbench: what hangs on the chart, and what the player is pointing at.
+import page
+import extra/sortable/dragging
+import ./motion/layout
+import ./motion/point { Point }
+import ./motion/staging
 import ./rules/anatomy { Bone, Place }
 import ./rules/chart { Chart, Direction }
 import ./rules/deal { BoneId }
@@ -11,7 +16,28 @@ pub var news = ""
 // A bone that's pointed at in the heap is shown on the chart, where a click would hang it.
 var pointed_at: BoneId? = none
 
-pub live trial: (BoneId, Place)? = @pointed_at.map(id => (id, @strung.place_for(id, @current)))
+// A bone that's being dragged, and the place that it would go to if it were let go now.
+pub var held: BoneId? = none
+var target: Place? = none
+
+// A drag that ends where it began also sends a click, which mustn't hang the bone.
+pub var was_dragged = false
+
+// How many pixels wide the pictures are, which a dragged bone needs so as to keep its size.
+pub var picture_pixels = staging.width
+
+pub live drag = dragging.drag<BoneId>(
+  on.lift: lift(value),
+  on.follow: aim(),
+  on.drop: drop(),
+  on.cancel: let_go(),
+)
+
+pub live trial: (BoneId, Place)? = match @held {
+  some(id) => @target.map(place => (id, place))
+  none => @pointed_at.map(id => (id, @strung.place_for(id, @current)))
+}
+
 pub live shown = with_trial(@strung, @trial)
 
 fn with_trial(take tried: Chart, offer: (BoneId, Place)?) -> Chart {
@@ -50,6 +76,62 @@ pub fn take_down(place: Place) {
   @news = "{place.label} taken down."
 }
 
+pub fn press(id: BoneId, event: PointerEvent) {
+  @was_dragged = false
+  @drag.begin(id, event.handle)
+}
+
+fn lift(id: BoneId) {
+  @held = id
+  @was_dragged = true
+  @picture_pixels = page.rect("#heap")?.width else staging.width
+  aim()
+}
+
+fn aim() {
+  id = @held else return
+  @target = if pointer_over("#chart") is some(at) {
+    layout.nearest_place(@strung, id, game.staged.camera, at)
+  } else {
+    none
+  }
+}
+
+// A bone from the chart is taken down only if it's dropped on the heap. Anywhere else, it stays.
+fn drop() {
+  id = @held else return
+  aim()
+  if @target is some(place) {
+    hang(id, place)
+  } else if pointer_over("#heap") is not none and @strung.place_of(id) is some(place) {
+    take_down(place)
+  }
+
+  let_go()
+}
+
+task cancel_on_escape {
+  run while @held is not none
+
+  await Window.wait_for_key("Escape")
+  @drag.stop()
+  let_go()
+}
+
+fn let_go() {
+  @held = none
+  @target = none
+  @pointed_at = none
+}
+
+// Where the pointer is in a picture's own coordinates, if it's over that picture.
+fn pointer_over(selector: Str) -> Point? {
+  box = try page.rect(selector)
+  offset = Point { x: @drag.pointer.x - box.x, y: @drag.pointer.y - box.y }
+  if not (0.0 <= offset.x <= box.width and 0.0 <= offset.y <= box.height) { return none }
+  offset * (staging.width / box.width)
+}
+
 pub fn finish() {
   if @strung.figure() is some(figure) { game.compare(figure) }
 }
@@ -57,6 +139,6 @@ pub fn finish() {
 // Makes the bench ready for the game's current animal.
 pub fn clear() {
   @strung = Chart(game.beast.deal.heap())
-  @pointed_at = none
+  let_go()
   select(:skull)
 }

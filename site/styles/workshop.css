@@ -8,6 +8,18 @@
 @media (hover: hover) {
   .piece:hover { --bone: #ffd57c; }
 }
+.piece.lifted { opacity: 0.2; }
+.held {
+  --bone: #ffd57c;
+  position: fixed;
+  z-index: 10;
+  width: 1px;
+  height: 1px;
+  overflow: visible;
+  pointer-events: none;
+  filter: drop-shadow(0 6px 5px #0008);
+}
+.workshop:has(.held), .workshop:has(.held) * { cursor: grabbing; }
 
 .chart { --bone: #fffaf0; --bone-shade: #cdbb98; display: block; width: 100%; user-select: none; }
 .chart text { fill: var(--ink); font-family: var(--font-heading); }

@@ -1,8 +1,11 @@
 // How the puppet is laid out on the stringing chart.
 import ../rules/anatomy { Place, place_count }
 import ../rules/chart { Chart }
+import ../rules/deal { BoneId }
 import ./dance { Posture }
+import ./point { Point }
 import ./pose { Pose }
+import ./staging { Camera }
 
 // Every empty place is drawn this long, so that the chart suggests no proportions of its own.
 const gap_length = 84.0
@@ -14,4 +17,12 @@ pub fn lay_out(strung: Chart) -> Pose {
   }
 
   pose.strike(lengths, Posture {})
+}
+
+// The place that a bone would go to if it were dropped at this point of the chart's picture.
+pub fn nearest_place(strung: Chart, id: BoneId, camera: Camera, dropped: Point) -> Place? {
+  laid = lay_out(strung)
+  Place.all
+    .filter(place => strung.fits(id, place))
+    .min_by(place => (camera.project(laid.rod(place).middle()) - dropped).length().to_int_clamped())
 }

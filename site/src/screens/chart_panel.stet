@@ -39,6 +39,7 @@ view ChartPart(part: Part, laid: Pose) {
     class="slot"
     class.current={part.place == bench.current}
     class.trial={@is_trial}
+    on.pointerdown={if bench.strung.id_at(part.place) is some(id) { bench.press(id, event) }}
     on.click={bench.select(part.place)}
   >
     if @is_hung {

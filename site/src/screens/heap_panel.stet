@@ -25,11 +25,13 @@ view HeapPiece(piece: Piece) {
   <g
     class="piece"
     class.fits={@fits}
+    class.lifted={bench.held == piece.id}
     role="button"
     tabindex={if @fits { 0 } else { -1 }}
     aria-label={bench.name_of(@bone)}
     transform={placement(piece.rod)}
-    on.click={bench.pick(piece.id)}
+    on.pointerdown={bench.press(piece.id, event)}
+    on.click={if not bench.was_dragged { bench.pick(piece.id) }}
     on.keydown.enter.prevent={bench.pick(piece.id)}
     on.keydown.space.prevent={bench.pick(piece.id)}
     on.pointerenter={if not event.touch { bench.point_at(piece.id) }}

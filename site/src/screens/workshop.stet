@@ -1,13 +1,16 @@
 // The screen where the player restrings the puppet.
 import icons { Icon }
 import widgets/tabs
+import ../art/loose { LooseBone }
 import ../bench
-import ../rules/anatomy { Place }
+import ../game
+import ../motion/staging
+import ../rules/anatomy { Bone, Place }
 import ./chart_panel { ChartPanel }
 import ./heap_panel { HeapPanel }
 
 pub view Workshop() {
-  <div class="workshop">
+  <div class="workshop" on.touchmove={if bench.drag.is_lifted { event.prevent_default() }}>
     <div class="panels"><HeapPanel/><ChartPanel/></div>
     <div class="bench">
       <tabs.Tabs
@@ -24,7 +27,23 @@ pub view Workshop() {
       </tabs.Tabs>
       <tabs.Panel id="places"><Tools/></tabs.Panel>
     </div>
+    if bench.held is some(id) { <HeldBone bone={bench.strung.bones[id]}/> }
   </div>
+}
+
+view HeldBone(bone: Bone) {
+  live scale = game.staged.camera.zoom * bench.picture_pixels / staging.width
+
+  <svg
+    class="held"
+    aria-hidden="true"
+    style.left="{bench.drag.pointer.x}px"
+    style.top="{bench.drag.pointer.y}px"
+  >
+    <g transform="scale({@scale}) rotate(-12) translate({-bone.length() / 2.0} 0)">
+      <LooseBone bone={bone} looks={game.beast.looks}/>
+    </g>
+  </svg>
 }
 
 view Tools() {
@@ -59,7 +78,7 @@ view Tools() {
 fn advice() -> Text {
   name = bench.current.label.lower_ascii()
   if bench.strung.id_at(bench.current) is none {
-    "Which {name} was it? Pick one of the lit bones."
+    "Which {name} was it? Pick a lit bone, or drag one to the chart."
   } else {
     "Does the {name} look right beside the rest?"
   }

@@ -1,0 +1,77 @@
+import test_tabs { BrowserTab, css, wait }
+import ../helpers { drawn_length, open_workshop, pick_all, point_at_middle, true_bones }
+
+with test_tabs
+
+const long_leg = "Upper leg bone, 97 mm"
+
+fn lift(tab: BrowserTab, picture: Str, target: Str) {
+  point_at_middle(tab, picture, tab.bounding_box(target))
+  tab.pointer_down()
+}
+
+fn hung_grip(place: Str) -> Text { css("#chart [data-place={place}]:not(.far) + g .grip") }
+fn hung_count(tab: BrowserTab) -> Int { tab.count(css(".knot.tied")) }
+
+test "a dragged bone is tried in the nearest place that it fits, and hangs there when it's dropped" {
+  tab = open_workshop()
+  lift(tab, "#heap", long_leg)
+  tab.point_at(css("#chart"), 480.0, 350.0)
+  expect tab.count(css(".held")) == 1 and hung_count(tab) == 0
+  expect tab.count(css("#chart [data-place=upper_arm]")) == 2
+  tab.point_at(css("#chart"), 150.0, 350.0)
+  expect tab.count(css("#chart [data-place=upper_arm]")) == 0
+  tab.pointer_up()
+  expect tab.count(css("#chart [data-place=thigh]")) == 2 and hung_count(tab) == 1
+  expect tab.count(css(".held")) == 0 and not tab.is_visible(long_leg)
+}
+
+test "a drag that's put back, or canceled by Escape, hangs nothing" {
+  tab = open_workshop()
+  box = tab.bounding_box(long_leg)
+  lift(tab, "#heap", long_leg)
+  tab.point_at(css("#chart"), 150.0, 350.0)
+  point_at_middle(tab, "#heap", box)
+  tab.pointer_up()
+  expect hung_count(tab) == 0 and tab.count(css(".held")) == 0
+
+  lift(tab, "#heap", long_leg)
+  tab.point_at(css("#chart"), 150.0, 350.0)
+  tab.press("escape")
+  tab.pointer_up()
+  expect hung_count(tab) == 0 and tab.count(css(".held, #chart [data-place]")) == 0
+}
+
+test "a hung bone can be dragged to the other leg, where it trades places, or back to the heap" {
+  tab = open_workshop()
+  pick_all(tab, true_bones)
+  lift(tab, "#chart", hung_grip("thigh"))
+  tab.point_at(css("#chart"), 520.0, 380.0)
+  tab.pointer_up()
+  expect drawn_length(tab, "#chart", "upper_arm", "forearm") == "97"
+  expect drawn_length(tab, "#chart", "thigh", "shin") == "56" and tab.count(css(".piece")) == 32
+
+  lift(tab, "#chart", hung_grip("skull"))
+  tab.point_at(css("#heap"), 320.0, 60.0)
+  tab.pointer_up()
+  expect tab.is_visible("Skull, 66 mm") and tab.is_disabled("1 bone to go")
+}
+
+test "a finger can tap a bone, and a drag that the browser interrupts hangs nothing" {
+  tab = open_workshop()
+  tab.tap("Skull, 66 mm")
+  expect hung_count(tab) == 1
+
+  (frame, box) = (tab.bounding_box(css("#heap")), tab.bounding_box(long_leg))
+  scale = 640.0 / frame.width
+  tab.finger_down(
+    css("#heap"),
+    (box.x + box.width / 2.0 - frame.x) * scale,
+    (box.y + box.height / 2.0 - frame.y) * scale,
+  )
+  wait(1s)
+  tab.finger_move(css("#chart"), 150.0, 350.0)
+  expect tab.count(css(".held")) == 1
+  tab.cancel_touch()
+  expect hung_count(tab) == 1 and tab.count(css(".held, #chart [data-place=thigh]")) == 0
+}
