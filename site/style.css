@@ -4,5 +4,6 @@
 @import "./styles/workshop.css";
 @import "./styles/comparison.css";
 @import "./styles/report.css";
+@import "./styles/sketchbook.css";
 
 @palette { color: #e2ac45; gray: warm }

@@ -1,16 +1,32 @@
 // Put the Bones Back, a game of remembering a skeleton's proportions.
+import icons { Icon }
+import widgets/dialog
 import ./art/theater { Paints }
 import ./game
+import ./records
 import ./screens/comparison { Comparison }
 import ./screens/playbill { Playbill }
 import ./screens/show { Show }
+import ./screens/sketchbook_dialog { SketchbookDialog }
 import ./screens/workshop { Workshop }
 
+claim before records.erase() { dialog.confirm returned true }
+
 view Page() {
+  var shows_sketchbook = false
+
   <div class="house dark">
     <Paints/>
     <header>
       <h1>"Put the Bones Back"</h1>
+      // The dance doesn't wait, so nothing may cover it.
+      <button
+        class="ghost"
+        disabled={game.phase is :watching | :collapsing}
+        on.click={@shows_sketchbook = true}
+      >
+        <Icon name={icons.notebook_pen}/>"Sketchbook"
+      </button>
     </header>
     <main>
       match game.phase {
@@ -20,5 +36,7 @@ view Page() {
         :comparing(rebuilt) => <Comparison rebuilt={rebuilt}/>
       }
     </main>
+    if @shows_sketchbook { <SketchbookDialog on.close={@shows_sketchbook = false}/> }
+    <dialog.ConfirmDialog/>
   </div>
 }

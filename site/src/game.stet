@@ -2,8 +2,10 @@
 import router
 import ./motion/dance
 import ./motion/staging
+import ./records
 import ./rules/anatomy { Figure }
 import ./rules/animal { Number, animal_count }
+import ./rules/sketchbook { Sketch }
 
 pub type Phase = waiting | watching | collapsing | building | comparing(Figure)
 
@@ -52,7 +54,9 @@ pub fn raise_curtain() {
 }
 
 pub fn compare(rebuilt: Figure) {
-  if @phase == :building { enter(:comparing(rebuilt)) }
+  if @phase != :building { return }
+  records.keep(Sketch { number: @beast.number, original: @beast.deal.original(), rebuilt })
+  enter(:comparing(rebuilt))
 }
 
 pub fn toggle_pause() { @is_paused = not @is_paused }

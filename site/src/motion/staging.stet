@@ -59,13 +59,24 @@ pub fn camera_for(puppets: [Lengths], routine: Routine) -> Camera {
   framing(puppets.flat_map(lengths => reach(lengths, routine)))
 }
 
+// An SVG viewBox that just holds these poses, for a picture that isn't on the stage.
+pub fn box_around(poses: [Pose]) -> Text {
+  (left, right, top) = extent(poses.flat_map(corners))
+  "{left - 10.0} {top - 10.0} {right - left + 20.0} {20.0 - top}"
+}
+
 // The closest camera that sees all of these points.
 fn framing(points: [Point]) -> Camera {
+  (left, right, top) = extent(points)
+  zoom = min(closest_zoom, min(clear_width / (right - left), clear_height / -top))
+  Camera { zoom, shift: -(left + right) / 2.0 }
+}
+
+fn extent(points: [Point]) -> (F64, F64, F64) {
   left = points.map(point => point.x).min() else 0.0
   right = points.map(point => point.x).max() else 0.0
   top = points.map(point => point.y).min() else 0.0
-  zoom = min(closest_zoom, min(clear_width / (right - left), clear_height / -top))
-  Camera { zoom, shift: -(left + right) / 2.0 }
+  (left, right, top)
 }
 
 // The longest bones that the heap offers, and the same on shorter legs, which tilts the back.

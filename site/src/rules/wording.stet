@@ -8,8 +8,8 @@ pub fn percent(half_steps: F64) -> Int {
   (100.0 * (growth(half_steps / 2.0) - 1.0)).round().to_int_clamped()
 }
 
-pub fn size(marks: Score) -> Text {
-  change = percent(F64(marks.size))
+pub fn size(half_steps: F64) -> Text {
+  change = percent(half_steps)
   if change == 0 {
     "Just right"
   } else if change > 0 {

@@ -1,6 +1,6 @@
 test "a change is given as a share of the true length" {
   expect [1.0, 2.0, 4.0, 0.0, -1.0, -2.0, -4.0].map(percent) == [7, 15, 32, 0, -7, -13, -24]
-  expect size(Score { size: -2, slips: [0; 8] }) == "13% too small"
+  expect size(-2.0) == "13% too small"
 }
 
 test "a remark names what happened to the feature" {

@@ -26,7 +26,7 @@ pub view Report(original: Figure, rebuilt: Figure, marks: Score) {
         </div>
         <div>
           <dt>"Overall size"</dt>
-          <dd class="mark">{wording.size(marks)}</dd>
+          <dd class="mark">{wording.size(F64(marks.size))}</dd>
           <dd>"The error that your bones share. It costs no points."</dd>
         </div>
         <div class="whole-row">

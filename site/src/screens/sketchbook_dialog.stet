@@ -1,0 +1,121 @@
+// The sketchbook, which shows what the player's memory does to animals in general.
+import icons { Icon }
+import widgets/dialog
+import ../art/bones { Puppet }
+import ../motion/dance { Posture }
+import ../motion/pose
+import ../motion/staging
+import ../records
+import ../rules/anatomy { Place, growth }
+import ../rules/animal { Looks }
+import ../rules/lean
+import ../rules/sketchbook { Habits, Sketch }
+import ../rules/wording
+import ./gauges { LeanGauge, SlipBar }
+
+pub view SketchbookDialog(on.close) {
+  <dialog.Dialog class="sketchbook" aria-label="Your sketchbook" on.close={on.close()}>
+    <header>
+      <h2>"Your sketchbook"</h2>
+      <button class="ghost icon" aria-label="Close" on.click={on.close()}>
+        <Icon name={icons.x}/>
+      </button>
+    </header>
+    if records.book.habits() is some(habits) {
+      <HabitsView habits={habits} count={records.book.sketches.size}/>
+      <ul class="sketches" aria-label="Your animals, newest first">
+        for sketch in records.book.sketches { <SketchCard sketch={sketch}/> }
+      </ul>
+      <footer>
+        <small>
+          "Your latest {sketchbook.capacity} first tries are kept, in this browser only."
+        </small>
+        <button class="ghost" on.click={ask_to_erase()}>"Tear out every page"</button>
+      </footer>
+    } else {
+      <p class="empty">
+        "It's blank so far. Restring a few animals, and your memory's habits will show here."
+      </p>
+    }
+  </dialog.Dialog>
+}
+
+action ask_to_erase() {
+  skip if running
+
+  if await dialog.confirm("Erase your sketchbook?", accept: "Erase it", is_destructive: true) {
+    records.erase()
+  }
+}
+
+view HabitsView(habits: Habits, count: Int) {
+  <dl class="marks">
+    <div>
+      <dt>"Proportion"</dt>
+      <dd class="mark">"{habits.points.to_fixed(0)} "<small>"out of 100"</small></dd>
+      <dd>"On average, over {count.with_noun("animal", "animals")}."</dd>
+    </div>
+    <div>
+      <dt>"Overall size"</dt>
+      <dd class="mark">{wording.size(habits.size)}</dd>
+      <dd>"On average."</dd>
+    </div>
+    <div>
+      <dt>"Character"</dt>
+      <dd class="mark">{wording.verdict(habits.leaning.verdict)}</dd>
+      <dd><LeanGauge percent={habits.leaning.percent}/></dd>
+    </div>
+  </dl>
+  <div class="habits">
+    <MindsEye habits={habits}/>
+    <dl class="slips">
+      for at, place in Place.all key place {
+        <dt>{place.label}</dt>
+        <dd><SlipBar half_steps={habits.slips[at]}/></dd>
+      }
+    </dl>
+  </div>
+}
+
+const plain_looks = Looks { head: :horned, ridge: :low, tail_tip: :pointed }
+
+// An ordinary animal, bent by the player's average slips.
+view MindsEye(habits: Habits) {
+  live ordinary = pose.lengths_of([0; 8])
+
+  <figure class="minds-eye paper">
+    <Portrait truth={@ordinary} memory={bent(@ordinary, habits)} looks={plain_looks}/>
+    <figcaption>"An ordinary animal, in gray, and how you'd remember it."</figcaption>
+  </figure>
+}
+
+fn bent(take lengths: pose.Lengths, habits: Habits) -> pose.Lengths {
+  for at, slip in habits.slips { lengths[at] *= growth(slip / 2.0) }
+  lengths
+}
+
+view SketchCard(sketch: Sketch) {
+  live beast = animal.invent(sketch.number)
+
+  <li class="paper">
+    <Portrait
+      truth={pose.lengths_of(sketch.original)}
+      memory={pose.lengths_of(sketch.rebuilt)}
+      looks={@beast.looks}
+    />
+    <strong>{@beast.name}</strong>
+    <span>
+      "{sketch.marks().points()} · {wording.verdict(lean.judge(sketch.features()).verdict)}"
+    </span>
+  </li>
+}
+
+// A remembered puppet, standing in front of the true one's shadow.
+view Portrait(truth: pose.Lengths, memory: pose.Lengths, looks: Looks) {
+  live poses = [pose.strike(truth, Posture {}), pose.strike(memory, Posture {})]
+
+  <svg class="portrait" viewBox={staging.box_around(@poses)} aria-hidden="true">
+    <g class="truth"><Puppet pose={@poses[0]} looks={looks}/></g>
+    <g class="memory"><Puppet pose={@poses[1]} looks={looks}/></g>
+  </svg>
+}

@@ -1,0 +1,76 @@
+import test_tabs { BrowserTab, css, open_tab }
+import ../helpers { caricature, drawn_length, pick_all, play, true_bones, watch_the_show }
+
+with test_tabs
+
+// Animal 2 has a neck that's two steps too long, and animal 1 is a step too large but for its tail.
+const two_sketches = """
+  \{"sketches": [
+    \{"number": 2, "original": [-3,4,0,1,3,0,0,-1], "rebuilt": [-3,6,0,1,3,0,0,-1]},
+    \{"number": 1, "original": [-3,4,0,1,3,0,0,-1], "rebuilt": [-2,5,1,1,4,1,1,0]}]}
+  """
+
+fn open_sketchbook(saved: Str) -> BrowserTab {
+  tab = open_tab("/")
+  tab.store(:local, "sketchbook", saved)
+  tab.reload()
+  tab.click("Sketchbook")
+  tab
+}
+
+test "the sketchbook shows the averages, and an animal that's bent by them" {
+  tab = open_sketchbook(two_sketches)
+  expect tab.texts(css(".sketchbook .mark")) == ["91 out of 100", "7% too large", "Caricature"]
+  expect tab.texts(css(".slips dd"))[..4]
+    == ["In proportion", "15% too long", "In proportion", "7% too short"]
+  expect drawn_length(tab, ".minds-eye .truth", "neck", "skull") == "74"
+  expect drawn_length(tab, ".minds-eye .memory", "neck", "skull") == "85"
+  expect tab.texts(css(".sketches strong")) == ["Attic Trumodon", "Moorland Clabadillo"]
+  expect tab.texts(css(".sketches span")) == ["88 · Caricature", "94 · Faithful"]
+  expect drawn_length(tab, ".sketches li:first-child .memory", "neck", "skull") == "171"
+}
+
+test "it's erased only if the player confirms" {
+  tab = open_sketchbook(two_sketches)
+  tab.click("Tear out every page")
+  tab.click("Cancel")
+  expect tab.count(css(".sketches li")) == 2
+  tab.click("Tear out every page")
+  tab.click("Erase it")
+  tab.reload()
+  tab.click("Sketchbook")
+  expect tab.has_text(css(".sketchbook"), "It's blank so far.")
+}
+
+test "a damaged sketchbook opens blank" {
+  tab = open_sketchbook(two_sketches.replace("6", "60"))
+  expect tab.has_text(css(".sketchbook"), "It's blank so far.")
+}
+
+test "a round is kept over a reload, and a second try at the same animal isn't" {
+  set_time_limit(120s)
+  tab = play(caricature)
+  expect not tab.has_text(css("main"), "restrung this animal before")
+  tab.reload()
+  watch_the_show(tab)
+  pick_all(tab, true_bones)
+  tab.click("Make them dance")
+  expect tab.has_text(css("main"), "restrung this animal before")
+  tab.click("Sketchbook")
+  expect tab.texts(css(".sketches span")) == ["82 · Caricature"]
+}
+
+test "two tabs that play at the same time both add to it" {
+  set_time_limit(120s)
+  (first, second) = (open_tab("/?animal=7"), open_tab("/?animal=1"))
+  for tab in [first, second] { watch_the_show(tab) }
+  pick_all(first, true_bones)
+  for _ in 0..8 {
+    second.press("tab")
+    second.press("enter")
+  }
+
+  for tab in [first, second] { tab.click("Make them dance") }
+  first.click("Sketchbook")
+  expect first.texts(css(".sketches strong")) == ["Moorland Clabadillo", "Moorland Plodinger"]
+}

@@ -1,0 +1,19 @@
+/* The sketchbook's dialog. */
+dialog.sketchbook { width: min(940px, 100vw - 16px); max-width: none; background: #221816; }
+.sketchbook > :is(header, footer) { display: flex; flex-wrap: wrap; align-items: center; justify-content: space-between; gap: 8px; }
+.sketchbook h2 { font-size: 1.7rem; color: var(--gold); }
+.sketchbook .marks { grid-template-columns: repeat(auto-fit, minmax(200px, 1fr)); margin-top: 12px; }
+.sketchbook .gauge { margin-top: 8px; }
+
+.habits { display: grid; grid-template-columns: repeat(auto-fit, minmax(280px, 1fr)); gap: 20px; margin-block: 16px; }
+.slips { display: grid; grid-template-columns: auto 1fr; align-items: center; gap: 6px 14px; margin: 0; }
+.slips :is(dt, dd) { margin: 0; }
+.sketchbook .paper { margin: 0; padding: 12px; text-align: center; box-shadow: none; }
+.minds-eye figcaption { color: inherit; font: italic 1rem var(--font-heading); }
+
+.portrait { --bone: #fffaf0; --bone-shade: #cdbb98; display: block; width: 100%; height: 220px; }
+.portrait .truth { --bone: #555; --bone-shade: #555; --bone-edge: #555; opacity: 0.35; filter: grayscale(1); }
+
+.sketches { display: grid; grid-template-columns: repeat(auto-fill, minmax(140px, 1fr)); gap: 10px; margin: 0 0 12px; padding: 0; list-style: none; }
+.sketches li { display: grid; align-content: start; font: 0.9rem/1.3 var(--font-heading); }
+.sketches .portrait { height: 92px; margin-bottom: 4px; }
