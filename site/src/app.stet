@@ -1,6 +1,8 @@
 // Put the Bones Back, a game of remembering a skeleton's proportions.
 import icons { Icon }
+import site
 import widgets/dialog
+import widgets/toasts
 import ./art/theater { Paints }
 import ./game
 import ./records
@@ -9,6 +11,9 @@ import ./screens/playbill { Playbill }
 import ./screens/show { Show }
 import ./screens/sketchbook_dialog { SketchbookDialog }
 import ./screens/workshop { Workshop }
+
+// The page works from any folder of a site.
+const config = site.Config { base: "./" }
 
 claim before records.erase() { dialog.confirm returned true }
 
@@ -38,5 +43,6 @@ view Page() {
     </main>
     if @shows_sketchbook { <SketchbookDialog on.close={@shows_sketchbook = false}/> }
     <dialog.ConfirmDialog/>
+    <toasts.ToastList/>
   </div>
 }

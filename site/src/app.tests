@@ -46,3 +46,10 @@ test "a link names the animal, whose own bones are among the forty in the heap" 
   expect tab.count(css("[aria-label='Neck, 42 mm']")) == 1
   expect tab.count(css("[aria-label='Lower leg bone, 112 mm']")) == 1
 }
+
+test "a link with a bad number says so, and still gives a game" {
+  tab = open_tab("/?animal={each("0", "1000000", "yak")}")
+  expect tab.is_visible("There's no animal with your link's number, so you'll get another.")
+  tab.click("Raise the curtain")
+  expect tab.is_visible(role(:timer)) and tab.is_disabled("Sketchbook")
+}

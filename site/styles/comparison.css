@@ -32,6 +32,7 @@ g.long, g.short { --bone: var(--tint); --bone-shade: color-mix(in srgb, var(--ti
   border-radius: 50%;
   background: var(--tint);
 }
+.encore { --gap: 10px; margin-top: 20px; }
 
 @media (max-width: 760px) {
   .duet figcaption { position: static; translate: none; padding: 4px 0 0; background: none; color: inherit; font-size: 0.85rem; text-align: center; }

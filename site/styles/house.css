@@ -53,6 +53,7 @@ button.big { min-height: 46px; padding-inline: 26px; font-size: 1.05rem; font-we
 .playbill h2 { font-size: clamp(1.6rem, 2.7vw, 2.4rem); line-height: 1.1; text-align: center; }
 .playbill ol { display: grid; gap: 10px; margin: 0; padding-left: 1.4em; font: 1.15rem/1.35 var(--font-heading); }
 .playbill strong, .playbill ::marker { color: #962429; font-weight: 700; }
+.playbill p { margin: 0; font: italic 1rem var(--font-heading); text-align: center; }
 .playbill .segmented { background: #38261a1a; }
 .playbill button.primary { background: #962429; color: #fff6e0; }
 

@@ -6,9 +6,9 @@ import ../bench
 import ../game
 import ../motion/pose { Lengths }
 import ../motion/staging
-import ../records
 import ../rules/anatomy { Figure, growth }
 import ../rules/score { Score }
+import ./encore { Encore }
 import ./report { Report }
 import ./show { describe }
 
@@ -19,11 +19,7 @@ pub view Comparison(rebuilt: Figure) {
   <div class="comparison" tabindex="-1" autofocus>
     <Duet original={@original} rebuilt={rebuilt} marks={@marks}/>
     <Report original={@original} rebuilt={rebuilt} marks={@marks}/>
-    if records.was_repeat {
-      <p class="muted">
-        "You've restrung this animal before, so your sketchbook keeps your first try."
-      </p>
-    }
+    <Encore/>
   </div>
 }
 

@@ -1,4 +1,4 @@
-import test_tabs { BrowserTab, css, open_blank_tab, role, wait }
+import test_tabs { BrowserTab, css, open_blank_tab, open_tab, role, wait }
 import ../helpers {
   caricature, drawn_length, large_copy, open_workshop, pick_all, play, transform_of, true_bones,
   watch_the_show,
@@ -86,4 +86,20 @@ test "with reduced motion, the comparison waits to be played" {
   tab.click("Play")
   wait(1250ms)
   expect transform_of(tab, "#yours", "shin") != held
+}
+
+test "the copied link brings a friend the same animal" {
+  tab = play(true_bones)
+  tab.click("Copy a link to this animal")
+  link = tab.copied() else panic("nothing was copied")
+  expect link.starts_with("http") and link.ends_with("/?animal=7")
+  expect open_tab("/?animal=7", browser: "friend")
+    .is_visible("Your link has brought you animal no. 7.")
+}
+
+test "the next animal dances for the time that's chosen after a round" {
+  tab = play(true_bones)
+  tab.click("Study · 16 s")
+  tab.click("Next animal")
+  expect tab.is_visible(role(:timer, "16 s left"))
 }

@@ -1,4 +1,5 @@
 // The first screen, which explains the game while another animal dances.
+import router
 import ../art/theater { Marionette, Theater }
 import ../game { Look }
 import ../motion/dance { Routine }
@@ -35,6 +36,11 @@ pub view Playbill() {
       </ol>
       <LookChooser/>
       <button class="primary big" on.click={game.raise_curtain()}>"Raise the curtain"</button>
+      if game.linked_number() is some(number) {
+        <p>"Your link has brought you animal no. {number}."</p>
+      } else if router.query("animal") is not none {
+        <p>"There's no animal with your link's number, so you'll get another."</p>
+      }
     </section>
   </div>
 }
