@@ -11,6 +11,7 @@ import ./screens/playbill { Playbill }
 import ./screens/show { Show }
 import ./screens/sketchbook_dialog { SketchbookDialog }
 import ./screens/workshop { Workshop }
+import ./sound
 
 // The page works from any folder of a site.
 const config = site.Config { base: "./" }
@@ -24,6 +25,10 @@ view Page() {
     <Paints/>
     <header>
       <h1>"Put the Bones Back"</h1>
+      <button class="ghost" aria-label="Music" aria-pressed={sound.is_on} on.click={sound.toggle()}>
+        <Icon name={if sound.is_on { icons.volume_2 } else { icons.volume_x }}/>
+        <span class="wide-only">"Music"</span>
+      </button>
       // The dance doesn't wait, so nothing may cover it.
       <button
         class="ghost"

@@ -1,4 +1,5 @@
 import test_tabs { css, open_tab, role, wait }
+import ./helpers
 
 with test_tabs
 
@@ -52,4 +53,12 @@ test "a link with a bad number says so, and still gives a game" {
   expect tab.is_visible("There's no animal with your link's number, so you'll get another.")
   tab.click("Raise the curtain")
   expect tab.is_visible(role(:timer)) and tab.is_disabled("Sketchbook")
+}
+
+test "the music is off until it's asked for, and plays through a show without a fault" {
+  tab = open_tab("/")
+  expect tab.attribute("Music", "aria-pressed") == "false"
+  tab.click("Music")
+  helpers.watch_the_show(tab)
+  expect tab.attribute("Music", "aria-pressed") == "true" and tab.is_visible("8 bones to go")
 }
