@@ -18,12 +18,20 @@ const config = site.Config { base: "./" }
 
 claim before records.erase() { dialog.confirm returned true }
 
+// Each screen begins with a picture, which the player may have scrolled away from.
+task return_to_top {
+  restart on game.phase
+
+  await next_draw()
+  Window.scroll_to("masthead")
+}
+
 view Page() {
   var shows_sketchbook = false
 
   <div class="house dark">
     <Paints/>
-    <header>
+    <header id="masthead">
       <h1>"Put the Bones Back"</h1>
       <button class="ghost" aria-label="Music" aria-pressed={sound.is_on} on.click={sound.toggle()}>
         <Icon name={if sound.is_on { icons.volume_2 } else { icons.volume_x }}/>

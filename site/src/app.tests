@@ -1,4 +1,4 @@
-import test_tabs { css, open_tab, role, wait }
+import test_tabs { BrowserTab, css, open_tab, role, wait }
 import ./helpers
 
 with test_tabs
@@ -61,4 +61,34 @@ test "the music is off until it's asked for, and plays through a show without a 
   tab.click("Music")
   helpers.watch_the_show(tab)
   expect tab.attribute("Music", "aria-pressed") == "true" and tab.is_visible("8 bones to go")
+}
+
+fn is_in_window(tab: BrowserTab, target: Str) -> Bool {
+  box = tab.bounding_box(target)
+  box.y >= 0.0 and box.y + box.height <= 700.0
+}
+
+test "every screen fits a phone, and each dance is brought into view" {
+  set_time_limit(120s)
+  tab = open_tab("/?animal=7")
+  tab.resize(360, 700)
+  expect not tab.overflows_horizontally(css("html"))
+  helpers.watch_the_show(tab)
+  expect not tab.overflows_horizontally(css("html"))
+  helpers.pick_all(tab, helpers.caricature)
+  tab.click("Make them dance")
+  expect not tab.overflows_horizontally(css("html")) and is_in_window(tab, css("h1"))
+  expect tab.bounding_box(css("#yours")).y == tab.bounding_box(css("#original")).y
+  tab.click("Sketchbook")
+  expect not tab.overflows_horizontally(css(".sketchbook"))
+  tab.click("Close")
+  tab.click("Glance · 4 s")
+  tab.click("Next animal")
+  expect is_in_window(tab, css(".theater"))
+}
+
+test "random clicks and keys break nothing, at the bench or after it" {
+  set_time_limit(120s)
+  tab = if each(true, false) { helpers.open_workshop() } else { helpers.play(helpers.caricature) }
+  tab.run_random_steps(40)
 }

@@ -9,7 +9,9 @@ const tune: List<Int> = [
   7, 3, 5, 7, 8, 7, 5, 3, 2, -1, 2, 5, 3, 0, -5, 0,
 ]
 
-const bass: List<Int> = [-12, -17, -12, -17, -10, -17, -10, -17, -12, -17, -19, -16, -17, -17, -12, -17]
+const bass: List<Int> = [
+  -12, -17, -12, -17, -10, -17, -10, -17, -12, -17, -19, -16, -17, -17, -12, -17,
+]
 
 pub var is_on = false
 
@@ -28,7 +30,9 @@ task accompany {
   restart on @half_beat
 
   if game.phase == :collapsing {
-    for _ in 0..5 { strike(Random.below(30), delay: F64(Random.below(250)) / 1000.0) }
+    for _ in 0..5 {
+      strike(Random.below(30), delay: F64(Random.below(250)) / 1000.0)
+    }
   } else {
     strike(tune[@half_beat % tune.size], delay: 0.0)
     if @half_beat % 2 == 0 { strike(bass[@half_beat / 2 % bass.size], delay: 0.0) }

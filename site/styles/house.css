@@ -28,6 +28,8 @@ h1 { margin-inline-end: auto; font-size: 1.75rem; color: var(--gold); }
 .panels { display: grid; grid-template-columns: 1fr 1fr; gap: var(--panel-gap); }
 .panels > * { min-width: 0; }
 main [tabindex="-1"]:is(div, svg) { outline: none; }
+.panels.foyer { margin-top: max(0px, 50dvh - 350px); }
+.foyer .theater { align-self: center; }
 .panels.solo { grid-template-columns: calc(50% - var(--panel-gap) / 2); justify-content: center; }
 
 .paper {
@@ -55,6 +57,7 @@ button.big { min-height: 46px; padding-inline: 26px; font-size: 1.05rem; font-we
 .playbill strong, .playbill ::marker { color: #962429; font-weight: 700; }
 .playbill p { margin: 0; font: italic 1rem var(--font-heading); text-align: center; }
 .playbill .segmented { background: #38261a1a; }
+.playbill .segmented button { color: var(--ink); }
 .playbill button.primary { background: #962429; color: #fff6e0; }
 
 .fuse { height: 5px; border-radius: 3px; background: #fff2; }
@@ -67,8 +70,10 @@ button.big { min-height: 46px; padding-inline: 26px; font-size: 1.05rem; font-we
   :root { --panel-gap: 10px; }
   .house { padding-inline: 10px; }
   .house > header { min-height: 52px; }
-  h1 { font-size: 1.3rem; }
+  h1 { font-size: 1.2rem; }
+  .house > header button { padding-inline: 8px; }
   .panels, .panels.solo { grid-template-columns: 1fr; }
+  .panels.foyer { margin-top: 0; }
   .playbill { gap: 16px; padding: 28px 24px; }
   .playbill ol { font-size: 1.05rem; }
 }

@@ -1,5 +1,7 @@
 import random
-import ../rules/animal { Number }
+import ../rules/animal
+import ../rules/chart { Chart }
+import ./layout
 
 fn is_in_picture(camera: Camera, point: Point) -> Bool {
   seen = camera.project(point)
@@ -48,5 +50,17 @@ test "whatever the player builds stays in the picture, on the chart and as it da
       .all(point => is_in_picture(staged.camera, point))
     camera = camera_for([lengths], staged.routine)
     expect reach(lengths, staged.routine).all(point => is_in_picture(camera, point))
+  }
+}
+
+test "a chart stays in the picture while it's only partly filled" {
+  number = each(1..=25)
+  heap = animal.invent(number).deal.heap()
+  camera = stage(heap, number).camera
+  var strung = Chart(heap), rng = random.new(number)
+  for _ in 0..30 {
+    expect corners(layout.lay_out(strung)).all(point => is_in_picture(camera, point))
+    id = rng.below(40)
+    expect strung.hang(id, strung.place_for(id, Place.all[rng.below(8)]))
   }
 }

@@ -1,4 +1,5 @@
-// The stringing chart, which shows the player's puppet at the same scale as the stage.
+// The stringing chart, which shows the player's puppet at the same scale as the stage. Clicking
+// a place on it is a shortcut for the tabs below, which the keyboard uses.
 import ../art/bones { Hoof, PartArt, Pins, placement }
 import ../art/loose { Grip }
 import ../bench
@@ -37,6 +38,7 @@ view ChartPart(part: Part, laid: Pose) {
 
   <g
     class="slot"
+    role="presentation"
     class.current={part.place == bench.current}
     class.trial={@is_trial}
     on.pointerdown={if bench.strung.id_at(part.place) is some(id) { bench.press(id, event) }}
@@ -74,7 +76,12 @@ table tag_position(place: Place) -> Point {
 view Tag(place: Place, rod: Rod) {
   live position = tag_position(place)
 
-  <g class="tag" class.current={place == bench.current} on.click={bench.select(place)}>
+  <g
+    class="tag"
+    role="presentation"
+    class.current={place == bench.current}
+    on.click={bench.select(place)}
+  >
     <path d="M {@position.svg()} L {game.staged.camera.project(rod.middle()).svg()}"/>
     <g transform="translate({@position.svg()})">
       <rect x="-50" y="-13" width="100" height="26" rx="13"/>

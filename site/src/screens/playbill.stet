@@ -12,7 +12,7 @@ const mascot_looks = Looks { head: :horned, ridge: :humped, tail_tip: :spiked }
 const mascot_routine: Routine = [:trot, :cancan, :shuffle, :pronk, :buck, :howl]
 
 pub view Playbill() {
-  <div class="panels">
+  <div class="panels foyer">
     <Theater role="img" aria-label="A long-necked skeleton puppet, dancing in a toy theater">
       <Marionette
         pose={pose.strike(mascot, dance.posture_at(mascot_routine, game.seconds))}

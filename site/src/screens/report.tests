@@ -68,6 +68,7 @@ test "right bones among small ones are out of proportion" {
 
 // The heap has two upper leg bones of 85 mm. That's a step short for the thigh, as is the shin.
 test "it makes no difference which of two equal bones is used" {
+  set_time_limit(120s)
   which = each(0, 1)
   tab = open_workshop()
   pick_all(tab, true_bones[..6])
