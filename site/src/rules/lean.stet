@@ -60,6 +60,16 @@ pub fn judge(all: [Feature]) -> Lean {
   claim if result.verdict == :caricature { all.any(feature => feature.push() > 0) }
   claim if result.verdict == :ordinary { all.any(feature => feature.push() < 0) }
 
+  // And someone who moved features only one way is told so.
+  claim if result.verdict != :faithful and all.all(feature => feature.push() >= 0) {
+    result.verdict == :caricature
+  }
+
+  claim if result.verdict != :faithful
+      and all.all(feature => feature.push() <= 0 and is_unusual(feature.step)) {
+    result.verdict == :ordinary
+  }
+
   // A feature can't become more ordinary than ordinary, so a pull counts only that far.
   push = all.sum(feature => max(feature.push(), -feature.oddness()))
   oddness = all.sum(feature => feature.oddness())
