@@ -43,11 +43,11 @@
 
 .bench { margin-top: 14px; }
 .bench [role=tablist] { display: grid; grid-template-columns: repeat(8, 1fr); gap: 0; }
-.bench [role=tab] { justify-content: center; min-height: 42px; font-size: 1rem; }
+.bench [role=tab] { justify-content: center; min-height: 42px; font-size: clamp(0.85rem, 1.6vw, 1rem); }
 .bench [role=tabpanel] { display: flex; flex-wrap: wrap; align-items: center; gap: 10px 20px; padding-top: 14px; }
 .knot { flex: none; width: 10px; height: 10px; border: 1.5px dashed currentColor; border-radius: 50%; }
 .knot.tied { border: none; background: var(--gold); }
-.advice { flex: 1 1 240px; margin: 0; font: 1.2rem/1.25 var(--font-heading); }
+.advice { flex: 1 1 120px; margin: 0; font: 1.2rem/1.25 var(--font-heading); }
 .tools button { min-height: 46px; padding-inline: 16px; font-size: 1rem; }
 .bench .primary { min-width: 200px; }
 
@@ -66,6 +66,6 @@
   .bench [role=tabpanel] { gap: 8px; padding-top: 8px; }
   .advice { flex-basis: 0; font-size: 1rem; }
   .bench .primary { min-width: 0; min-height: 42px; padding-inline: 14px; font-size: 0.95rem; }
-  .tools { flex: 1 1 100%; order: -1; }
+  .tools { flex: 1 1 100%; order: 1; }
   .tools button { flex: 1; min-height: 42px; padding-inline: 8px; font-size: 0.9rem; }
 }

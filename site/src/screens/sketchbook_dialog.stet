@@ -85,7 +85,7 @@ view MindsEye(habits: Habits) {
 
   <figure class="minds-eye paper">
     <Portrait truth={@ordinary} memory={bent(@ordinary, habits)} looks={plain_looks}/>
-    <figcaption>"An ordinary animal, in gray, and how you'd remember it."</figcaption>
+    <figcaption>"An ordinary animal, in gray, and the shape that you'd give it."</figcaption>
   </figure>
 }
 
