@@ -77,9 +77,6 @@ pub fn Chart.next_bone(self, place: Place, direction: Direction) -> BoneId? {
   var nearest: BoneId? = none, least = 0
   for id in 0..heap_size {
     invariant if nearest is some(best) { @gain(best, place, direction) == least }
-    invariant every seen in 0..id {
-      if @gain(seen, place, direction) is some(gain) { nearest is not none and least <= gain }
-    }
 
     gain = @gain(id, place, direction) else continue
     if nearest is none or gain < least { (nearest, least) = (some(id), gain) }

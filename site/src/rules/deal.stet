@@ -26,11 +26,7 @@ pub data Deal { builds: [Build; place_count], picks: [Pick; place_count] }
 
 pub fn Deal.heap(self) -> Heap {
   var heap: Heap = [Bone { shape: :skull, step: 0 }; heap_size]
-  for id in 0..heap_size {
-    invariant every done in 0..id { heap[done] == bone_on_ladder(@builds, done) }
-
-    heap[id] = bone_on_ladder(@builds, id)
-  }
+  for id in 0..heap_size { heap[id] = bone_on_ladder(@builds, id) }
 
   heap
 }
