@@ -51,9 +51,11 @@ These are proved, in site/src/rules/.
   proportion. Full marks go to the original at any size, and to nothing else. If five or more bones
   are right, so is the size, and none of those bones is blamed.
 - You're told that you lean toward caricature, or toward the ordinary, only if you moved an unusual
-  bone that way. If you moved them only one way, that's what you're told.
-- A second try at an animal leaves the sketchbook as it was. The page calls the function that erases
-  the sketchbook only after you confirm, a proof that rests on Stet's experimental model of pages.
+  bone that way, with the size taken out. If you moved them only one way, that's what you're told.
+- A second try at an animal that's in the sketchbook leaves it as it was.
+
+It's also proved, in site/src/app.stet, that the function that erases the sketchbook is called only
+after you confirm. That proof rests on Stet's experimental model of pages.
 
 The rest is only tested: inventing the animals, the number of points, the percentages, the averages
 and the wording; that both puppets do the same dance at their true lengths; that everything stays in

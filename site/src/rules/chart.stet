@@ -38,7 +38,7 @@ pub fn Chart.empty_count(self) -> Int { @hung.count(id => id is none) }
 // Hangs a bone, or returns false if it's the wrong shape. Whatever hung there goes to where this
 // bone came from, which is either the heap or another place.
 pub fn Chart.hang(edit self, id: BoneId, place: Place) -> Bool {
-  claim result == @fits(id, place) and @bones == old @bones
+  claim result == (@bones[id].shape == place.shape) and @bones == old @bones
   claim if result { @id_at(place) == id } else { identical(self, old self) }
   claim every other: Place {
     if result and other != place {
