@@ -79,10 +79,7 @@ view Duet(original: Figure, rebuilt: Figure, marks: Score) {
       </label>
     }
     <p class="legend"><span class="long">"Too long"</span><span class="short">"Too short"</span></p>
-    // The second half of a double click on "Make them dance" may land here.
-    <button class="primary big" on.click={if event.click_count < 2 { play_again() }}>
-      "Next animal"
-    </button>
+    <button class="primary big" on.click={play_again()}>"Next animal"</button>
   </div>
 }
 

@@ -103,3 +103,10 @@ test "the next animal dances for the time that's chosen after a round" {
   tab.click("Next animal")
   expect tab.is_visible(role(:timer, "16 s left"))
 }
+
+test "a double click on Make them dance doesn't skip the comparison" {
+  tab = open_workshop()
+  pick_all(tab, true_bones)
+  tab.double_click("Make them dance")
+  expect tab.is_visible("Bone for bone, that's the animal.")
+}
