@@ -12,7 +12,28 @@ pub fn is_unusual(step: Step) -> Bool { step.abs() >= unusual_steps }
 pub type Treatment = kept | exaggerated | toned_down | reversed
 
 // An unusual bone's step in the original, and the player's slip there, in half steps.
-pub data Feature { place: Place, step: Step, slip: Int }
+pub data Feature { place: Place, step: Step, slip: Int } where is_unusual(step)
+
+// The claims go by where a bone was and where it ended up, in half steps from ordinary and with the
+// size taken out. The code goes by pushes, and shares nothing with these, so that one mistake can't
+// be in both.
+spec fn began_at(feature: Feature) -> Int { 2 * feature.step }
+spec fn ended_at(feature: Feature) -> Int { 2 * feature.step + feature.slip }
+
+// Whether a long bone is still longer than ordinary, or a short one still shorter.
+spec fn is_on_same_side(feature: Feature) -> Bool {
+  began_at(feature) > 0 and ended_at(feature) > 0 or began_at(feature) < 0 and ended_at(feature) < 0
+}
+
+spec fn oddness_before(feature: Feature) -> Int { began_at(feature).abs() }
+
+// A bone that was pulled to ordinary or past it has none of its oddness left.
+spec fn oddness_after(feature: Feature) -> Int {
+  if is_on_same_side(feature) { ended_at(feature).abs() } else { 0 }
+}
+
+spec fn is_odder(feature: Feature) -> Bool { oddness_after(feature) > oddness_before(feature) }
+spec fn is_plainer(feature: Feature) -> Bool { oddness_after(feature) < oddness_before(feature) }
 
 pub fn features(original: Figure, marks: Score) -> List<Feature> {
   claim result.map(feature => feature.place)
@@ -35,9 +56,12 @@ fn Feature.push(self) -> Int {
 }
 
 pub fn Feature.treatment(self) -> Treatment {
-  require is_unusual(@step)
   claim (result == :kept) == (@slip == 0)
   claim (result == :exaggerated) == (@step > 0 and @slip > 0 or @step < 0 and @slip < 0)
+  claim (result is :toned_down | :reversed) == is_plainer(self)
+
+  // It's reversed if it has ended up unusual the other way, which is three steps past ordinary.
+  claim (result == :reversed) == (not is_on_same_side(self) and ended_at(self).abs() >= 6)
 
   // Whatever is called toned down has really ended up nearer to ordinary.
   claim if result == :toned_down { (2 * @step + @slip).abs() < (2 * @step).abs() }
@@ -57,18 +81,14 @@ pub fn judge(all: [Feature]) -> Lean {
   claim (result.verdict == :faithful) == all.all(feature => feature.slip == 0)
 
   // Nobody is told that they lean a way in which they moved nothing.
-  claim if result.verdict == :caricature { all.any(feature => feature.push() > 0) }
-  claim if result.verdict == :ordinary { all.any(feature => feature.push() < 0) }
+  claim if result.verdict == :caricature { all.any(is_odder) }
+  claim if result.verdict == :ordinary { all.any(is_plainer) }
+  claim if result.verdict == :mixed { all.any(is_odder) and all.any(is_plainer) }
 
   // And someone who moved features only one way is told so.
-  claim if result.verdict != :faithful and all.all(feature => feature.push() >= 0) {
-    result.verdict == :caricature
-  }
+  claim if result.verdict != :faithful and not all.any(is_plainer) { result.verdict == :caricature }
 
-  claim if result.verdict != :faithful
-      and all.all(feature => feature.push() <= 0 and is_unusual(feature.step)) {
-    result.verdict == :ordinary
-  }
+  claim if result.verdict != :faithful and not all.any(is_odder) { result.verdict == :ordinary }
 
   // A feature can't become more ordinary than ordinary, so a pull counts only that far.
   push = all.sum(feature => max(feature.push(), -feature.oddness()))
