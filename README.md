@@ -32,7 +32,10 @@ the same heap. A reload abandons the round that you're in.
 - **Proportion** starts at 100, and loses 6 for each step of error that's left once the size is
   taken out. So even a true bone is out of proportion if most of the others have grown or shrunk.
 - **Character** adds up those errors for the three unusual bones. Away from ordinary is caricature,
-  and toward it is toning down.
+  and toward it is toning down. A pull counts only as far as ordinary, since by then the bone has no
+  oddness left to lose. So if you push two bones out by 3 steps and 1, and pull back by 5 a bone that
+  was 3 from ordinary, that's 4 against 3, and a caricature. If the two sides are equal, it's "Both
+  ways". The percentage sets the steps of oddness in your puppet against those in the original.
 
 ## The rules that it keeps
 

@@ -78,7 +78,18 @@ pub type Verdict = faithful | caricature | ordinary | mixed
 pub data Lean { verdict: Verdict, percent: Int }
 
 pub fn judge(all: [Feature]) -> Lean {
+  spec had = all.sum(oddness_before)
+  spec left = all.sum(oddness_after)
   claim (result.verdict == :faithful) == all.all(feature => feature.slip == 0)
+  claim (result.verdict == :caricature) == (left > had)
+  claim (result.verdict == :ordinary) == (left < had)
+
+  // The percentage is the nearest whole one, and a half goes up.
+  claim if all.is_empty() {
+    result.percent == 100
+  } else {
+    (2 * result.percent - 1) * had <= 200 * left < (2 * result.percent + 1) * had
+  }
 
   // Nobody is told that they lean a way in which they moved nothing.
   claim if result.verdict == :caricature { all.any(is_odder) }
@@ -91,11 +102,11 @@ pub fn judge(all: [Feature]) -> Lean {
   claim if result.verdict != :faithful and not all.any(is_odder) { result.verdict == :ordinary }
 
   // A feature can't become more ordinary than ordinary, so a pull counts only that far.
-  push = all.sum(feature => max(feature.push(), -feature.oddness()))
+  remaining = all.sum(feature => max(0, feature.oddness() + feature.push()))
   oddness = all.sum(feature => feature.oddness())
   if all.all(feature => feature.slip == 0) { return Lean { verdict: :faithful, percent: 100 } }
-  if push == 0 { return Lean { verdict: :mixed, percent: 100 } }
+  if remaining == oddness { return Lean { verdict: :mixed, percent: 100 } }
 
-  percent = (100.0 * F64(oddness + push) / F64(oddness)).round().to_int_clamped()
-  Lean { verdict: if push > 0 { :caricature } else { :ordinary }, percent }
+  percent = (200 * remaining + oddness) / (2 * oddness)
+  Lean { verdict: if remaining > oddness { :caricature } else { :ordinary }, percent }
 }

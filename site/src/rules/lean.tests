@@ -37,4 +37,24 @@ test "a long bone that's made unusually short is reversed, and counts as wholly 
   expect judge(features_of(rebuilt)) == Lean { verdict: :ordinary, percent: 70 }
 }
 
+// This is animal 300. Its tail gains 3 steps and its forearm 1. Its thigh is pulled back by 5, but
+// had only 3 to lose, so 10 steps of oddness become 11.
+test "a pull counts only as far as ordinary, so smaller pushes can outweigh it" {
+  original: Figure = [1, 0, 1, 3, -1, 4, -3, -1]
+  moved = features(original, score.compare(original, [1, 0, 1, 6, -3, 5, 2, -1]))
+  expect moved.map(feature => feature.slip) == [6, 2, 10]
+  expect judge(moved) == Lean { verdict: :caricature, percent: 110 }
+}
+
+test "one large move outweighs two small ones the other way" {
+  expect judge(features_of([-2, 3, 0, 1, 6, 0, 0, -1]))
+    == Lean { verdict: :caricature, percent: 110 }
+  expect judge(features_of([-4, 1, 0, 1, 4, 0, 0, -1])) == Lean { verdict: :ordinary, percent: 90 }
+}
+
+test "a percentage that falls halfway goes up" {
+  expect judge([Feature { place: :neck, step: 4, slip: 1 }]).percent == 113
+  expect judge([Feature { place: :neck, step: 4, slip: -1 }]).percent == 88
+}
+
 expect judge([]) == Lean { verdict: :faithful, percent: 100 }

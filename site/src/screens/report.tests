@@ -1,6 +1,7 @@
-import test_tabs { BrowserTab, css }
+import test_tabs { BrowserTab, css, open_tab }
 import ../helpers {
   caricature, large_copy, open_workshop, pick_all, play, point_at_middle, true_bones,
+  watch_the_show,
 }
 
 with test_tabs
@@ -64,6 +65,26 @@ test "right bones among small ones are out of proportion" {
 
   expect marks(tab) == ["88 out of 100", "13% too small", "Both ways"]
   expect tab.texts(css(".slip.long")) == ["15% too long", "15% too long"]
+}
+
+// The tail is 3 steps further from ordinary and the forearm 1. The thigh has come back by 5, of
+// which only the 3 as far as ordinary count. With the upper arm's 2, that's 11 steps of error.
+test "a pull past ordinary costs all of its points, but counts for character only as far as that" {
+  tab = open_tab("/?animal=300")
+  watch_the_show(tab)
+  pick_all(tab, [
+    "Skull, 76 mm", "Neck, 74 mm", "Spine, 155 mm", "Tail, 208 mm", "Upper leg bone, 42 mm",
+    "Lower leg bone, 129 mm", "Upper leg bone, 85 mm", "Lower leg bone, 56 mm",
+  ])
+
+  tab.click("Make them dance")
+  expect marks(tab) == ["34 out of 100", "Just right", "Caricature"]
+  expect tab.has_text(css(".marks"), "Its odd features came out 10% odder.")
+  expect tab.texts(css(".remarks li")) == [
+    "Its tail was long, and you made it longer still.",
+    "Its forearm was long, and you made it longer still.",
+    "Its thigh was short, and you made it more ordinary.",
+  ]
 }
 
 // The heap has two upper leg bones of 85 mm. That's a step short for the thigh, as is the shin.
