@@ -1,13 +1,21 @@
 // Judges what the player did with the animal's unusual features: whether they made a caricature of
 // them, or made them ordinary. It goes by the slips, so a puppet that's merely large isn't taken
 // for a caricature.
-import ./anatomy { Figure, Place, Step }
+import ./anatomy { Figure, Place, Step, place_count }
+import ./deal { Deal }
 import ./score { Score }
 
 // A bone is unusual if it's at least this many steps from the ordinary length.
 const unusual_steps = 3
 
 pub fn is_unusual(step: Step) -> Bool { step.abs() >= unusual_steps }
+
+// The bones that count are just those that the animal was given as long or short.
+pub proof fn unusual_bones_are_the_dealt_ones(dealt: Deal, place: Place) {
+  claim is_unusual(dealt.original()[Int(place)]) == (dealt.builds[Int(place)] != :ordinary)
+  claim if dealt.builds[Int(place)] == :long { 3 <= dealt.original()[Int(place)] <= 5 }
+  claim if dealt.builds[Int(place)] == :short { -5 <= dealt.original()[Int(place)] <= -3 }
+}
 
 pub type Treatment = kept | exaggerated | toned_down | reversed
 
@@ -109,4 +117,34 @@ pub fn judge(all: [Feature]) -> Lean {
 
   percent = (200 * remaining + oddness) / (2 * oddness)
   Lean { verdict: if remaining > oddness { :caricature } else { :ordinary }, percent }
+}
+
+// These two follow a round from its lengths to its verdict, so they also cover how the score and
+// the features feed the judge.
+spec fn verdict_on(original: Figure, rebuilt: Figure) -> Verdict {
+  judge(features(original, score.compare(original, rebuilt))).verdict
+}
+
+// Nobody is told that they lean either way for a copy that's merely larger or smaller.
+pub proof fn a_copy_is_faithful(original: Figure, rebuilt: Figure, steps: Int) {
+  require every at in 0..place_count { rebuilt[at] == original[at] + steps }
+  claim verdict_on(original, rebuilt) == :faithful
+}
+
+// Someone who got the size right is called a caricaturist only if they made a long bone longer or a
+// short one shorter, and is said to have toned it down only if they did the opposite.
+pub proof fn a_lean_shows_in_the_lengths(original: Figure, rebuilt: Figure) {
+  require score.compare(original, rebuilt).size == 0
+  claim if verdict_on(original, rebuilt) == :caricature {
+    any at in 0..place_count {
+      rebuilt[at] > original[at] >= 3 or rebuilt[at] < original[at] <= -3
+    }
+  }
+
+  claim if verdict_on(original, rebuilt) == :ordinary {
+    any at in 0..place_count {
+      original[at] >= 3 and rebuilt[at] < original[at]
+        or original[at] <= -3 and rebuilt[at] > original[at]
+    }
+  }
 }

@@ -12,6 +12,9 @@ pub data Score { size: Int, slips: [Int; place_count] }
 pub fn compare(original: Figure, rebuilt: Figure) -> Score {
   claim result.size == twice_median(errors_between(original, rebuilt))
 
+  // It's a median, so no more than half of the bones are called too long, or too short.
+  claim result.slips.count(slip => slip > 0) <= 4 and result.slips.count(slip => slip < 0) <= 4
+
   // Size and slip together account for each bone's error exactly.
   claim every at in 0..place_count {
     result.size + result.slips[at] == 2 * (rebuilt[at] - original[at])
@@ -46,6 +49,9 @@ fn ranked(errors: [Int; place_count], rank: Int) -> Int {
 pub fn Score.points(self) -> Int {
   claim 0 <= result <= 100
   claim (result == 100) == @slips.all(slip => slip == 0)
+
+  // A whole step costs 6 points, and a slip is in half steps.
+  claim 2 * (100 - result) == min(200, 6 * @slips.sum(slip => slip.abs()))
 
   max(0, 100 - points_per_half_step * @slips.sum(slip => slip.abs()))
 }

@@ -41,6 +41,13 @@ pub fn Sketchbook.add(edit self, sketch: Sketch) -> Bool {
 pub data Habits { points: F64, size: F64, slips: [F64; place_count], leaning: Lean }
 
 pub fn Sketchbook.habits(self) -> Habits? {
+  claim (result is none) == @sketches.is_empty()
+  claim if result is some(found) {
+    found.leaning == lean.judge(@sketches.flat_map(sketch => {
+      lean.features(sketch.original, score.compare(sketch.original, sketch.rebuilt))
+    }))
+  }
+
   if @sketches.is_empty() { return none }
   scores = @sketches.map(sketch => sketch.marks())
   var slips = [0.0; place_count]

@@ -25,3 +25,46 @@ test "habits are averaged over the sketches" {
     leaning: Lean { verdict: :caricature, percent: 110 },
   }
 }
+
+// Two rounds each tone down by a step, and one exaggerates by three. A vote would go the other way.
+test "the lean weighs every unusual bone together, and doesn't count verdicts" {
+  book = Sketchbook {
+    sketches: [
+      Sketch { number: 1, original: giraffe, rebuilt: [-2, 4, 0, 1, 3, 0, 0, -1] },
+      Sketch { number: 2, original: giraffe, rebuilt: [-3, 4, 0, 1, 6, 0, 0, -1] },
+      Sketch { number: 3, original: giraffe, rebuilt: [-3, 3, 0, 1, 3, 0, 0, -1] },
+    ],
+  }
+
+  expect book.habits()?.leaning == Lean { verdict: :caricature, percent: 103 }
+}
+
+// The model is the README's account of the score, in whole steps and with none of the rules' code.
+test "habits agree with a plain model" (first: Sketch, rest: List<Sketch>) {
+  sketches = [first] + rest
+  var points = 0.0, sizes = 0.0, slips = [0.0; 8], had = 0.0, left = 0.0
+  for sketch in sketches {
+    errors = List.filled_by(8, at => sketch.rebuilt[at] - sketch.original[at])
+    size = F64(errors.sorted()[3] + errors.sorted()[4]) / 2.0
+    var lost = 0.0
+    for at, step in sketch.original {
+      slip = F64(errors[at]) - size
+      slips[at] += slip
+      lost += 6.0 * slip.abs()
+      if step.abs() >= 3 { had += F64(step.abs()) }
+      if step >= 3 { left += max(F64(sketch.rebuilt[at]) - size, 0.0) }
+      if step <= -3 { left -= min(F64(sketch.rebuilt[at]) - size, 0.0) }
+    }
+
+    points += max(100.0 - lost, 0.0)
+    sizes += size
+  }
+
+  count = F64(sketches.size)
+  found = try Sketchbook { sketches }.habits()
+  expect found.points == points / count and found.size == 2.0 * sizes / count
+  expect found.slips == slips.map(slip => 2.0 * slip / count)
+  expect (found.leaning.verdict == :caricature) == (left > had)
+  expect (found.leaning.verdict == :ordinary) == (left < had)
+  expect F64(found.leaning.percent) == if had == 0.0 { 100.0 } else { (100.0 * left / had).round() }
+}

@@ -30,6 +30,15 @@ test "the sketchbook shows the averages, and an animal that's bent by them" {
   expect drawn_length(tab, ".sketches li:first-child .memory", "neck", "skull") == "171"
 }
 
+// One neck gains 2 steps, and an upper arm is pulled back by 6, of which 3 count. That leaves 19 of
+// the two animals' 20 steps of oddness, or 95%.
+test "rounds that lean opposite ways are weighed together" {
+  tab = open_sketchbook(two_sketches.replace("[-2,5,1,1,4,1,1,0]", "[-3,4,0,1,-3,0,0,-1]"))
+  expect tab.texts(css(".sketches span")) == ["88 · Caricature", "64 · Toned down"]
+  expect tab.texts(css(".sketchbook .mark")) == ["76 out of 100", "Just right", "Toned down"]
+  expect tab.attribute(css(".sketchbook .dial span"), "style") == "left: 45%;"
+}
+
 test "it's erased only if the player confirms" {
   tab = open_sketchbook(two_sketches)
   tab.click("Tear out every page")
