@@ -5,6 +5,7 @@ import widgets/dialog
 import widgets/toasts
 import ./art/theater { Paints }
 import ./game
+import ./menagerie { Invented, Menagerie }
 import ./records
 import ./screens/comparison { Comparison }
 import ./screens/playbill { Playbill }
@@ -15,6 +16,8 @@ import ./sound
 
 // The page works from any folder of a site.
 const config = site.Config { base: "./" }
+
+with Menagerie = Invented {}
 
 claim before records.erase() { dialog.confirm returned true }
 

@@ -1,0 +1,146 @@
+// Nothing on the restringing screen may tell which bones are the true ones. These tests show one
+// animal several times, with only that changed, and compare the screens.
+import test_tabs { BrowserTab, css, open_tab, role, wait }
+import ../helpers { watch_the_show }
+import ../menagerie { Menagerie }
+import ../rules/anatomy { Place, place_count }
+import ../rules/animal { Animal, Number }
+import ../rules/deal { Pick }
+
+// Between them, these make each of a place's three inner lengths the true one.
+const truths: List<[Pick; place_count]> = [
+  [-1, -1, -1, -1, -1, -1, -1, -1],
+  [0, 0, 0, 0, 0, 0, 0, 0],
+  [1, 1, 1, 1, 1, 1, 1, 1],
+  [1, -1, 0, 1, -1, 1, 0, -1],
+]
+
+// Each tab that's opened gets the next of the truths.
+type Changelings { fetched: Size = 0 }
+
+Changelings is Menagerie {
+  fn fetch(edit self, number: Number) -> Animal {
+    var beast = animal.invent(number)
+    beast.deal.picks = truths[@fetched]
+    @fetched += 1
+    beast
+  }
+}
+
+with test_tabs, Menagerie = Changelings {}
+
+// A test can only ask for an attribute by its name. Styles are read separately, since that takes
+// Chromium, where all of these would take over a minute.
+const attribute_names: List<Text> = [
+  "id", "class", "role", "tabindex", "autofocus", "disabled", "hidden", "title",
+  "aria-label", "aria-description", "aria-selected", "aria-hidden", "data-place", "viewBox",
+  "transform", "d", "points", "x", "y", "width", "height", "cx", "cy", "r", "rx", "ry", "fill",
+  "fill-opacity", "stroke", "stroke-width", "stroke-opacity", "opacity", "filter",
+]
+
+// A line for an element and each one inside it, in order, and for each of their attributes.
+fn markup(tab: BrowserTab, path: Str, names: [Text]) -> List<Text> {
+  var lines: List<Text> = [path]
+  for name in names {
+    if tab.attribute(css(path), name) is some(value) { lines.push("{path} {name}={value}") }
+  }
+
+  children = tab.count(css("{path} > *"))
+  if children == 0 { return lines }
+  inner_names = names.filter(name => tab.count(css("{path} [{name}]")) > 0)
+  if inner_names.is_empty() { return lines }
+  for child in 1..=children {
+    lines.append(markup(tab, "{path} > :nth-child({child})", inner_names))
+  }
+
+  lines
+}
+
+// Plays once for each truth, and expects to notice the same things each time.
+fn expect_same_for_every_truth(number: Number, notice: fn(BrowserTab) -> List<Text>) {
+  var first = List<Text>()
+  for at, _ in truths {
+    tab = open_tab("/?animal={number}")
+    noticed = notice(tab)
+    tab.close()
+    if at == 0 { first = copy noticed }
+    for line, seen in noticed { expect first.get(line) == seen }
+    expect noticed.size == first.size and noticed.size >= 40
+  }
+}
+
+fn hang_first_lit_bone(tab: BrowserTab) {
+  tab.focus(css("#heap"))
+  tab.press("tab")
+  tab.press("enter")
+}
+
+test "the animals that these tests compare do dance at different lengths" {
+  for neck in [37, 42, 49, 37] {
+    tab = open_tab("/?animal=7")
+    tab.click("Raise the curtain")
+    expect tab.name_of(css(".theater")).contains("neck {neck} mm")
+  }
+}
+
+test "the heap and the empty chart are drawn the same, whichever lengths are true" {
+  set_time_limit(120s)
+  expect_same_for_every_truth(each(7, 300), tab => {
+    watch_the_show(tab)
+    expect tab.count(css(".piece")) == 40 and tab.count(css("#chart .gap")) == 8
+    [tab.screen()] + markup(tab, ".house", attribute_names)
+  })
+}
+
+test "the Tab key visits the bones in the same order, whichever lengths are true" {
+  set_time_limit(120s)
+  expect_same_for_every_truth(each(7, 300), tab => {
+    watch_the_show(tab)
+    var stops = List<Text>()
+    for place in Place.all {
+      tab.click(role(:tab, place.label))
+      tab.focus(css("#heap"))
+      for _ in 0..tab.count(css(".piece.fits")) {
+        tab.press("tab")
+        position = tab.attribute(css(".piece:focus"), "transform") else panic("it isn't placed")
+        stops.push("{tab.name_of(css(".piece:focus"))} at {position}")
+      }
+    }
+
+    stops
+  })
+}
+
+test "hanging a bone gives no sign of whether it's the true one" {
+  set_time_limit(120s)
+  expect_same_for_every_truth(7, tab => {
+    watch_the_show(tab)
+    var screens = List<Text>()
+    for _ in Place.all {
+      hang_first_lit_bone(tab)
+      screens.push(tab.screen())
+    }
+
+    expect tab.is_enabled("Make them dance")
+    screens + markup(tab, ".house", attribute_names)
+  })
+}
+
+test "everything falls in the same order and on the same pixels, whichever lengths are true" {
+  set_time_limit(120s)
+  expect_same_for_every_truth(7, tab => {
+    // With motion, the heap would still be sliding into place as it's measured.
+    tab.set_reduced_motion(true)
+    tab.set_frame_rate(4)
+    tab.click("Glance · 4 s")
+    tab.click("Raise the curtain")
+    wait(7s)
+    falling = boxes(tab, ".raining *, .rising *") + markup(tab, "g:has(> .raining)", ["style"])
+    wait(2s)
+    falling + boxes(tab, "main *") + markup(tab, ".panels", ["style"])
+  })
+}
+
+fn boxes(tab: BrowserTab, selector: Str) -> List<Text> {
+  tab.bounding_boxes(css(selector)).map(box => "{box.width} by {box.height} at {box.x}, {box.y}")
+}
