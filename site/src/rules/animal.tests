@@ -28,3 +28,26 @@ test "no rank in the heap is right much more than a third of the time" {
 
   expect wins.all(count => count < animals * 2 / 5)
 }
+
+// A long bone that was mostly its ladder's longest would be given away by the heap.
+test "a short, an ordinary and a long bone each have their three lengths about equally often" {
+  var counts = [[0; 3]; 3]
+  for number in 1..=2000 {
+    dealt = invent(number).deal
+    for at, build in dealt.builds { counts[Int(build)][dealt.picks[at] + 1] += 1 }
+  }
+
+  for row in counts {
+    expect row.all(count => 30 * row.sum() < 100 * count < 37 * row.sum())
+  }
+}
+
+// If the picks went together, the middle bones would be a copy at another size, and get full marks.
+test "one place's true length says nothing of another's" {
+  deals = List.filled_by(2000, at => invent(at + 1).deal)
+  for later in 0..place_count {
+    for earlier in 0..later {
+      expect 580 < deals.count(dealt => dealt.picks[earlier] == dealt.picks[later]) < 750
+    }
+  }
+}
