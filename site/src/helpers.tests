@@ -24,6 +24,15 @@ pub fn pick_all(tab: BrowserTab, bones: [Text]) {
   for bone in bones { tab.click(bone) }
 }
 
+// This uses the keyboard, so it suits any animal. It returns the bone's name.
+pub fn hang_first_lit_bone(tab: BrowserTab) -> Text {
+  tab.focus(css("#heap"))
+  tab.press("tab")
+  name = tab.name_of(css(".piece:focus"))
+  tab.press("enter")
+  name
+}
+
 // It has a shorter neck and a longer shin than the original, by two steps and by one.
 pub const caricature: List<Text> = [
   "Skull, 66 mm", "Neck, 32 mm", "Spine, 117 mm", "Tail, 90 mm", "Upper leg bone, 56 mm",

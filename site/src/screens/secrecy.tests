@@ -1,7 +1,7 @@
 // Nothing on the restringing screen may tell which bones are the true ones. These tests show one
 // animal several times, with only that changed, and compare the screens.
 import test_tabs { BrowserTab, css, open_tab, role, wait }
-import ../helpers { watch_the_show }
+import ../helpers { hang_first_lit_bone, watch_the_show }
 import ../menagerie { Menagerie }
 import ../rules/anatomy { Place, place_count }
 import ../rules/animal { Animal, Number }
@@ -69,12 +69,6 @@ fn expect_same_for_every_truth(number: Number, notice: fn(BrowserTab) -> List<Te
   }
 }
 
-fn hang_first_lit_bone(tab: BrowserTab) {
-  tab.focus(css("#heap"))
-  tab.press("tab")
-  tab.press("enter")
-}
-
 test "the animals that these tests compare do dance at different lengths" {
   for neck in [37, 42, 49, 37] {
     tab = open_tab("/?animal=7")
@@ -117,7 +111,7 @@ test "hanging a bone gives no sign of whether it's the true one" {
     watch_the_show(tab)
     var screens = List<Text>()
     for _ in Place.all {
-      hang_first_lit_bone(tab)
+      _ = hang_first_lit_bone(tab)
       screens.push(tab.screen())
     }
 

@@ -1,0 +1,86 @@
+// Measures bones as they're drawn, from their outlines and from their boxes on the screen. It uses
+// none of the page's own code.
+import test_tabs { BrowserTab, css }
+
+data Spot { x: F64 = 0.0, y: F64 = 0.0 }
+Spot is vector
+
+// `length` is in millimeters, and `scale` is how many pixels each of those takes on the screen.
+pub data Measure { length: F64, scale: F64 }
+
+// `group` selects the element that puts one bone in its place. `within` leads from there to the
+// drawing, if that's further in.
+pub fn measure(tab: BrowserTab, group: Str, within: Str = "") -> Measure {
+  // A skull is measured by its cranium, which is drawn at one size and then scaled.
+  is_skull = tab.count(css("{group} .hollow")) == 1
+  path = css(if is_skull {
+    "{group} .bone:has(+ .hollow)"
+  } else {
+    "{group} {within} > :nth-child(1 of .bone)"
+  })
+
+  growth = if is_skull { argument(tab, "{group} > g", "scale") } else { 1.0 }
+  drawing = tab.attribute(path, "d") else panic("it has no outline")
+  size = extent(follow(drawing)) * growth
+
+  // The browser gives the upright box round the outline's own box, once that has been turned.
+  angle = argument(tab, group, "rotate").to_radians()
+  turned = (size.x + size.y) * (angle.cos().abs() + angle.sin().abs())
+  box = tab.bounding_box(path)
+  Measure { length: size.x, scale: (box.width + box.height) / turned }
+}
+
+// The number that an element's transform gives to one of its steps, such as "rotate".
+fn argument(tab: BrowserTab, selector: Str, step: Str) -> F64 {
+  transform = tab.attribute(css(selector), "transform") else panic("it has no transform")
+  rest = transform.cut_text("{step}(").1 else panic("its transform has no such step")
+  rest.cut(')').0.to_float() else panic("that step doesn't take one number")
+}
+
+fn extent(spots: [Spot]) -> Spot {
+  (xs, ys) = (spots.map(spot => spot.x), spots.map(spot => spot.y))
+  Spot { x: spread(xs), y: spread(ys) }
+}
+
+fn spread(numbers: [F64]) -> F64 { (numbers.max() else 0.0) - (numbers.min() else 0.0) }
+
+// Spots all along an SVG path of lines and curves.
+fn follow(drawing: Str) -> List<Spot> {
+  words = drawing.words().list()
+  var spots = List<Spot>(), pen = Spot {}, next = 0
+  while next < words.size {
+    command = words[next]
+    origin = if command == command.lower_ascii() { pen } else { Spot {} }
+    var controls: List<Spot> = if command == "M" { [] } else { [pen] }
+    next += 1
+    for _ in 0..points_taken(command) {
+      pen = origin + Spot { x: number(words[next]), y: number(words[next + 1]) }
+      controls.push(pen)
+      next += 2
+    }
+
+    for step in 0..=16 { spots.push(on_curve(controls, F64(step) / 16.0)) }
+  }
+
+  spots
+}
+
+fn points_taken(command: Str) -> Int {
+  match command {
+    "Z" => 0
+    "M" | "L" | "l" => 1
+    "Q" | "q" => 2
+    "C" | "c" => 3
+    else => panic("only lines and curves can be followed")
+  }
+}
+
+fn number(word: Str) -> F64 { word.to_float() else panic("a path is missing a number") }
+
+fn on_curve(controls: [Spot], fraction: F64) -> Spot {
+  if controls.size == 1 { return controls[0] }
+  on_curve(controls[..controls.size - 1], fraction) * (1.0 - fraction)
+    + on_curve(controls[1..], fraction) * fraction
+}
+
+expect extent(follow("M 2 1 l 8 0 Q 14 3 10 5 Z")) == Spot { x: 10.0, y: 4.0 }

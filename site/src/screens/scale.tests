@@ -1,0 +1,113 @@
+// The game is only fair if a bone takes up the same pixels wherever the player sees it.
+import test_tabs { BrowserTab, css, open_tab, wait }
+import ../helpers { hang_first_lit_bone, open_workshop, point_at_middle }
+import ../measuring { measure }
+import ../rules/anatomy { Place }
+
+with test_tabs
+
+data Specimen { number: Int, lengths: List<F64> }
+
+// These have the four kinds of skull. Their lengths are worked out by hand, from their steps.
+const tusked = Specimen { number: 7, lengths: [66.0, 42.3, 117.4, 90.0, 55.7, 55.7, 97.3, 111.9] }
+const beaked = Specimen { number: 1, lengths: [115.4, 48.7, 205.3, 90.0, 55.7, 55.7, 64.0, 64.0] }
+const horned = Specimen { number: 6, lengths: [132.7, 64.3, 271.5, 78.3, 36.6, 55.7, 73.6, 55.7] }
+
+const toothed = Specimen {
+  number: 300,
+  lengths: [75.9, 74.0, 155.2, 136.9, 55.7, 111.9, 42.1, 55.7],
+}
+
+// An outline bulges a little past its joints, and a skull's crest and a spine's thorns lean out
+// further. Each is under half of the 15% between one length and the next.
+fn overhang(tab: BrowserTab, group: Str, length: F64) -> F64 {
+  if tab.count(css("{group} .hollow")) > 0 { return 0.025 * length }
+  if tab.count(css("{group} .rib")) > 0 { 3.0 } else { 2.0 }
+}
+
+// A length that comes from a bone's name may have been rounded by half a millimeter.
+fn expect_drawn(tab: BrowserTab, group: Str, length: F64, scale: F64, within: Str = "") {
+  drawn = measure(tab, group, within: within)
+  expect length - 0.5 <= drawn.length <= length + 0.5 + overhang(tab, group, length)
+  expect drawn.scale.is_near(scale, 0.003 * scale)
+}
+
+fn part(puppet: Str, place: Place) -> Text { "{puppet} [data-place={place.name}]:not(.far) > g" }
+
+fn expect_puppet(tab: BrowserTab, puppet: Str, lengths: [F64], scale: F64) {
+  for at, place in Place.all {
+    expect_drawn(tab, part(puppet, place), lengths[at], scale)
+    if place.shape is :upper_leg | :lower_leg {
+      expect_drawn(tab, "{puppet} [data-place={place.name}].far > g", lengths[at], scale)
+    }
+  }
+}
+
+// The length in a name such as "Neck, 42 mm".
+fn named_length(name: Str) -> F64 { name.words().list().filter_map(word => word.to_float())[0] }
+
+fn expect_heap(tab: BrowserTab, scale: F64) {
+  for position in 1..=40 {
+    piece = ".piece:nth-child({position})"
+    name = tab.name_of(css(piece))
+    expect_drawn(tab, piece, named_length(name), scale)
+    if name.contains("leg") {
+      expect_drawn(tab, piece, named_length(name), scale, within: "> .far")
+    }
+  }
+}
+
+// The panels are side by side from a width of 761.
+test "every bone has its length, at one scale in pixels, in the dance, the heap and the chart" {
+  set_time_limit(120s)
+  (beast, width, height) = each(
+    (tusked, 1280, 800),
+    (toothed, 360, 700),
+    (beaked, 761, 600),
+    (horned, 760, 900),
+    (toothed, 1920, 1080),
+  )
+
+  tab = open_tab("/?animal={beast.number}")
+  tab.resize(width, height)
+  tab.set_frame_rate(4)
+  tab.click("Raise the curtain")
+  wait(2s)
+  scale = measure(tab, part(".marionette", :spine)).scale
+  wait(3250ms)
+  expect_puppet(tab, ".marionette", beast.lengths, scale)
+  wait(4500ms)
+  expect_puppet(tab, ".falling", beast.lengths, scale)
+  wait(4s)
+  expect_heap(tab, scale)
+
+  var hung = List<F64>()
+  for _ in Place.all { hung.push(named_length(hang_first_lit_bone(tab))) }
+  expect_puppet(tab, "#chart", hung, scale)
+}
+
+test "the puppets that dance side by side have all their own lengths, at one scale in pixels" {
+  set_time_limit(120s)
+  (width, height) = each((1280, 800), (360, 700))
+  tab = helpers.play(helpers.large_copy)
+  tab.resize(width, height)
+  wait(750ms)
+  scale = measure(tab, part("#original", :spine)).scale
+  expect_puppet(tab, "#original", tusked.lengths, scale)
+  expect_puppet(tab, "#yours", helpers.large_copy.map(name => named_length(name)), scale)
+  tab.click("Trace the original")
+  tab.click("Match the sizes")
+  expect_puppet(tab, "#yours .tracing", tusked.lengths, scale)
+  expect_puppet(tab, "#yours .marionette", tusked.lengths, scale)
+}
+
+test "a bone keeps its size in pixels while it's dragged" {
+  (width, height) = each((1280, 800), (360, 700))
+  tab = open_workshop()
+  tab.resize(width, height)
+  scale = measure(tab, ".piece:first-child").scale
+  point_at_middle(tab, "#heap", tab.bounding_box("Upper leg bone, 97 mm"))
+  tab.pointer_down()
+  tab.point_at(css("#chart"), 150.0, 350.0)
+  expect_drawn(tab, ".held > g", 97.3, scale)
+}
