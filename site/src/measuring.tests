@@ -13,11 +13,13 @@ pub data Measure { length: F64, scale: F64 }
 pub fn measure(tab: BrowserTab, group: Str, within: Str = "") -> Measure {
   // A skull is measured by its cranium, which is drawn at one size and then scaled.
   is_skull = tab.count(css("{group} .hollow")) == 1
-  path = css(if is_skull {
-    "{group} .bone:has(+ .hollow)"
-  } else {
-    "{group} {within} > :nth-child(1 of .bone)"
-  })
+  path = css(
+    if is_skull {
+      "{group} .bone:has(+ .hollow)"
+    } else {
+      "{group} {within} > :nth-child(1 of .bone)"
+    }
+  )
 
   growth = if is_skull { argument(tab, "{group} > g", "scale") } else { 1.0 }
   drawing = tab.attribute(path, "d") else panic("it has no outline")

@@ -6,6 +6,9 @@
   --ink: #38261a;
   --panel-gap: 20px;
   background: #17100f;
+
+  /* The bench may need a scrollbar where the dance doesn't, which would shrink its bones. */
+  scrollbar-gutter: stable;
 }
 
 body { background: radial-gradient(120% 720px at 50% 0%, #33191a, #17100f 80%) no-repeat; }

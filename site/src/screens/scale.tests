@@ -111,3 +111,17 @@ test "a bone keeps its size in pixels while it's dragged" {
   tab.point_at(css("#chart"), 150.0, 350.0)
   expect_drawn(tab, ".held > g", 97.3, scale)
 }
+
+// In this window the bench scrolls and the dance doesn't. The tests' browser hides its scrollbars,
+// so all that shows here is whether the dance leaves room for one.
+test "a scrollbar that appears at the bench can't shrink the bones" {
+  tab = open_tab("/?animal=7")
+  tab.resize(700, 900)
+  tab.set_frame_rate(4)
+  tab.click("Raise the curtain")
+  dancing = tab.bounding_box(css("body"))
+  expect dancing.height <= 900.0 and dancing.width < 700.0
+  wait(13s)
+  building = tab.bounding_box(css("body"))
+  expect building.height > 900.0 and building.width == dancing.width
+}
