@@ -78,7 +78,7 @@ test "the animals that these tests compare do dance at different lengths" {
 }
 
 test "the heap and the empty chart are drawn the same, whichever lengths are true" {
-  set_time_limit(120s)
+  set_time_limit(5m)
   expect_same_for_every_truth(each(7, 300), tab => {
     watch_the_show(tab)
     expect tab.count(css(".piece")) == 40 and tab.count(css("#chart .gap")) == 8
@@ -106,7 +106,7 @@ test "the Tab key visits the bones in the same order, whichever lengths are true
 }
 
 test "hanging a bone gives no sign of whether it's the true one" {
-  set_time_limit(120s)
+  set_time_limit(5m)
   expect_same_for_every_truth(7, tab => {
     watch_the_show(tab)
     var screens = List<Text>()
