@@ -43,9 +43,9 @@ These are proved, in site/src/rules/.
 
 - Every original bone is in the heap, and no two places rely on the same one.
 - Each place has a spare that's a step longer than the truth, and one that's a step shorter.
-- The middle bone isn't reliably right. Each place adds five lengths to the heap, and the heap is
-  the same whichever of the inner three is true. (It does show which bones were unusual.) That the
-  three come up about equally often is only tested.
+- The middle bone isn't reliably right. Each place adds five lengths to the heap, and the heap's
+  list of bones is the same whichever of the inner three is true. (It does show which bones were
+  unusual.) How they're drawn, and that the three come up about equally often, is only tested.
 - Each bone fills at most one place, and only a place of its own shape. A bone that fits is never
   refused, and hanging it moves no other bone but the one that it replaces.
 - Bones of equal shape and length are interchangeable: either one gives the same set of lengths,
@@ -53,17 +53,41 @@ These are proved, in site/src/rules/.
 - Making every bone larger or smaller alike changes the size by that much, and changes no
   proportion. Full marks go to the original at any size, and to nothing else. If five or more bones
   are right, so is the size, and none of those bones is blamed.
-- You're told that you lean toward caricature, or toward the ordinary, only if you moved an unusual
-  bone that way, with the size taken out. If you moved them only one way, that's what you're told.
+- Each step of error that's left costs 6 points, down to 0. No more than four bones are too long
+  once the size is taken out, and no more than four too short.
+- The bones that count for Character are just those that the animal was given as long or short.
+  With the size taken out, a bone's oddness is how far it is from ordinary, or nothing if it was
+  pulled past ordinary. The verdict is Caricature just when the oddness adds up to more than the
+  original's, and Toned down just when it's less. It's Faithful if none of those bones moved, and
+  otherwise Both ways, in which case you did move one each way. The percentage is the one sum over
+  the other, to the nearest whole number.
+- So you're never told of a lean in which you moved no unusual bone, and if you moved them only one
+  way, that's what you're told. A copy at another size is always Faithful.
+- The sketchbook's verdict and percentage follow the same rule, over all of its animals' unusual
+  bones together.
 - A second try at an animal that's in the sketchbook leaves it as it was.
 
 It's also proved, in site/src/app.stet, that the function that erases the sketchbook is called only
 after you confirm. That proof rests on Stet's experimental model of pages.
 
-The rest is only tested: inventing the animals, the number of points, the percentages, the averages
-and the wording; that both puppets do the same dance at their true lengths; that everything stays in
-the picture; and that the page shows what the rules work out, by mouse, touch and keyboard. The
-tests check that the music runs without a fault, but not how it sounds.
+No proof covers what the page draws or says. These are only tested:
+
+- Inventing the animals, the sketchbook's averages, the percentages for size and length, and the
+  wording.
+- The restringing screen is the same whichever inner lengths are true. The tests show an animal with
+  four different truths. For two animals, they compare the text, the order of the elements, a list
+  of attributes and the Tab order. For one, they also compare the fall, the layout in pixels and
+  the filled chart. They don't compare the colors on the screen.
+- Over many animals, a bone's place in the pile, or whether it's unusual, doesn't tell which length
+  is true, and nor does another place's true length.
+- All eight places are drawn at their lengths in the dance, on the chart and in the comparison, and
+  so are all forty bones in the heap. An outline reaches up to about 3 mm past its length.
+- The dance, the heap and the chart share one scale in pixels, to within 0.3%, in five windows from
+  360 to 1920 wide. So does a dragged bone, in two of them. The two puppets in the comparison share
+  a scale of their own. The tests' browser hides scrollbars, so they check that room is left for one.
+- Both puppets do the same dance, and everything stays in the picture.
+- The page shows what the rules work out, by mouse, touch and keyboard.
+- The music runs without a fault. Nothing checks how it sounds.
 
 ## Where things are
 
@@ -74,6 +98,8 @@ tests check that the music runs without a fault, but not how it sounds.
 | art/ | The drawings of the bones and the theater |
 | screens/ | The views, and the page tests that go with them |
 | game.stet, bench.stet, records.stet, sound.stet | The page's state |
+| menagerie.stet | Where the page gets an animal, which a test can replace |
+| helpers.tests, measuring.tests | The page tests' shared steps, and their ruler |
 
 The page uses Stet's look, icons, tabs, dialogs, toasts and data table. It leaves extra/sortable's
 lists, since bones are dropped on a drawing and not put in order, but uses that package's
