@@ -34,8 +34,12 @@ g.long, g.short { --bone: var(--tint); --bone-shade: color-mix(in srgb, var(--ti
 }
 .encore { --gap: 10px; margin-top: 20px; }
 
-@media (max-width: 760px) {
+/* On a small stage, a caption would cover the hooves. */
+@media (max-width: 900px), (max-height: 430px) {
   .duet figcaption { position: static; translate: none; padding: 4px 0 0; background: none; color: inherit; font-size: 0.85rem; text-align: center; }
+}
+
+@media (max-width: 760px) {
   .duet-controls { justify-content: center; }
   .legend { margin: 0; }
   .duet-controls .primary { flex-basis: 100%; }

@@ -13,10 +13,11 @@
 
 body { background: radial-gradient(120% 720px at 50% 0%, #33191a, #17100f 80%) no-repeat; }
 
-/* The two panels and the controls below them fit in the window's height. */
+/* The two panels and the controls below them fit in the window's height. Their size goes by svh,
+   which stays the same when a phone's or a tablet's address bar slides away. */
 .house {
   box-sizing: content-box;
-  max-width: clamp(860px, (100dvh - 235px) * 2.56, 1560px);
+  max-width: clamp(860px, (100svh - 235px) * 2.56, 1560px);
   min-height: 100dvh;
   margin-inline: auto;
   padding-inline: 24px;
@@ -75,8 +76,16 @@ button.big { min-height: 46px; padding-inline: 26px; font-size: 1.05rem; font-we
   .house > header { min-height: 52px; }
   h1 { font-size: 1.2rem; }
   .house > header button { padding-inline: 8px; }
-  .panels, .panels.solo { grid-template-columns: 1fr; }
-  .panels.foyer { margin-top: 0; }
+  .panels.foyer { grid-template-columns: 1fr minmax(0, 340px); margin-top: 0; }
   .playbill { gap: 16px; padding: 28px 24px; }
   .playbill ol { font-size: 1.05rem; }
+}
+
+@media (max-width: 760px) and (orientation: portrait) {
+  .panels, .panels.solo, .panels.foyer { grid-template-columns: 1fr; }
+}
+
+/* However low the window is, a stage and its timer fit below the header. */
+@media (orientation: landscape) {
+  .panels:not(.foyer) { max-width: calc((100svh - 96px) * 2.56 + var(--panel-gap)); margin-inline: auto; }
 }

@@ -57,7 +57,7 @@ fn expect_heap(tab: BrowserTab, scale: F64) {
   }
 }
 
-// The panels are side by side from a width of 761.
+// In an upright window, the panels are side by side from a width of 761.
 test "every bone has its length, at one scale in pixels, in the dance, the heap and the chart" {
   set_time_limit(120s)
   (beast, width, height) = each(
