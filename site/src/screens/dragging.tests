@@ -1,5 +1,7 @@
-import test_tabs { BrowserTab, css, wait }
-import ../helpers { drawn_length, open_workshop, pick_all, point_at_middle, true_bones }
+import test_tabs { BoundingBox, BrowserTab, css, open_tab, wait }
+import ../helpers {
+  drawn_length, open_workshop, pick_all, point_at_middle, true_bones, watch_the_show,
+}
 
 with test_tabs
 
@@ -74,4 +76,43 @@ test "a finger can tap a bone, and a drag that the browser interrupts hangs noth
   expect tab.count(css(".held")) == 1
   tab.cancel_touch()
   expect hung_count(tab) == 1 and tab.count(css(".held, #chart [data-place=thigh]")) == 0
+}
+
+// Points at a spot this far from the hip to the knee.
+fn point_at_thigh(tab: BrowserTab, fraction: F64) {
+  pins = tab.bounding_boxes(css("#chart .pin"))
+  (hip, knee) = (pins[6], pins[7])
+  (x, y) = (hip.x + fraction * (knee.x - hip.x), hip.y + fraction * (knee.y - hip.y))
+  point_at_middle(tab, "#chart", BoundingBox { ..hip, x, y })
+}
+
+// The animals in these two tests have short spines, so their legs are close together.
+test "a hung bone that's lifted and put down on itself stays where it is" {
+  tab = open_tab("/?animal=33")
+  watch_the_show(tab)
+  pick_all(tab, [
+    "Skull, 76 mm", "Neck, 74 mm", "Spine, 67 mm", "Tail, 78 mm", "Upper leg bone, 74 mm",
+    "Lower leg bone, 42 mm", "Upper leg bone, 97 mm", "Lower leg bone, 64 mm",
+  ])
+
+  point_at_thigh(tab, 0.6)
+  tab.pointer_down()
+  point_at_thigh(tab, 0.8)
+  expect tab.count(css(".held")) == 1
+  tab.pointer_up()
+  expect drawn_length(tab, "#chart", "thigh", "shin") == "97"
+}
+
+test "a bone that's dropped on a place's name hangs in that place" {
+  tab = open_tab("/?animal=54")
+  watch_the_show(tab)
+  pick_all(tab, [
+    "Skull, 76 mm", "Neck, 64 mm", "Spine, 67 mm", "Tail, 90 mm", "Upper leg bone, 56 mm",
+    "Lower leg bone, 129 mm", "Upper leg bone, 129 mm", "Lower leg bone, 64 mm",
+  ])
+
+  lift(tab, "#heap", "Lower leg bone, 112 mm")
+  point_at_middle(tab, "#chart", tab.bounding_box(css("#chart .tag text", text: "Forearm")))
+  tab.pointer_up()
+  expect tab.is_visible("Lower leg bone, 129 mm") and not tab.is_visible("Lower leg bone, 64 mm")
 }
