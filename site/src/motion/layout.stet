@@ -19,6 +19,18 @@ pub fn lay_out(strung: Chart) -> Pose {
   pose.strike(lengths, Posture {})
 }
 
+// The middle of the tag that names a place, in the chart's picture.
+pub table tag_position(place: Place) -> Point {
+  :tail      => Point { x: 100.0, y: 88.0 }
+  :spine     => Point { x: 246.0, y: 88.0 }
+  :neck      => Point { x: 394.0, y: 88.0 }
+  :skull     => Point { x: 540.0, y: 88.0 }
+  :thigh     => Point { x: 100.0, y: 473.0 }
+  :shin      => Point { x: 220.0, y: 473.0 }
+  :forearm   => Point { x: 420.0, y: 473.0 }
+  :upper_arm => Point { x: 540.0, y: 473.0 }
+}
+
 // The place that a bone would go to if it were dropped at this point of the chart's picture.
 pub fn nearest_place(strung: Chart, id: BoneId, camera: Camera, dropped: Point) -> Place? {
   laid = lay_out(strung)

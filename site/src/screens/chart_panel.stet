@@ -5,7 +5,7 @@ import ../art/loose { Grip }
 import ../bench
 import ../game
 import ../motion/layout
-import ../motion/point { Point, Rod }
+import ../motion/point { Rod }
 import ../motion/pose { Part, Pose }
 import ../motion/staging { floor, height, width }
 import ../rules/anatomy { Place }
@@ -61,20 +61,9 @@ view ChartPart(part: Part, laid: Pose) {
   </g>
 }
 
-table tag_position(place: Place) -> Point {
-  :tail      => Point { x: 100.0, y: 88.0 }
-  :spine     => Point { x: 246.0, y: 88.0 }
-  :neck      => Point { x: 394.0, y: 88.0 }
-  :skull     => Point { x: 540.0, y: 88.0 }
-  :thigh     => Point { x: 100.0, y: 473.0 }
-  :shin      => Point { x: 220.0, y: 473.0 }
-  :forearm   => Point { x: 420.0, y: 473.0 }
-  :upper_arm => Point { x: 540.0, y: 473.0 }
-}
-
 // A place's name, and a thread that leads from it to the bone.
 view Tag(place: Place, rod: Rod) {
-  live position = tag_position(place)
+  live position = layout.tag_position(place)
 
   <g
     class="tag"

@@ -1,0 +1,55 @@
+import random
+import ../rules/animal
+import ./pose { Part }
+
+const camera = Camera { zoom: 0.9, shift: -30.0 }
+
+// Calls `check` on each chart that a player passes through as they hang bones at random.
+fn on_many_charts(check: fn(Chart)) {
+  for number in 1..=60 {
+    var strung = Chart(animal.invent(number).deal.heap()), rng = random.new(number)
+    for _ in 0..24 {
+      check(strung)
+      id = rng.below(40)
+      expect strung.hang(id, strung.place_for(id, Place.all[rng.below(8)]))
+    }
+  }
+}
+
+fn drop_at(strung: Chart, place: Place, dropped: Point) -> Place? {
+  id = try strung.bones.find_where(bone => bone.shape == place.shape)
+  nearest_place(strung, id, camera, dropped)
+}
+
+fn spots_along(part: Part) -> List<Point> {
+  List.filled_by(21, step => part.rod.at(part.rod.length * F64(step) / 20.0))
+}
+
+// A leg bone can be grasped up to 13 mm from its middle line, and these spots are up to 8 apart.
+fn may_cover(part: Part, spot: Point) -> Bool {
+  spots_along(part).any(near => (near - spot).length() < 14.0)
+}
+
+test "a bone that's dropped on any part of a place goes there, unless another is in front of it" {
+  on_many_charts(strung => {
+    drawn =
+      lay_out(strung).parts.filter(part => not part.is_far or strung.id_at(part.place) is not none)
+    for at, part in drawn {
+      for spot in spots_along(part) {
+        found = drop_at(strung, part.place, camera.project(spot))
+        expect found == part.place
+          or drawn[at + 1..].any(front => found == front.place and may_cover(front, spot))
+      }
+    }
+  })
+}
+
+test "a bone that's dropped on any part of a place's tag goes there" {
+  on_many_charts(strung => {
+    for place in Place.all {
+      for (x, y) in [(0.0, 0.0), (-49.0, -12.0), (49.0, -12.0), (-49.0, 12.0), (49.0, 12.0)] {
+        expect drop_at(strung, place, tag_position(place) + Point { x, y }) == place
+      }
+    }
+  })
+}
