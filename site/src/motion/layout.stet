@@ -4,7 +4,7 @@ import ../rules/chart { Chart }
 import ../rules/deal { BoneId }
 import ./dance { Posture }
 import ./point { Point }
-import ./pose { Pose }
+import ./pose { Part, Pose }
 import ./staging { Camera }
 
 // Every empty place is drawn this long, so that the chart suggests no proportions of its own.
@@ -31,10 +31,45 @@ pub table tag_position(place: Place) -> Point {
   :upper_arm => Point { x: 540.0, y: 473.0 }
 }
 
-// The place that a bone would go to if it were dropped at this point of the chart's picture.
+pub const tag_size = Point { x: 100.0, y: 26.0 }
+
+// A leg bone is drawn about this far to each side of its middle line, and can be grasped this far.
+const drawn_reach = 5.0
+const grip_reach = 14.0
+
+// The place that a bone would go to if it were dropped at this point of the chart's picture. That's
+// the one whose bone or tag is nearest, or the one in front if two legs cross there.
 pub fn nearest_place(strung: Chart, id: BoneId, camera: Camera, dropped: Point) -> Place? {
-  laid = lay_out(strung)
-  Place.all
-    .filter(place => strung.fits(id, place))
-    .min_by(place => (camera.project(laid.rod(place).middle()) - dropped).length().to_int_clamped())
+  // An empty place is drawn without its twin on the far side.
+  front_to_back = lay_out(strung).parts
+    .filter(part => strung.fits(id, part.place))
+    .filter(part => not part.is_far or strung.id_at(part.place) is not none)
+    .reversed()
+
+  // A hung bone that's put down where it could be picked up stays, whatever else is near.
+  own = front_to_back.filter(part => strung.id_at(part.place) == id)
+  if own.any(part => distance_to_bone(dropped, part, camera, grip_reach) == 0) {
+    return strung.place_of(id)
+  }
+
+  nearest = try front_to_back.min_by(part => {
+    min(distance_to_bone(dropped, part, camera, drawn_reach), distance_to_tag(dropped, part.place))
+  })
+
+  nearest.place
+}
+
+fn distance_to_bone(dropped: Point, part: Part, camera: Camera, reach: F64) -> Int {
+  offset = (dropped - camera.project(part.rod.middle())).turned(-part.rod.degrees)
+  distance_to_box(offset, Point { x: part.rod.length + 2.0 * reach, y: 2.0 * reach } * camera.zoom)
+}
+
+fn distance_to_tag(dropped: Point, place: Place) -> Int {
+  distance_to_box(dropped - tag_position(place), tag_size)
+}
+
+// How far outside a box of this size a point is, given its offset from the box's middle.
+fn distance_to_box(offset: Point, size: Point) -> Int {
+  (x, y) = (offset.x.abs() - size.x / 2.0, offset.y.abs() - size.y / 2.0)
+  max(x, 0.0).hypot(max(y, 0.0)).ceil().to_int_clamped()
 }

@@ -1,6 +1,6 @@
 import random
 import ../rules/animal
-import ./pose { Part }
+import ./silhouette
 
 const camera = Camera { zoom: 0.9, shift: -30.0 }
 
@@ -16,8 +16,11 @@ fn on_many_charts(check: fn(Chart)) {
   }
 }
 
+// Drops a bone from the heap that would fit this place.
 fn drop_at(strung: Chart, place: Place, dropped: Point) -> Place? {
-  id = try strung.bones.find_where(bone => bone.shape == place.shape)
+  id = try List
+    .filled_by(40, id => id)
+    .first_where(id => strung.fits(id, place) and strung.place_of(id) is none)
   nearest_place(strung, id, camera, dropped)
 }
 
@@ -25,9 +28,9 @@ fn spots_along(part: Part) -> List<Point> {
   List.filled_by(21, step => part.rod.at(part.rod.length * F64(step) / 20.0))
 }
 
-// A leg bone can be grasped up to 13 mm from its middle line, and these spots are up to 8 apart.
+// The knob at the end of a leg bone is about 8 mm in radius.
 fn may_cover(part: Part, spot: Point) -> Bool {
-  spots_along(part).any(near => (near - spot).length() < 14.0)
+  spots_along(part).any(near => (near - spot).length() < 8.0)
 }
 
 test "a bone that's dropped on any part of a place goes there, unless another is in front of it" {
@@ -49,6 +52,18 @@ test "a bone that's dropped on any part of a place's tag goes there" {
     for place in Place.all {
       for (x, y) in [(0.0, 0.0), (-49.0, -12.0), (49.0, -12.0), (-49.0, 12.0), (49.0, 12.0)] {
         expect drop_at(strung, place, tag_position(place) + Point { x, y }) == place
+      }
+    }
+  })
+}
+
+test "a hung bone that's put down anywhere that it can be picked up stays in its place" {
+  on_many_charts(strung => {
+    for part in lay_out(strung).parts {
+      id = strung.id_at(part.place) else continue
+      for spot in silhouette.edge(part.place.shape, part.rod.length, 10.0) {
+        dropped = camera.project(part.rod.at(spot.x, spot.y))
+        expect nearest_place(strung, id, camera, dropped) == part.place
       }
     }
   })

@@ -4,7 +4,7 @@ import ../art/bones { Hoof, PartArt, Pins, placement }
 import ../art/loose { Grip }
 import ../bench
 import ../game
-import ../motion/layout
+import ../motion/layout { tag_size }
 import ../motion/point { Rod }
 import ../motion/pose { Part, Pose }
 import ../motion/staging { floor, height, width }
@@ -73,7 +73,7 @@ view Tag(place: Place, rod: Rod) {
   >
     <path d="M {@position.svg()} L {game.staged.camera.project(rod.middle()).svg()}"/>
     <g transform="translate({@position.svg()})">
-      <rect x="-50" y="-13" width="100" height="26" rx="13"/>
+      <rect x={-tag_size.x / 2.0} y={-tag_size.y / 2.0} width={tag_size.x} height={tag_size.y} rx="13"/>
       <text>{place.label}</text>
     </g>
   </g>
