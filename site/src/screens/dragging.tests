@@ -116,3 +116,13 @@ test "a bone that's dropped on a place's name hangs in that place" {
   tab.pointer_up()
   expect tab.is_visible("Lower leg bone, 129 mm") and not tab.is_visible("Lower leg bone, 64 mm")
 }
+
+// Software that clicks for the player, such as voice control, may send no press before the click.
+test "a click with no press picks a bone, even after a drag" {
+  tab = open_workshop()
+  lift(tab, "#heap", long_leg)
+  tab.point_at(css("#chart"), 150.0, 350.0)
+  tab.pointer_up()
+  tab.fire_event("Skull, 66 mm", "click")
+  expect hung_count(tab) == 2
+}
