@@ -1,4 +1,4 @@
-import test_tabs { BoundingBox, BrowserTab, css, open_tab, wait }
+import test_tabs { BoundingBox, BrowserTab, css, open_tab, role, wait }
 import ../helpers {
   drawn_length, open_workshop, pick_all, point_at_middle, true_bones, watch_the_show,
 }
@@ -125,4 +125,31 @@ test "a click with no press picks a bone, even after a drag" {
   tab.pointer_up()
   tab.fire_event("Skull, 66 mm", "click")
   expect hung_count(tab) == 2
+}
+
+type Ending = on_chart | on_heap | escaped
+type Picking = mouse | finger | keyboard | click_alone
+
+test "however a drag ended, every way of picking a bone works next" {
+  set_time_limit(120s)
+  tab = open_workshop()
+  for ending in Ending.all {
+    for picking in Picking.all {
+      lift(tab, "#heap", "Skull, 66 mm")
+      tab.point_at(css(if ending == :on_heap { "#heap" } else { "#chart" }), 320.0, 60.0)
+      if ending == :escaped { tab.press("escape") }
+      tab.pointer_up()
+      expect tab.is_visible("Skull, 66 mm") == (ending != :on_chart)
+      match picking {
+        :mouse => tab.click("Skull, 76 mm")
+        :finger => tab.tap("Skull, 76 mm")
+        :keyboard => tab.press_in("Skull, 76 mm", "enter")
+        :click_alone => tab.fire_event("Skull, 76 mm", "click")
+      }
+
+      expect not tab.is_visible("Skull, 76 mm")
+      tab.click(role(:tab, "Skull"))
+      tab.click("Take down")
+    }
+  }
 }
