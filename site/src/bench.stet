@@ -20,8 +20,8 @@ var pointed_at: BoneId? = none
 pub var held: BoneId? = none
 var target: Place? = none
 
-// A drag that ends where it began also sends a click, which mustn't hang the bone.
-pub var was_dragged = false
+// A drag that ends on the bone that it began on also sends that bone a click, which mustn't hang it.
+var last_dragged: BoneId? = none
 
 // How many pixels wide the pictures are, which a dragged bone needs so as to keep its size.
 pub var picture_pixels = staging.width
@@ -56,6 +56,10 @@ pub fn point_at(id: BoneId?) { @pointed_at = id }
 
 pub fn pick(id: BoneId) { hang(id, @strung.place_for(id, @current)) }
 
+pub fn click(id: BoneId) {
+  if @last_dragged.take() != id { pick(id) }
+}
+
 // Filling an empty place moves on to the next one, but changing a bone stays where it is.
 fn hang(id: BoneId, place: Place) {
   was_empty = @strung.id_at(place) is none
@@ -77,13 +81,13 @@ pub fn take_down(place: Place) {
 }
 
 pub fn press(id: BoneId, event: PointerEvent) {
-  @was_dragged = false
+  @last_dragged = none
   @drag.begin(id, event.handle)
 }
 
 fn lift(id: BoneId) {
   @held = id
-  @was_dragged = true
+  @last_dragged = id
   @picture_pixels = page.rect("#heap")?.width else staging.width
   aim()
 }

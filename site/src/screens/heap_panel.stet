@@ -31,7 +31,7 @@ view HeapPiece(piece: Piece) {
     aria-label={bench.name_of(@bone)}
     transform={placement(piece.rod)}
     on.pointerdown={bench.press(piece.id, event)}
-    on.click={if not bench.was_dragged { bench.pick(piece.id) }}
+    on.click={bench.click(piece.id)}
     on.keydown.enter.prevent={bench.pick(piece.id)}
     on.keydown.space.prevent={bench.pick(piece.id)}
     on.pointerenter={if not event.touch { bench.point_at(piece.id) }}
