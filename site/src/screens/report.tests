@@ -57,14 +57,25 @@ test "a shorter neck and a longer shin are a caricature" {
 }
 
 // The neck and the thigh are the original's own, but the rest have shrunk by a step.
-test "right bones among small ones are out of proportion" {
-  tab = play([
-    "Skull, 57 mm", "Neck, 42 mm", "Spine, 102 mm", "Tail, 78 mm", "Upper leg bone, 48 mm",
-    "Lower leg bone, 48 mm", "Upper leg bone, 97 mm", "Lower leg bone, 97 mm",
-  ])
+const true_among_small: List<Text> = [
+  "Skull, 57 mm", "Neck, 42 mm", "Spine, 102 mm", "Tail, 78 mm", "Upper leg bone, 48 mm",
+  "Lower leg bone, 48 mm", "Upper leg bone, 97 mm", "Lower leg bone, 97 mm",
+]
 
+test "right bones among small ones are out of proportion" {
+  tab = play(true_among_small)
   expect marks(tab) == ["88 out of 100", "13% too small", "Both ways"]
   expect tab.texts(css(".slip.long")) == ["15% too long", "15% too long"]
+}
+
+test "a bone that's the original's own isn't said to have been made longer" {
+  tab = play(true_among_small)
+  expect column(tab, 2)[6] == "97 mm" and column(tab, 3)[6] == "97 mm"
+  expect tab.texts(css(".remarks li")) == [
+    "Its neck was short, and for your puppet's size you made it more ordinary.",
+    "Its thigh was long, and for your puppet's size you made it longer still.",
+    "Its shin was long, and for your puppet's size you kept it so.",
+  ]
 }
 
 // The tail is 3 steps further from ordinary and the forearm 1. The thigh has come back by 5, of
