@@ -1,5 +1,5 @@
 // Puts a score into words.
-import ./anatomy { Step, growth }
+import ./anatomy { Figure, Step, growth }
 import ./lean { Feature, Lean, Verdict }
 import ./score { Score }
 
@@ -63,7 +63,12 @@ pub fn oddness(leaning: Lean) -> Text {
   }
 }
 
-pub fn remark(feature: Feature) -> Text {
+// A sentence on what became of each of the original's unusual bones.
+pub fn remarks(original: Figure, marks: Score) -> List<Text> {
+  lean.features(original, marks).map(feature => remark(feature))
+}
+
+fn remark(feature: Feature) -> Text {
   (was, further, opposite) = if feature.step > 0 {
     ("long", "longer", "short")
   } else {

@@ -9,14 +9,13 @@ import ../rules/wording
 import ./gauges { LeanGauge, SlipBar }
 
 pub view Report(original: Figure, rebuilt: Figure, marks: Score) {
-  live features = lean.features(original, marks)
-  live leaning = lean.judge(@features)
+  live leaning = lean.judge(lean.features(original, marks))
 
   <div class="report">
     <div class="findings">
       <h2>{wording.headline(marks, @leaning)}</h2>
       <ul class="remarks">
-        for feature in @features key feature.place { <li>{wording.remark(feature)}</li> }
+        for remark in wording.remarks(original, marks) { <li>{remark}</li> }
       </ul>
       <dl class="marks">
         <div>
