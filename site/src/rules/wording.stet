@@ -65,20 +65,22 @@ pub fn oddness(leaning: Lean) -> Text {
 
 // A sentence on what became of each of the original's unusual bones.
 pub fn remarks(original: Figure, marks: Score) -> List<Text> {
-  lean.features(original, marks).map(feature => remark(feature))
+  lean.features(original, marks).map(feature => remark(feature, marks.size))
 }
 
-fn remark(feature: Feature) -> Text {
+// A slip has the size taken out, so in a puppet of another size it isn't what the lengths show.
+fn remark(feature: Feature, size_error: Int) -> Text {
   (was, further, opposite) = if feature.step > 0 {
     ("long", "longer", "short")
   } else {
     ("short", "shorter", "long")
   }
 
+  you = if size_error == 0 { "you" } else { "for your puppet's size you" }
   "Its {feature.place.label.lower_ascii()} was {was}, " + match feature.treatment() {
-    :kept => "and you kept it so."
-    :exaggerated => "and you made it {further} still."
-    :toned_down => "and you made it more ordinary."
-    :reversed => "but you made it {opposite}."
+    :kept => "and {you} kept it so."
+    :exaggerated => "and {you} made it {further} still."
+    :toned_down => "and {you} made it more ordinary."
+    :reversed => "but {you} made it {opposite}."
   }
 }

@@ -4,9 +4,9 @@ test "a change is given as a share of the true length" {
 }
 
 test "a remark names what happened to the feature" {
-  expect remark(Feature { place: :upper_arm, step: 4, slip: -14 })
+  expect remark(Feature { place: :upper_arm, step: 4, slip: -14 }, 0)
     == "Its upper arm was long, but you made it short."
-  expect remark(Feature { place: :tail, step: -3, slip: 1 })
+  expect remark(Feature { place: :tail, step: -3, slip: 1 }, 0)
     == "Its tail was short, and you made it more ordinary."
 }
 
