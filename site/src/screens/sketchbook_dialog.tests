@@ -1,5 +1,7 @@
 import test_tabs { BrowserTab, css, open_tab }
-import ../helpers { caricature, drawn_length, pick_all, play, true_bones, watch_the_show }
+import ../helpers {
+  caricature, drawn_length, open_workshop, pick_all, play, true_bones, watch_the_show,
+}
 
 with test_tabs
 
@@ -82,4 +84,28 @@ test "two tabs that play at the same time both add to it" {
   for tab in [first, second] { tab.click("Make them dance") }
   first.click("Sketchbook")
   expect first.texts(css(".sketches strong")) == ["Moorland Clabadillo", "Moorland Plodinger"]
+}
+
+const first_try = `{"sketches": [{"number": 7, "original": [0,-4,-1,0,-1,-1,3,4], "rebuilt": [0,-6,-1,0,-1,-1,3,5]}]}`
+
+fn play_a_second_try() -> BrowserTab {
+  tab = open_workshop()
+  tab.store(:local, "sketchbook", first_try)
+  pick_all(tab, true_bones)
+  tab.click("Make them dance")
+  tab
+}
+
+fn says_it_keeps_the_first_try(tab: BrowserTab) -> Bool {
+  tab.has_text(css(".encore"), "your sketchbook keeps your first try")
+}
+
+test "a sketchbook that's been erased isn't said to keep the first try" {
+  tab = play_a_second_try()
+  expect says_it_keeps_the_first_try(tab)
+  tab.click("Sketchbook")
+  tab.click("Tear out every page")
+  tab.click("Erase it")
+  tab.click("Close")
+  expect not says_it_keeps_the_first_try(tab)
 }
