@@ -109,3 +109,14 @@ test "a sketchbook that's been erased isn't said to keep the first try" {
   tab.click("Close")
   expect not says_it_keeps_the_first_try(tab)
 }
+
+test "whatever another tab makes of the sketchbook, the first try is said to be kept only if it is" {
+  tab = play_a_second_try()
+  for saved in [two_sketches, first_try, "\{}", first_try, "damaged"] {
+    tab.store(:local, "sketchbook", saved)
+    tab.click("Sketchbook")
+    is_kept = tab.has_text(css(".sketchbook"), "Moorland Plodinger")
+    tab.click("Close")
+    expect is_kept == (saved == first_try) and says_it_keeps_the_first_try(tab) == is_kept
+  }
+}
