@@ -10,7 +10,7 @@ pub view Encore() {
   <footer class="row encore">
     <span>"Next time:"</span>
     <LookChooser/>
-    if records.was_repeat {
+    if records.was_repeat and records.book.has(game.beast.number) {
       <p class="muted">
         "You've restrung this animal before, so your sketchbook keeps your first try."
       </p>

@@ -112,11 +112,18 @@ test "a sketchbook that's been erased isn't said to keep the first try" {
 
 test "whatever another tab makes of the sketchbook, the first try is said to be kept only if it is" {
   tab = play_a_second_try()
-  for saved in [two_sketches, first_try, "\{}", first_try, "damaged"] {
+
+  // An open page holds on to the last sketchbook that it could read.
+  for (saved, is_kept) in [
+    (two_sketches, false),
+    ("\{}", false),
+    (first_try, true),
+    ("damaged", true),
+  ] {
     tab.store(:local, "sketchbook", saved)
     tab.click("Sketchbook")
-    is_kept = tab.has_text(css(".sketchbook"), "Moorland Plodinger")
+    expect tab.has_text(css(".sketchbook"), "Moorland Plodinger") == is_kept
     tab.click("Close")
-    expect is_kept == (saved == first_try) and says_it_keeps_the_first_try(tab) == is_kept
+    expect says_it_keeps_the_first_try(tab) == is_kept
   }
 }
