@@ -66,3 +66,10 @@ test "the whole chart can be filled from the keyboard" {
 
   expect tab.count(css(".knot.tied")) == 8
 }
+
+test "the browser asks before a reload throws away a half-strung puppet" {
+  tab = open_workshop()
+  pick_all(tab, true_bones[..7])
+  tab.reload()
+  expect tab.browser_messages() == ["Leave site?"]
+}
