@@ -73,3 +73,26 @@ test "the browser asks before a reload throws away a half-strung puppet" {
   tab.reload()
   expect tab.browser_messages() == ["Leave site?"]
 }
+
+type Progress = empty | one_bone | full | emptied | finished | next_round
+
+test "leaving is asked about just when there's a hung bone that hasn't been scored" {
+  set_time_limit(120s)
+  progress = each(Progress.all)
+  tab = open_workshop()
+  match progress {
+    :empty => {}
+    :one_bone | :emptied => tab.click("Skull, 66 mm")
+    :full | :finished | :next_round => pick_all(tab, true_bones)
+  }
+
+  if progress == :emptied {
+    tab.click(role(:tab, "Skull"))
+    tab.click("Take down")
+  }
+
+  if progress is :finished | :next_round { tab.click("Make them dance") }
+  if progress == :next_round { tab.click("Next animal") }
+  tab.reload()
+  expect tab.browser_messages().size == if progress is :one_bone | :full { 1 } else { 0 }
+}
