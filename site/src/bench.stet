@@ -1,10 +1,11 @@
 // The state of the workbench: what hangs on the chart, and what the player is pointing at.
 import page
+import router
 import extra/sortable/dragging
 import ./motion/layout
 import ./motion/point { Point }
 import ./motion/staging
-import ./rules/anatomy { Bone, Place }
+import ./rules/anatomy { Bone, Place, place_count }
 import ./rules/chart { Chart, Direction }
 import ./rules/deal { BoneId }
 import ./game
@@ -134,6 +135,13 @@ fn pointer_over(selector: Str) -> Point? {
   offset = Point { x: @drag.pointer.x - box.x, y: @drag.pointer.y - box.y }
   if not (0.0 <= offset.x <= box.width and 0.0 <= offset.y <= box.height) { return none }
   offset * (staging.width / box.width)
+}
+
+// The chart isn't saved, so it would be lost with the page.
+task guard_the_chart {
+  run while game.phase == :building and @strung.empty_count() < place_count
+
+  await router.ask_before_leaving("Leave your puppet half strung?")
 }
 
 pub fn finish() {
