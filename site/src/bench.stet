@@ -21,7 +21,7 @@ var pointed_at: BoneId? = none
 pub var held: BoneId? = none
 var target: Place? = none
 
-// A drag that ends on the bone that it began on also sends that bone a click, which mustn't hang it.
+// A drag that ends on the bone where it began also sends it a click, which mustn't hang it.
 var last_dragged: BoneId? = none
 
 // How many pixels wide the pictures are, which a dragged bone needs so as to keep its size.

@@ -73,7 +73,13 @@ view Tag(place: Place, rod: Rod) {
   >
     <path d="M {@position.svg()} L {game.staged.camera.project(rod.middle()).svg()}"/>
     <g transform="translate({@position.svg()})">
-      <rect x={-tag_size.x / 2.0} y={-tag_size.y / 2.0} width={tag_size.x} height={tag_size.y} rx="13"/>
+      <rect
+        x={-tag_size.x / 2.0}
+        y={-tag_size.y / 2.0}
+        width={tag_size.x}
+        height={tag_size.y}
+        rx="13"
+      />
       <text>{place.label}</text>
     </g>
   </g>
