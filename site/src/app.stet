@@ -19,7 +19,9 @@ const config = site.Config { base: "./" }
 
 with Menagerie = Invented {}
 
+// The sketchbook is written only to add a round, or to erase it once the player has confirmed.
 claim before records.erase() { dialog.confirm returned true }
+claim never uses Storage.set except [records.keep, records.erase]
 
 // Each screen begins with a picture, which the player may have scrolled away from.
 task return_to_top {

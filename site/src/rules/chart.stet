@@ -22,7 +22,11 @@ pub fn Chart.new(bones: Heap) -> Chart {
 
 pub fn Chart.id_at(self, place: Place) -> BoneId? { @hung[Int(place)] }
 
-pub fn Chart.bone_at(self, place: Place) -> Bone? { @bones[try @id_at(place)] }
+pub fn Chart.bone_at(self, place: Place) -> Bone? {
+  claim if @id_at(place) is some(id) { result == @bones[id] } else { result is none }
+
+  @bones[try @id_at(place)]
+}
 
 // Where a bone hangs, or none if it's in the heap.
 pub fn Chart.place_of(self, id: BoneId) -> Place? {
@@ -68,6 +72,14 @@ pub fn Chart.take_down(edit self, place: Place) {
 // The bone in the heap that's next shorter or next longer than the one in this place.
 pub fn Chart.next_bone(self, place: Place, direction: Direction) -> BoneId? {
   claim if result is some(id) { @gain(id, place, direction) is not none }
+
+  // Longer never gives a shorter bone, nor Shorter a longer one, and neither robs another place.
+  claim if result is some(id) and @id_at(place) is some(hung) {
+    (@bones[id].step > @bones[hung].step) == (direction == :longer)
+      and @bones[id].step != @bones[hung].step
+      and (every other: Place { @id_at(other) != id })
+  }
+
   claim every other in 0..heap_size {
     if @gain(other, place, direction) is some(gain) {
       result is some(id) and (@gain(id, place, direction) else 0) <= gain

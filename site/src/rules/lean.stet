@@ -47,7 +47,7 @@ pub fn features(original: Figure, marks: Score) -> List<Feature> {
   claim result.map(feature => feature.place)
     == Place.all.filter(place => is_unusual(original[Int(place)]))
   claim every feature in result {
-    feature.step == original[Int(feature.place)] and feature.slip == marks.slip(feature.place)
+    feature.step == original[Int(feature.place)] and feature.slip == marks.slips[Int(feature.place)]
   }
 
   Place.all

@@ -80,6 +80,21 @@ proof fn ranks_shift_together(
   claim ranked(shifted, rank) == ranked(errors, rank) + steps
 }
 
+// The size favors neither large nor small, so swapping the two skeletons only changes its sign.
+pub proof fn size_is_even_handed(original: Figure, rebuilt: Figure) {
+  claim compare(rebuilt, original).size == -compare(original, rebuilt).size
+
+  spec (errors, mirrored) = (errors_between(original, rebuilt), errors_between(rebuilt, original))
+  ranks_mirror(errors, mirrored, 4)
+  ranks_mirror(errors, mirrored, 5)
+}
+
+proof fn ranks_mirror(errors: [Int; place_count], mirrored: [Int; place_count], rank: Int) {
+  require rank == 4 or rank == 5
+  require every at in 0..place_count { mirrored[at] == -errors[at] }
+  claim ranked(mirrored, place_count + 1 - rank) == -ranked(errors, rank)
+}
+
 // Full marks go to the original at any size, and to nothing else.
 pub proof fn full_marks_mean_the_same_shape(original: Figure, rebuilt: Figure) {
   claim (compare(original, rebuilt).points() == 100)

@@ -24,10 +24,12 @@ pub fn Sketchbook.has(self, number: Number) -> Bool {
 
 // A second try at an animal isn't kept, since by then the player has seen the answer.
 pub fn Sketchbook.add(edit self, sketch: Sketch) -> Bool {
-  claim result == not (old self).has(sketch.number)
+  claim result == (every kept in old @sketches { kept.number != sketch.number })
   claim if not result { identical(self, old self) }
+
+  // The latest 50 are kept. The number is written out, so that a change to `capacity` is noticed.
   claim if result {
-    @sketches == [sketch] + old @sketches[..min(@sketches.size, capacity - 1)]
+    @sketches == [sketch] + old @sketches[..min(@sketches.size, 49)]
   }
 
   if @has(sketch.number) { return false }
