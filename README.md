@@ -12,17 +12,37 @@ It's written in Stet, whose pages are experimental. It has only been tried in Ch
     stet prove          # proves the claims
     stet release        # writes the site to site/dist
 
+## Open questions
+
+The spec doesn't settle these. Each says what the page does today, and then the alternative.
+
+1. **Should a round outlast a reload?** The browser asks first if a bone is hung, though a phone may
+   not, and then the round is lost. With a link, that also gives a second look, which still counts as
+   a first try. The round could be saved, and would then need a button for giving up.
+2. **May the heap show which bones were unusual?** Each place's five lengths lie round the truth. So
+   taking the middle one everywhere averages 71 points without watching, and a long neck can't be
+   rebuilt nearer to ordinary than two steps. A wider spread would need a larger heap.
+3. **Should a pull past ordinary count in full?** It doesn't, so the example under Character is a
+   caricature, though more steps went the other way. Counted in full, it would be toned down.
+4. **Should a slight lean get a verdict?** Any lean does, even 101% in the sketchbook, and even when
+   all three unusual bones are the true ones and only the others have shrunk. A margin could call
+   those Faithful.
+5. **Should a damaged sketchbook be reported?** One bad entry makes it all open blank, and the next
+   round starts a new one. The page could say so, or keep the entries that it can read.
+
 ## How to play
 
 1. Choose a look of 4, 8 or 16 seconds, and raise the curtain. There's no second look.
 2. Fill the chart's eight places. Click a bone or drag it over, or use Tab and Enter. On a touch
    screen, tap a bone, or rest a finger on it to drag. Shorter and Longer exchange a hung bone for
    the next length in the heap. The dance, the heap and the chart are all drawn at one scale.
+   A dragged leg bone goes to the leg, or the leg's tag, that's nearest to the pointer.
 3. Make them dance. You can pause, trace the original behind your puppet, and match their sizes.
 
 The sketchbook averages your latest 50 animals, and is kept only in your browser. A second try at
 an animal that's in it isn't counted. A link such as `?animal=7` gives a friend the same animal and
-the same heap. A reload abandons the round that you're in.
+the same heap. A reload abandons the round that you're in, so the browser asks first once a bone is
+hung.
 
 ## How it's scored
 
@@ -48,13 +68,17 @@ These are proved, in site/src/rules/.
   unusual.) How they're drawn, and that the three come up about equally often, is only tested.
 - Each bone fills at most one place, and only a place of its own shape. A bone that fits is never
   refused, and hanging it moves no other bone but the one that it replaces.
+- The score is given the lengths of the bones that hang on the chart.
+- If Longer or Shorter offers a bone, it's from the heap, and is longer or shorter as asked. That
+  it's the next length, and is offered whenever there's one, is only tested.
 - Bones of equal shape and length are interchangeable: either one gives the same set of lengths,
   which is all that the score is given.
 - Making every bone larger or smaller alike changes the size by that much, and changes no
   proportion. Full marks go to the original at any size, and to nothing else. If five or more bones
   are right, so is the size, and none of those bones is blamed.
 - Each step of error that's left costs 6 points, down to 0. No more than four bones are too long
-  once the size is taken out, and no more than four too short.
+  once the size is taken out, and no more than four too short. The size favors neither direction:
+  swapping the two skeletons only changes its sign.
 - The bones that count for Character are just those that the animal was given as long or short.
   With the size taken out, a bone's oddness is how far it is from ordinary, or nothing if it was
   pulled past ordinary. The verdict is Caricature just when the oddness adds up to more than the
@@ -65,15 +89,17 @@ These are proved, in site/src/rules/.
   way, that's what you're told. A copy at another size is always Faithful.
 - The sketchbook's verdict and percentage follow the same rule, over all of its animals' unusual
   bones together.
-- A second try at an animal that's in the sketchbook leaves it as it was.
+- A second try at an animal that's in the sketchbook leaves it as it was. Any other round is added,
+  and the latest 50 are kept.
 
 It's also proved, in site/src/app.stet, that the function that erases the sketchbook is called only
-after you confirm. That proof rests on Stet's experimental model of pages.
+after you confirm, and that nothing writes to the browser's storage but that function and the one
+that adds a round. Those proofs rest on Stet's experimental model of pages.
 
 No proof covers what the page draws or says. These are only tested:
 
 - Inventing the animals, the sketchbook's averages, the percentages for size and length, and the
-  wording.
+  wording. A remark on a bone is true of its two lengths, or else says "for your puppet's size".
 - The restringing screen is the same whichever inner lengths are true. The tests show an animal with
   four different truths. For two animals, they compare the text, the order of the elements, a list
   of attributes and the Tab order. For one, they also compare the fall, the layout in pixels and
@@ -81,11 +107,16 @@ No proof covers what the page draws or says. These are only tested:
 - Over many animals, a bone's place in the pile, or whether it's unusual, doesn't tell which length
   is true, and nor does another place's true length.
 - All eight places are drawn at their lengths in the dance, on the chart and in the comparison, and
-  so are all forty bones in the heap. An outline reaches up to about 3 mm past its length.
+  so are all forty bones in the heap. A bone's main outline reaches up to about 3 mm past its length.
+  What's attached to it isn't measured, and reaches further: the pelvis by about 9 mm, and horns by
+  up to a fifth of the skull.
 - The dance, the heap and the chart share one scale in pixels, to within 0.3%, in five windows from
   360 to 1920 wide. So does a dragged bone, in two of them. The two puppets in the comparison share
   a scale of their own. The tests' browser hides scrollbars, so they check that room is left for one.
-- Both puppets do the same dance, and everything stays in the picture.
+- Both puppets do the same dance, and everything stays in the picture, though a snout or a tail may
+  dip behind a side curtain.
+- Each stage is wholly in sight, in 63 windows from 320 by 280 to 1920 by 1080.
+- A bone that's dropped on a place or its tag goes there, and one that's put down on itself stays.
 - The page shows what the rules work out, by mouse, touch and keyboard.
 - The music runs without a fault. Nothing checks how it sounds.
 
