@@ -68,7 +68,7 @@ These are proved, in site/src/rules/.
   unusual.) How they're drawn, and that the three come up about equally often, is only tested.
 - Each bone fills at most one place, and only a place of its own shape. A bone that fits is never
   refused, and hanging it moves no other bone but the one that it replaces.
-- The score is given the lengths of the bones that hang on the chart.
+- The lengths that a full chart reports are those of the bones that hang on it.
 - If Longer or Shorter offers a bone, it's from the heap, and is longer or shorter as asked. That
   it's the next length, and is offered whenever there's one, is only tested.
 - Bones of equal shape and length are interchangeable: either one gives the same set of lengths,
@@ -93,8 +93,8 @@ These are proved, in site/src/rules/.
   and the latest 50 are kept.
 
 It's also proved, in site/src/app.stet, that the function that erases the sketchbook is called only
-after you confirm, and that nothing writes to the browser's storage but that function and the one
-that adds a round. Those proofs rest on Stet's experimental model of pages.
+after you confirm, and that nothing saves the sketchbook but that function and the one that adds a
+round. Those proofs rest on Stet's experimental model of pages.
 
 No proof covers what the page draws or says. These are only tested:
 
