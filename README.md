@@ -16,18 +16,10 @@ It's written in Stet, whose pages are experimental. It has only been tried in Ch
 
 The spec doesn't settle these. Each says what the page does today, and then the alternative.
 
-1. **Should a round outlast a reload?** The browser asks first if a bone is hung, though a phone may
-   not, and then the round is lost. With a link, that also gives a second look, which still counts as
-   a first try. The round could be saved, and would then need a button for giving up.
-2. **May the heap show which bones were unusual?** Each place's five lengths lie round the truth. So
-   taking the middle one everywhere averages 71 points without watching, and a long neck can't be
-   rebuilt nearer to ordinary than two steps. A wider spread would need a larger heap.
-3. **Should a pull past ordinary count in full?** It doesn't, so the example under Character is a
-   caricature, though more steps went the other way. Counted in full, it would be toned down.
-4. **Should a slight lean get a verdict?** Any lean does, even 101% in the sketchbook, and even when
+1. **Should a slight lean get a verdict?** Any lean does, even 101% in the sketchbook, and even when
    all three unusual bones are the true ones and only the others have shrunk. A margin could call
    those Faithful.
-5. **Should a damaged sketchbook be reported?** One bad entry makes it all open blank, and the next
+2. **Should a damaged sketchbook be reported?** One bad entry makes it all open blank, and the next
    round starts a new one. The page could say so, or keep the entries that it can read.
 
 ## How to play
@@ -41,8 +33,7 @@ The spec doesn't settle these. Each says what the page does today, and then the 
 
 The sketchbook averages your latest 50 animals, and is kept only in your browser. A second try at
 an animal that's in it isn't counted. A link such as `?animal=7` gives a friend the same animal and
-the same heap. A reload abandons the round that you're in, so the browser asks first once a bone is
-hung.
+the same heap.
 
 ## How it's scored
 
@@ -56,6 +47,14 @@ hung.
   oddness left to lose. So if you push two bones out by 3 steps and 1, and pull back by 5 a bone that
   was 3 from ordinary, that's 4 against 3, and a caricature. If the two sides are equal, it's "Both
   ways". The percentage sets the steps of oddness in your puppet against those in the original.
+
+## Its limits
+
+- A reload abandons the round that you're in. The browser asks first once a bone is hung, though a
+  phone may not. With a link, a reload gives a second look, which still counts as a first try.
+- The heap shows which bones were unusual, since each place's five lengths lie round the truth.
+  Taking the middle one everywhere averages 71 points without watching, and a long neck can't be
+  rebuilt nearer to ordinary than two steps.
 
 ## The rules that it keeps
 
