@@ -1,5 +1,9 @@
 // Steps that the page's tests share. They play animal 7, whose lengths are worked out here by hand.
+import json
 import test_tabs { BoundingBox, BrowserTab, css, open_tab, wait }
+import ./rules/anatomy { Place }
+import ./rules/animal { Number }
+import ./rules/sketchbook { Sketch }
 
 // Its steps are 0, -4, -1, 0, -1, -1, 3 and 4, so it has a short neck and long hind legs.
 pub const true_bones: List<Text> = [
@@ -49,6 +53,31 @@ pub fn play(bones: [Text]) -> BrowserTab {
   tab = open_workshop()
   pick_all(tab, bones)
   tab.click("Make them dance")
+  tab
+}
+
+// Plays the animal that the tab has been linked to, with whichever bones come first.
+pub fn play_anyhow(tab: BrowserTab) {
+  watch_the_show(tab)
+  for _ in Place.all { _ = hang_first_lit_bone(tab) }
+  tab.click("Make them dance")
+}
+
+pub fn exact_copy(number: Number) -> Sketch {
+  original = animal.invent(number).deal.original()
+  Sketch { number, original, rebuilt: original }
+}
+
+pub fn entries_of(sketches: [Sketch]) -> List<Text> { sketches.map(sketch => json.encode(sketch)) }
+
+// The text that's saved for a sketchbook with these entries.
+pub fn saved_text(entries: [Text]) -> Text { "\{\"sketches\": [{entries.join(", ")}]\}" }
+
+pub fn open_sketchbook(saved: Str, address: Str = "/") -> BrowserTab {
+  tab = open_tab(address)
+  tab.store(:local, "sketchbook", saved)
+  tab.reload()
+  tab.click("Sketchbook")
   tab
 }
 

@@ -1,6 +1,6 @@
 import test_tabs { BrowserTab, css, open_tab }
 import ../helpers {
-  caricature, drawn_length, open_workshop, pick_all, play, true_bones, watch_the_show,
+  caricature, drawn_length, open_sketchbook, open_workshop, pick_all, play, true_bones, watch_the_show,
 }
 
 with test_tabs
@@ -11,14 +11,6 @@ const two_sketches = """
     \{"number": 2, "original": [-3,4,0,1,3,0,0,-1], "rebuilt": [-3,6,0,1,3,0,0,-1]},
     \{"number": 1, "original": [-3,4,0,1,3,0,0,-1], "rebuilt": [-2,5,1,1,4,1,1,0]}]}
   """
-
-fn open_sketchbook(saved: Str) -> BrowserTab {
-  tab = open_tab("/")
-  tab.store(:local, "sketchbook", saved)
-  tab.reload()
-  tab.click("Sketchbook")
-  tab
-}
 
 test "the sketchbook shows the averages, and an animal that's bent by them" {
   tab = open_sketchbook(two_sketches)
