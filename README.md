@@ -19,8 +19,6 @@ The spec doesn't settle these. Each says what the page does today, and then the 
 1. **Should a slight lean get a verdict?** Any lean does, even 101% in the sketchbook, and even when
    all three unusual bones are the true ones and only the others have shrunk. A margin could call
    those Faithful.
-2. **Should a damaged sketchbook be reported?** One bad entry makes it all open blank, and the next
-   round starts a new one. The page could say so, or keep the entries that it can read.
 
 ## How to play
 
@@ -34,6 +32,13 @@ The spec doesn't settle these. Each says what the page does today, and then the 
 The sketchbook averages your latest 50 animals, and is kept only in your browser. A second try at
 an animal that's in it isn't counted. A link such as `?animal=7` gives a friend the same animal and
 the same heap.
+
+If the saved sketchbook is damaged, every entry that can be read is kept, in its order, and the
+sketchbook says how many pages couldn't be. If what's saved isn't a sketchbook's list of entries at
+all, as when its text is cut short, it says "Your sketchbook couldn't be read." A page that was
+already open then goes on showing the rounds that it had. Either notice stays until a round is added
+or you erase the sketchbook, and nothing is saved before then. An animal whose only entry was left
+out counts as not yet tried.
 
 ## How it's scored
 
@@ -90,6 +95,9 @@ These are proved, in site/src/rules/.
   bones together.
 - A second try at an animal that's in the sketchbook leaves it as it was. Any other round is added,
   and the latest 50 are kept.
+- When a damaged list of entries is read one at a time, each that can be read is kept, and the rest
+  are counted. Adding a round clears that count. Finding the entries in the saved text, and keeping
+  their order, is only tested.
 
 It's also proved, in site/src/app.stet, that the function that erases the sketchbook is called only
 after you confirm, and that nothing saves the sketchbook but that function and the one that adds a
@@ -116,6 +124,7 @@ No proof covers what the page draws or says. These are only tested:
   dip behind a side curtain.
 - Each stage is wholly in sight, in 63 windows from 320 by 280 to 1920 by 1080.
 - A bone that's dropped on a place or its tag goes there, and one that's put down on itself stays.
+- No kind of bad entry takes another with it, and opening a damaged sketchbook saves nothing.
 - The page shows what the rules work out, by mouse, touch and keyboard.
 - The music runs without a fault. Nothing checks how it sounds.
 

@@ -2,13 +2,20 @@
 import storage
 import ./rules/sketchbook { Sketch, Sketchbook }
 
-live saved = storage.slot("sketchbook", Sketchbook {})
+const storage_key = "sketchbook"
+
+live saved = storage.slot(storage_key, Sketchbook {}, from_text: sketchbook.read_saved)
 
 pub live book = @saved.value
+pub live is_unreadable = @saved.is_unreadable
 
 // Whether the latest attempt was left out, for being a second try at its animal.
 pub var was_repeat = false
 
 pub fn keep(sketch: Sketch) { @was_repeat = not @saved.change(it => it.add(sketch)) }
 
-pub fn erase() { @saved.set(Sketchbook {}) }
+pub fn erase() {
+  // A slot saves only a change, and to it a sketchbook with nothing readable is blank already.
+  _ = Storage.set(:local, storage_key, none)
+  @saved.set(Sketchbook {})
+}

@@ -2,6 +2,7 @@
 dialog.sketchbook { width: min(940px, 100vw - 16px); max-width: none; background: #221816; }
 .sketchbook > :is(header, footer) { display: flex; flex-wrap: wrap; align-items: center; justify-content: space-between; gap: 8px; }
 .sketchbook h2 { font-size: 1.7rem; color: var(--gold); }
+.sketchbook .damage { margin-block: 12px; padding: 10px 16px; border: 1px solid var(--gold); border-radius: 10px; }
 .sketchbook .marks { grid-template-columns: repeat(auto-fit, minmax(200px, 1fr)); margin-top: 12px; }
 .sketchbook .gauge { margin-top: 8px; }
 

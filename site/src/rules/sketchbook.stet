@@ -1,5 +1,5 @@
 // The player's past attempts, and the habits that show over several of them.
-import json { Json }
+import json { Json, RawJson }
 import ./anatomy { Figure, Place, place_count }
 import ./animal { Number }
 import ./lean { Lean }
@@ -14,9 +14,35 @@ pub Sketch is Json
 pub fn Sketch.marks(self) -> Score { score.compare(@original, @rebuilt) }
 pub fn Sketch.features(self) -> List<lean.Feature> { lean.features(@original, @marks()) }
 
-// The newest sketch comes first.
-pub data Sketchbook { sketches: List<Sketch> = [] }
-pub Sketchbook is Json
+// The newest sketch comes first. `unread_pages` counts the saved entries that were left out.
+pub data Sketchbook { sketches: List<Sketch> = [], unread_pages: Size = 0 }
+pub Sketchbook is Json { skip unread_pages }
+
+// A saved sketchbook whose entries are still text, so that a bad one can't spoil the rest.
+data Pages { sketches: List<RawJson> }
+Pages is Json
+
+// Returns none if what's saved isn't a list of entries at all.
+pub fn read_saved(saved: Str) -> Sketchbook? {
+  pages = try json.try_decode<Pages>(saved)
+
+  // It's tried as a whole first, since Stet checks changes to a saved type only if it's read so.
+  json.try_decode<Sketchbook>(saved) else salvage(pages.sketches)
+}
+
+fn read_page(page: RawJson) -> Sketch? { json.try_decode<Sketch>(page.text()) }
+
+fn salvage(pages: [RawJson]) -> Sketchbook {
+  // No page that can be read is lost, and every other is counted.
+  claim every page in pages {
+    if read_page(page) is some(sketch) { result.sketches.has(sketch) }
+  }
+
+  claim result.unread_pages == pages.count(page => read_page(page) is none)
+
+  sketches = pages.filter_map(read_page)
+  Sketchbook { sketches, unread_pages: pages.size - sketches.size }
+}
 
 pub fn Sketchbook.has(self, number: Number) -> Bool {
   @sketches.any(sketch => sketch.number == number)
@@ -32,7 +58,10 @@ pub fn Sketchbook.add(edit self, sketch: Sketch) -> Bool {
     @sketches == [sketch] + old @sketches[..min(@sketches.size, 49)]
   }
 
+  claim if result { @unread_pages == 0 }
+
   if @has(sketch.number) { return false }
+  @unread_pages = 0
   @sketches.truncate(capacity - 1)
   @sketches.insert(0, sketch)
   true

@@ -14,6 +14,8 @@ import ../rules/wording
 import ./gauges { LeanGauge, SlipBar }
 
 pub view SketchbookDialog(on.close) {
+  live damage = damage_notice()
+
   <dialog.Dialog class="sketchbook" aria-label="Your sketchbook" on.close={on.close()}>
     <header>
       <h2>"Your sketchbook"</h2>
@@ -21,23 +23,32 @@ pub view SketchbookDialog(on.close) {
         <Icon name={icons.x}/>
       </button>
     </header>
+    if @damage is some(notice) { <p class="damage" role="status">{notice}</p> }
     if records.book.habits() is some(habits) {
       <HabitsView habits={habits} count={records.book.sketches.size}/>
       <ul class="sketches" aria-label="Your animals, newest first">
         for sketch in records.book.sketches { <SketchCard sketch={sketch}/> }
       </ul>
+    }
+    if records.book.sketches.is_empty() and @damage is none {
+      <p class="empty">
+        "It's blank so far. Restring a few animals, and your memory's habits will show here."
+      </p>
+    } else {
       <footer>
         <small>
           "Your latest {sketchbook.capacity} first tries are kept, in this browser only."
         </small>
         <button class="ghost" on.click={ask_to_erase()}>"Tear out every page"</button>
       </footer>
-    } else {
-      <p class="empty">
-        "It's blank so far. Restring a few animals, and your memory's habits will show here."
-      </p>
     }
   </dialog.Dialog>
+}
+
+fn damage_notice() -> Text? {
+  if records.is_unreadable { return "Your sketchbook couldn't be read." }
+  if records.book.unread_pages == 0 { return none }
+  "{records.book.unread_pages.with_noun("page", "pages")} couldn't be read."
 }
 
 action ask_to_erase() {

@@ -1,6 +1,7 @@
 import test_tabs { BrowserTab, css, open_tab }
 import ../helpers {
-  caricature, drawn_length, open_sketchbook, open_workshop, pick_all, play, true_bones, watch_the_show,
+  caricature, drawn_length, open_sketchbook, open_workshop, pick_all, play, true_bones,
+  watch_the_show,
 }
 
 with test_tabs
@@ -45,9 +46,9 @@ test "it's erased only if the player confirms" {
   expect tab.has_text(css(".sketchbook"), "It's blank so far.")
 }
 
-test "a damaged sketchbook opens blank" {
+test "a damaged page is left out of the averages" {
   tab = open_sketchbook(two_sketches.replace("6", "60"))
-  expect tab.has_text(css(".sketchbook"), "It's blank so far.")
+  expect tab.texts(css(".sketchbook .mark")) == ["94 out of 100", "15% too large", "Faithful"]
 }
 
 test "a round is kept over a reload, and a second try at the same animal isn't" {
