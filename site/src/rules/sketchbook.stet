@@ -2,7 +2,7 @@
 import json { Json, RawJson }
 import ./anatomy { Figure, Place, place_count }
 import ./animal { Number }
-import ./lean { Lean }
+import ./lean { Lean, Verdict }
 import ./score { Score }
 
 pub const capacity = 50
@@ -13,6 +13,7 @@ pub Sketch is Json
 
 pub fn Sketch.marks(self) -> Score { score.compare(@original, @rebuilt) }
 pub fn Sketch.features(self) -> List<lean.Feature> { lean.features(@original, @marks()) }
+pub fn Sketch.verdict(self) -> Verdict { lean.judge(@features()).verdict }
 
 // The newest sketch comes first. `unread_pages` counts the saved entries that were left out.
 pub data Sketchbook { sketches: List<Sketch> = [], unread_pages: Size = 0 }
@@ -67,9 +68,42 @@ pub fn Sketchbook.add(edit self, sketch: Sketch) -> Bool {
   true
 }
 
+pub type Habit = faithful | caricature | ordinary | unclear
+
+// How many rounds had each of these as their own verdict.
+pub data Tally { caricatures: Size, toned_down: Size }
+
+fn habit_shown(_tally: Tally, overall: Verdict) -> Habit {
+  match overall {
+    :faithful => :faithful
+    :caricature => :caricature
+    :ordinary => :ordinary
+    :mixed => :unclear
+  }
+}
+
+spec fn features_of(sketch: Sketch) -> [lean.Feature] {
+  lean.features(sketch.original, score.compare(sketch.original, sketch.rebuilt))
+}
+
+spec fn rounds_judged(sketches: [Sketch], verdict: Verdict) -> Int {
+  sketches.count(sketch => lean.judge(features_of(sketch)).verdict == verdict)
+}
+
+spec fn clearly_leads(ahead: Int, behind: Int) -> Bool {
+  ahead > behind and (ahead - behind) * (ahead - behind) > 4 * (ahead + behind)
+}
+
 // These are averages, and the size and the slips are in half steps. The lean is judged over all of
 // the animals' unusual features together.
-pub data Habits { points: F64, size: F64, slips: [F64; place_count], leaning: Lean }
+pub data Habits {
+  points: F64,
+  size: F64,
+  slips: [F64; place_count],
+  leaning: Lean,
+  tally: Tally,
+  habit: Habit,
+}
 
 pub fn Sketchbook.habits(self) -> Habits? {
   claim (result is none) == @sketches.is_empty()
@@ -79,15 +113,44 @@ pub fn Sketchbook.habits(self) -> Habits? {
     }))
   }
 
+  spec pushed = rounds_judged(@sketches, :caricature)
+  spec pulled = rounds_judged(@sketches, :ordinary)
+  claim if result is some(found) {
+    found.tally.caricatures == pushed
+      and found.tally.toned_down == pulled
+      and (found.habit == :caricature)
+        == (clearly_leads(pushed, pulled) and found.leaning.verdict == :caricature)
+      and (found.habit == :ordinary)
+        == (clearly_leads(pulled, pushed) and found.leaning.verdict == :ordinary)
+      and (found.habit == :faithful) == (found.leaning.verdict == :faithful)
+  }
+
+  // Nobody is given a habit for a few stray rounds, or with the gauge on the other side.
+  claim if result is some(found) and found.habit == :caricature {
+    pushed >= pulled + 5 and found.leaning.percent >= 100
+  }
+
+  claim if result is some(found) and found.habit == :ordinary {
+    pulled >= pushed + 5 and found.leaning.percent <= 100
+  }
+
   if @sketches.is_empty() { return none }
   scores = @sketches.map(sketch => sketch.marks())
   var slips = [0.0; place_count]
   for at, place in Place.all { slips[at] = average(scores, marks => marks.slip(place)) }
+  leaning = lean.judge(@sketches.flat_map(sketch => sketch.features()))
+  tally = Tally {
+    caricatures: @sketches.count(sketch => sketch.verdict() == :caricature),
+    toned_down: @sketches.count(sketch => sketch.verdict() == :ordinary),
+  }
+
   Habits {
     points: average(scores, marks => marks.points()),
     size: average(scores, marks => marks.size),
     slips,
-    leaning: lean.judge(@sketches.flat_map(sketch => sketch.features())),
+    leaning,
+    tally,
+    habit: habit_shown(tally, leaning.verdict),
   }
 }
 

@@ -1,3 +1,5 @@
+import random
+
 const giraffe: Figure = [-3, 4, 0, 1, 3, 0, 0, -1]
 
 test "a full sketchbook drops its oldest sketch" {
@@ -23,6 +25,8 @@ test "habits are averaged over the sketches" {
     size: 1.0,
     slips: [0.0, 2.0, 0.0, -1.0, 0.0, 0.0, 0.0, 0.0],
     leaning: Lean { verdict: :caricature, percent: 110 },
+    tally: Tally { caricatures: 1, toned_down: 0 },
+    habit: :unclear,
   }
 }
 
@@ -67,4 +71,24 @@ test "habits agree with a plain model" (first: Sketch, rest: List<Sketch>) {
   expect (found.leaning.verdict == :caricature) == (left > had)
   expect (found.leaning.verdict == :ordinary) == (left < had)
   expect F64(found.leaning.percent) == if had == 0.0 { 100.0 } else { (100.0 * left / had).round() }
+}
+
+// Each bone is a step too long, a step too short or right, by chance.
+fn player_with_no_lean(seed: Int) -> Sketchbook {
+  var rng = random.new(seed), book = Sketchbook {}
+  for at in 1..=20 {
+    number = 20 * seed + at
+    original = animal.invent(number).deal.original()
+    var rebuilt = original
+    for edit step in rebuilt { step += rng.between(-1, 1) }
+    _ = book.add(Sketch { number, original, rebuilt })
+  }
+
+  book
+}
+
+// The rule's margin is two standard deviations, which chance passes about one time in twenty.
+test "a player with no lean is seldom given a habit" {
+  books = List.filled_by(400, player_with_no_lean)
+  expect books.count(book => book.habits()?.habit != Habit.unclear) <= 24
 }
