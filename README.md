@@ -12,14 +12,6 @@ It's written in Stet, whose pages are experimental. It has only been tried in Ch
     stet prove          # proves the claims
     stet release        # writes the site to site/dist
 
-## Open questions
-
-The spec doesn't settle these. Each says what the page does today, and then the alternative.
-
-1. **Should a slight lean get a verdict?** Any lean does, even 101% in the sketchbook, and even when
-   all three unusual bones are the true ones and only the others have shrunk. A margin could call
-   those Faithful.
-
 ## How to play
 
 1. Choose a look of 4, 8 or 16 seconds, and raise the curtain. There's no second look.
@@ -52,6 +44,12 @@ out counts as not yet tried.
   oddness left to lose. So if you push two bones out by 3 steps and 1, and pull back by 5 a bone that
   was 3 from ordinary, that's 4 against 3, and a caricature. If the two sides are equal, it's "Both
   ways". The percentage sets the steps of oddness in your puppet against those in the original.
+  A single round gets its verdict however slight its lean.
+- **Your habit,** in the sketchbook, counts the kept rounds whose verdict is Caricature and those
+  whose verdict is Toned down, and shows both counts. The lead is the larger less the smaller. The
+  leading habit is named only if the lead squared is more than four times the two counts together,
+  and the verdict over all the animals' unusual bones goes the same way. It's Faithful if no unusual
+  bone ever moved, and otherwise "No clear habit". The gauge is the percentage over all those bones.
 
 ## Its limits
 
@@ -91,8 +89,9 @@ These are proved, in site/src/rules/.
   the other, to the nearest whole number.
 - So you're never told of a lean in which you moved no unusual bone, and if you moved them only one
   way, that's what you're told. A copy at another size is always Faithful.
-- The sketchbook's verdict and percentage follow the same rule, over all of its animals' unusual
-  bones together.
+- The sketchbook's percentage follows the same rule, over all of its animals' unusual bones
+  together. Its two counts and its habit are just as "Your habit" says above. So a habit needs a lead
+  of at least five rounds, and is never named with the percentage on the other side of 100.
 - A second try at an animal that's in the sketchbook leaves it as it was. Any other round is added,
   and the latest 50 are kept.
 - When a damaged list of entries is read one at a time, each that can be read is kept, and the rest
@@ -124,6 +123,7 @@ No proof covers what the page draws or says. These are only tested:
   dip behind a side curtain.
 - Each stage is wholly in sight, in 63 windows from 320 by 280 to 1920 by 1080.
 - A bone that's dropped on a place or its tag goes there, and one that's put down on itself stays.
+- A simulated player with no lean is given a habit in no more than 6% of 400 books of 20 rounds.
 - No kind of bad entry takes another with it, and opening a damaged sketchbook saves nothing.
 - The page shows what the rules work out, by mouse, touch and keyboard.
 - The music runs without a fault. Nothing checks how it sounds.

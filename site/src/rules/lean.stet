@@ -121,7 +121,7 @@ pub fn judge(all: [Feature]) -> Lean {
 
 // These two follow a round from its lengths to its verdict, so they also cover how the score and
 // the features feed the judge.
-spec fn verdict_on(original: Figure, rebuilt: Figure) -> Verdict {
+pub spec fn verdict_on(original: Figure, rebuilt: Figure) -> Verdict {
   judge(features(original, score.compare(original, rebuilt))).verdict
 }
 

@@ -13,7 +13,12 @@ pub Sketch is Json
 
 pub fn Sketch.marks(self) -> Score { score.compare(@original, @rebuilt) }
 pub fn Sketch.features(self) -> List<lean.Feature> { lean.features(@original, @marks()) }
-pub fn Sketch.verdict(self) -> Verdict { lean.judge(@features()).verdict }
+
+pub fn Sketch.verdict(self) -> Verdict {
+  claim result == lean.verdict_on(@original, @rebuilt)
+
+  lean.judge(@features()).verdict
+}
 
 // The newest sketch comes first. `unread_pages` counts the saved entries that were left out.
 pub data Sketchbook { sketches: List<Sketch> = [], unread_pages: Size = 0 }
@@ -71,23 +76,23 @@ pub fn Sketchbook.add(edit self, sketch: Sketch) -> Bool {
 pub type Habit = faithful | caricature | ordinary | unclear
 
 // How many rounds had each of these as their own verdict.
-pub data Tally { caricatures: Size, toned_down: Size }
+pub data Tally { caricatures: Int, toned_down: Int }
 
-fn habit_shown(_tally: Tally, overall: Verdict) -> Habit {
+// If each round leaned either way by chance, the lead's standard deviation would be the square root
+// of the two counts together. A habit needs more than twice that, and the overall verdict with it.
+fn habit_shown(tally: Tally, overall: Verdict) -> Habit {
+  lead = tally.caricatures - tally.toned_down
+  is_clear = lead * lead > 4 * (tally.caricatures + tally.toned_down)
   match overall {
     :faithful => :faithful
-    :caricature => :caricature
-    :ordinary => :ordinary
-    :mixed => :unclear
+    :caricature if is_clear and lead > 0 => :caricature
+    :ordinary if is_clear and lead < 0 => :ordinary
+    else => :unclear
   }
 }
 
-spec fn features_of(sketch: Sketch) -> [lean.Feature] {
-  lean.features(sketch.original, score.compare(sketch.original, sketch.rebuilt))
-}
-
 spec fn rounds_judged(sketches: [Sketch], verdict: Verdict) -> Int {
-  sketches.count(sketch => lean.judge(features_of(sketch)).verdict == verdict)
+  sketches.count(sketch => lean.verdict_on(sketch.original, sketch.rebuilt) == verdict)
 }
 
 spec fn clearly_leads(ahead: Int, behind: Int) -> Bool {
@@ -116,9 +121,11 @@ pub fn Sketchbook.habits(self) -> Habits? {
   spec pushed = rounds_judged(@sketches, :caricature)
   spec pulled = rounds_judged(@sketches, :ordinary)
   claim if result is some(found) {
-    found.tally.caricatures == pushed
-      and found.tally.toned_down == pulled
-      and (found.habit == :caricature)
+    found.tally.caricatures == pushed and found.tally.toned_down == pulled
+  }
+
+  claim if result is some(found) {
+    (found.habit == :caricature)
         == (clearly_leads(pushed, pulled) and found.leaning.verdict == :caricature)
       and (found.habit == :ordinary)
         == (clearly_leads(pulled, pushed) and found.leaning.verdict == :ordinary)

@@ -47,21 +47,26 @@ test "the lean weighs every unusual bone together, and doesn't count verdicts" {
 test "habits agree with a plain model" (first: Sketch, rest: List<Sketch>) {
   sketches = [first] + rest
   var points = 0.0, sizes = 0.0, slips = [0.0; 8], had = 0.0, left = 0.0
+  var odder = 0, plainer = 0, has_moved = false
   for sketch in sketches {
     errors = List.filled_by(8, at => sketch.rebuilt[at] - sketch.original[at])
     size = F64(errors.sorted()[3] + errors.sorted()[4]) / 2.0
     var lost = 0.0
+    gained_before = left - had
     for at, step in sketch.original {
       slip = F64(errors[at]) - size
       slips[at] += slip
       lost += 6.0 * slip.abs()
       if step.abs() >= 3 { had += F64(step.abs()) }
+      if step.abs() >= 3 and slip != 0.0 { has_moved = true }
       if step >= 3 { left += max(F64(sketch.rebuilt[at]) - size, 0.0) }
       if step <= -3 { left -= min(F64(sketch.rebuilt[at]) - size, 0.0) }
     }
 
     points += max(100.0 - lost, 0.0)
     sizes += size
+    if left - had > gained_before { odder += 1 }
+    if left - had < gained_before { plainer += 1 }
   }
 
   count = F64(sketches.size)
@@ -71,6 +76,12 @@ test "habits agree with a plain model" (first: Sketch, rest: List<Sketch>) {
   expect (found.leaning.verdict == :caricature) == (left > had)
   expect (found.leaning.verdict == :ordinary) == (left < had)
   expect F64(found.leaning.percent) == if had == 0.0 { 100.0 } else { (100.0 * left / had).round() }
+  expect found.tally == Tally { caricatures: odder, toned_down: plainer }
+
+  has_lead = (odder - plainer).pow(2) > 4 * (odder + plainer)
+  expect (found.habit == :caricature) == (has_lead and odder > plainer and left > had)
+  expect (found.habit == :ordinary) == (has_lead and plainer > odder and left < had)
+  expect (found.habit == :faithful) == not has_moved
 }
 
 // Each bone is a step too long, a step too short or right, by chance.

@@ -2,6 +2,7 @@
 import ./anatomy { Figure, Step, growth }
 import ./lean { Feature, Lean, Verdict }
 import ./score { Score }
+import ./sketchbook { Habit, Tally }
 
 // How many percent longer something is for this many half steps. It's negative if it's shorter.
 pub fn percent(half_steps: F64) -> Int {
@@ -52,6 +53,17 @@ pub table verdict(judged: Verdict) -> Str {
   :ordinary   => "Toned down"
   :mixed      => "Both ways"
   :faithful   => "Faithful"
+}
+
+pub table habit(shown: Habit) -> Str {
+  :caricature => "Caricature"
+  :ordinary   => "Toned down"
+  :unclear    => "No clear habit"
+  :faithful   => "Faithful"
+}
+
+pub fn counts(tally: Tally) -> Text {
+  "{tally.caricatures.with_noun("caricature", "caricatures")}, {tally.toned_down} toned down"
 }
 
 pub fn oddness(leaning: Lean) -> Text {

@@ -23,6 +23,7 @@ test "one bad page leaves the other 49, and its animal counts as not yet tried" 
   for _ in 0..2 {
     expect names_shown(tab) == names_of(numbers)
     expect tab.texts(css(".sketchbook .mark")).last() == "Faithful"
+    expect tab.texts(css(".sketchbook .counts")) == ["0 caricatures, 0 toned down"]
     expect notices(tab) == ["1 page couldn't be read."]
     expect tab.stored(:local, "sketchbook") == saved_text(entries)
     tab.reload()

@@ -8,7 +8,6 @@ import ../motion/staging
 import ../records
 import ../rules/anatomy { Place, growth }
 import ../rules/animal { Looks }
-import ../rules/lean
 import ../rules/sketchbook { Habits, Sketch }
 import ../rules/wording
 import ./gauges { LeanGauge, SlipBar }
@@ -73,7 +72,8 @@ view HabitsView(habits: Habits, count: Int) {
     </div>
     <div>
       <dt>"Character"</dt>
-      <dd class="mark">{wording.verdict(habits.leaning.verdict)}</dd>
+      <dd class="mark">{wording.habit(habits.habit)}</dd>
+      <dd class="counts">{wording.counts(habits.tally)}</dd>
       <dd><LeanGauge percent={habits.leaning.percent}/></dd>
     </div>
   </dl>
@@ -115,9 +115,7 @@ view SketchCard(sketch: Sketch) {
       looks={@beast.looks}
     />
     <strong>{@beast.name}</strong>
-    <span>
-      "{sketch.marks().points()} · {wording.verdict(lean.judge(sketch.features()).verdict)}"
-    </span>
+    <span>"{sketch.marks().points()} · {wording.verdict(sketch.verdict())}"</span>
   </li>
 }
 

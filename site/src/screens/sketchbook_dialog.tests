@@ -15,7 +15,7 @@ const two_sketches = """
 
 test "the sketchbook shows the averages, and an animal that's bent by them" {
   tab = open_sketchbook(two_sketches)
-  expect tab.texts(css(".sketchbook .mark")) == ["91 out of 100", "7% too large", "Caricature"]
+  expect tab.texts(css(".sketchbook .mark")) == ["91 out of 100", "7% too large", "No clear habit"]
   expect tab.texts(css(".slips dd"))[..4]
     == ["In proportion", "15% too long", "In proportion", "7% too short"]
   expect drawn_length(tab, ".minds-eye .truth", "neck", "skull") == "74"
@@ -30,7 +30,7 @@ test "the sketchbook shows the averages, and an animal that's bent by them" {
 test "rounds that lean opposite ways are weighed together" {
   tab = open_sketchbook(two_sketches.replace("[-2,5,1,1,4,1,1,0]", "[-3,4,0,1,-3,0,0,-1]"))
   expect tab.texts(css(".sketches span")) == ["88 · Caricature", "64 · Toned down"]
-  expect tab.texts(css(".sketchbook .mark")) == ["76 out of 100", "Just right", "Toned down"]
+  expect tab.texts(css(".sketchbook .mark")) == ["76 out of 100", "Just right", "No clear habit"]
   expect tab.attribute(css(".sketchbook .dial span"), "style") == "left: 45%;"
 }
 
