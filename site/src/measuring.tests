@@ -2,8 +2,8 @@
 // none of the page's own code.
 import test_tabs { BrowserTab, css }
 
-data Spot { x: F64 = 0.0, y: F64 = 0.0 }
-Spot is vector
+pub data Spot { x: F64 = 0.0, y: F64 = 0.0 }
+pub Spot is vector
 
 // `length` is in millimeters, and `scale` is how many pixels each of those takes on the screen.
 pub data Measure { length: F64, scale: F64 }
@@ -46,19 +46,25 @@ fn extent(spots: [Spot]) -> Spot {
 
 fn spread(numbers: [F64]) -> F64 { (numbers.max() else 0.0) - (numbers.min() else 0.0) }
 
-// Spots all along an SVG path of lines and curves.
-fn follow(drawing: Str) -> List<Spot> {
+// Spots all along an SVG path of lines and curves. An arc is taken as a line, since the only ones
+// are holes inside a bone.
+pub fn follow(drawing: Str) -> List<Spot> {
   words = drawing.words().list()
   var spots = List<Spot>(), pen = Spot {}, next = 0
   while next < words.size {
     command = words[next]
     origin = if command == command.lower_ascii() { pen } else { Spot {} }
     var controls: List<Spot> = if command == "M" { [] } else { [pen] }
-    next += 1
+    next += if command == "a" { 6 } else { 1 }
     for _ in 0..points_taken(command) {
-      pen = origin + Spot { x: number(words[next]), y: number(words[next + 1]) }
+      first = number(words[next])
+      (pen, next) = match command {
+        "H" | "h" => (Spot { ..pen, x: origin.x + first }, next + 1)
+        "V" | "v" => (Spot { ..pen, y: origin.y + first }, next + 1)
+        else => (origin + Spot { x: first, y: number(words[next + 1]) }, next + 2)
+      }
+
       controls.push(pen)
-      next += 2
     }
 
     for step in 0..=16 { spots.push(on_curve(controls, F64(step) / 16.0)) }
@@ -70,7 +76,7 @@ fn follow(drawing: Str) -> List<Spot> {
 fn points_taken(command: Str) -> Int {
   match command {
     "Z" => 0
-    "M" | "L" | "l" => 1
+    "M" | "L" | "l" | "H" | "h" | "V" | "v" | "a" => 1
     "Q" | "q" => 2
     "C" | "c" => 3
     else => panic("only lines and curves can be followed")
@@ -86,3 +92,39 @@ fn on_curve(controls: [Spot], fraction: F64) -> Spot {
 }
 
 expect extent(follow("M 2 1 l 8 0 Q 14 3 10 5 Z")) == Spot { x: 10.0, y: 4.0 }
+expect extent(follow("M 2 1 h 3 v 2 H 9 V 7 a 1 1 0 1 0 1 0 Z")) == Spot { x: 8.0, y: 6.0 }
+
+// Spots on every path inside an element, in the coordinates that the element itself is placed in.
+pub fn outline_of(tab: BrowserTab, selector: Str) -> List<Spot> {
+  var spots = follow(tab.attribute(css(selector), "d") else "")
+  for child in 1..=tab.count(css("{selector} > *")) {
+    spots.append(outline_of(tab, "{selector} > :nth-child({child})"))
+  }
+
+  transformed(spots, tab.attribute(css(selector), "transform") else "")
+}
+
+pub fn transformed(take spots: List<Spot>, transform: Str) -> List<Spot> {
+  for step in reverse transform.split(')').list() {
+    (name, some(arguments)) = step.trim().cut('(') else continue
+    numbers = arguments.words().list().map(number)
+    for edit spot in spots {
+      spot = match name {
+        "translate" => spot + Spot { x: numbers[0], y: numbers[1] }
+        "scale" => spot * numbers[0]
+        "rotate" if numbers.size == 1 => turned(spot, numbers[0], Spot {})
+        "rotate" => turned(spot, numbers[0], Spot { x: numbers[1], y: numbers[2] })
+        else => panic("that transform can't be followed")
+      }
+    }
+  }
+
+  spots
+}
+
+fn turned(spot: Spot, degrees: F64, pivot: Spot) -> Spot {
+  (sin, cos, arm) = (degrees.to_radians().sin(), degrees.to_radians().cos(), spot - pivot)
+  pivot + Spot { x: arm.x * cos - arm.y * sin, y: arm.x * sin + arm.y * cos }
+}
+
+expect transformed([Spot { x: 3.0 }], "translate(1 2) scale(2) rotate(90 1 0)")[0].y == 6.0
