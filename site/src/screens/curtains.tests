@@ -1,10 +1,19 @@
 // No bone may go behind a side curtain. The curtains are measured as the page draws them.
 import test_tabs { BrowserTab, css, open_tab, wait }
+import ../art/bones { placement }
+import ../art/outlines
+import ../art/skulls
+import ../game { Look }
 import ../helpers { watch_the_show }
 import ../measuring { Spot, follow, outline_of, transformed }
-import ../rules/anatomy { Bone, Figure, Place }
-import ../rules/animal { Number }
-import ../rules/deal { Heap }
+import ../motion/collapse
+import ../motion/dance { Routine }
+import ../motion/pose { Lengths, Pose }
+import ../motion/staging { Camera }
+import ../rules/anatomy { Bone, Figure, Place, Shape, growth }
+import ../rules/animal { Looks, Number }
+import ../rules/deal { Heap, Pick }
+import ../rules/score
 
 with test_tabs
 
@@ -87,4 +96,110 @@ test "both snouts and both tails are clear of the curtains all through the compa
   tab.click("Make them dance")
   expect tab.has_text(css("main"), "Bone for bone") == is_exact
   expect_ends_clear(tab, ["#original", "#yours"])
+}
+
+test "the puppet on the first screen keeps its snout and its tail clear too" {
+  set_time_limit(120s)
+  tab = open_tab("/")
+  expect_ends_clear(tab, [".theater"])
+  expect_ends_clear(tab, [".theater"])
+}
+
+// The tests below try far more puppets than the page could draw, so they follow the bones' paths
+// themselves. Each bone has its jaw or its ripple in every position at once.
+fn drawing(shape: Shape, length: F64, looks: Looks) -> List<Spot> {
+  match shape {
+    :skull => {
+      skull = skulls.drawing(looks.head)
+      jaws =
+        [0, 8, 16, 24, 31].flat_map(open => transformed(follow(skull.jaw), "rotate({open} 16 10)"))
+      spots = follow("{skull.horns} {skull.teeth} {skull.cranium}") + jaws
+      transformed(spots, "scale({length / skulls.drawn_length})")
+    }
+    :neck => follow(outlines.neck(length))
+    :spine => follow(
+      "{outlines.spine(length, looks.ridge)} {outlines.girdles(length)} {outlines.ribs(length, 6.0)}"
+    )
+    :tail => [-1.0, 1.0].flat_map(wave => follow(outlines.tail(length, wave)))
+      + follow(outlines.tail_tip(length, looks.tail_tip))
+    :upper_leg => follow(outlines.upper_leg(length))
+    :lower_leg => follow(outlines.lower_leg(length))
+  }
+}
+
+fn Curtains.least_gap(self, camera: Camera, poses: [Pose], looks: Looks) -> F64 {
+  var least = 320.0
+  for at, first in poses[0].parts {
+    spots = drawing(first.place.shape, first.rod.length, looks)
+
+    // A bone that's nowhere near a curtain needn't be followed.
+    girth = spots.map(spot => spot.y.abs()).max() else panic("it has no outline")
+    for struck in poses {
+      rod = struck.parts[at].rod
+      furthest = [rod.start, rod.end()].map(end => (camera.project(end).x - 320.0).abs()).max()
+      if (furthest else 0.0) + (girth + 30.0) * camera.zoom < 260.0 { continue }
+      least = min(least, @gap(transformed(spots, "{camera.svg()} {placement(rod)}")))
+    }
+  }
+
+  least
+}
+
+// A routine lasts 8 seconds. These moments don't keep in step with the beat.
+fn dancing(lengths: Lengths, routine: Routine) -> List<Pose> {
+  List.filled_by(171, frame => pose.strike(lengths, dance.posture_at(routine, F64(frame) * 0.047)))
+}
+
+// The least gap in the first dance, and in the fall that ends it after a look of any length.
+fn Curtains.gaps_in_show(self, number: Number, picks: [Pick; 8]) -> (F64, F64) {
+  var beast = animal.invent(number)
+  beast.deal.picks = picks
+  staged = staging.stage(beast.deal.heap(), number)
+  lengths = pose.lengths_of(beast.deal.original())
+  falling = Look.all.flat_map(look => {
+    standing = pose.strike(lengths, dance.posture_at(staged.routine, 1.0 + look.seconds))
+    List.filled_by(25, frame => collapse.fallen(standing, F64(frame) * 0.05))
+  })
+
+  (
+    @least_gap(staged.camera, dancing(lengths, staged.routine), beast.looks),
+    @least_gap(staged.camera, falling, beast.looks),
+  )
+}
+
+fn page_curtains() -> Curtains { curtains_in(open_tab("/"), ".theater") }
+
+test "the first dance and its fall are clear of the curtains, whichever lengths are true" (
+  number: Number,
+  picks: [Pick; 8],
+) {
+  (in_dance, in_fall) = page_curtains().gaps_in_show(number, picks)
+  expect in_dance >= stroke_reach and in_fall >= stroke_reach
+}
+
+// Few drawn animals are as wide as they could be, so these have the longest trunk, on any legs.
+test "so are those of the widest animals that could have left each heap" {
+  set_time_limit(120s)
+  (curtains, front, hind) = (page_curtains(), each(Pick(1), -1), each(Pick(1), -1))
+  for number in 1..=60 {
+    (in_dance, in_fall) = curtains.gaps_in_show(number, [1, 1, 1, 1, front, front, hind, hind])
+    expect in_dance >= stroke_reach and in_fall >= stroke_reach
+  }
+}
+
+test "the comparison is clear of the curtains, whatever is built, and with the sizes matched" (
+  number: Number,
+  rebuilt: Figure,
+) {
+  beast = animal.invent(number)
+  built = pose.lengths_of(rebuilt)
+  size = growth(F64(score.compare(beast.deal.original(), rebuilt).size) / 2.0)
+  var matched = built
+  for edit length in matched { length /= size }
+  puppets = [pose.lengths_of(beast.deal.original()), built, matched]
+  routine = dance.routine(number)
+  (camera, curtains) = (staging.camera_for(puppets, routine), page_curtains())
+  for lengths in puppets {
+    expect curtains.least_gap(camera, dancing(lengths, routine), beast.looks) >= stroke_reach
+  }
 }
