@@ -119,8 +119,10 @@ No proof covers what the page draws or says. These are only tested:
 - The dance, the heap and the chart share one scale in pixels, to within 0.3%, in five windows from
   360 to 1920 wide. So does a dragged bone, in two of them. The two puppets in the comparison share
   a scale of their own. The tests' browser hides scrollbars, so they check that room is left for one.
-- Both puppets do the same dance, and everything stays in the picture, though a snout or a tail may
-  dip behind a side curtain.
+- Both puppets do the same dance, and everything stays in the picture.
+- No bone, with its horns, tusks or tail tip, goes behind a side curtain in the first dance, in the
+  fall that ends it, or in the comparison, whatever is built. That takes under a tenth of the size of
+  the puppets in the comparison.
 - Each stage is wholly in sight, in 63 windows from 320 by 280 to 1920 by 1080.
 - A bone that's dropped on a place or its tag goes there, and one that's put down on itself stays.
 - A simulated player with no lean is given a habit in no more than 6% of 400 books of 20 rounds.

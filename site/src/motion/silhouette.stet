@@ -30,6 +30,17 @@ const skull: List<(F64, F64)> = [
   (-0.15, -0.5), (0.3, -0.5), (0.9, -0.36), (1.02, 0.0), (0.95, 0.32), (0.15, 0.32), (-0.05, 0.0),
 ]
 
+// A few points that a bone may reach outside that polygon: its horns or its open jaw, or its hoof.
+pub fn outliers(shape: Shape, length: F64) -> List<Point> {
+  match shape {
+    :skull => skull_outliers.map(((x, y)) => Point { x, y } * length)
+    :lower_leg => [-15.0, 15.0].map(y => Point { x: length + 15.0, y })
+    else => []
+  }
+}
+
+const skull_outliers: List<(F64, F64)> = [(0.8, -0.46), (1.02, 0.2), (0.95, 0.42), (0.8, 0.64)]
+
 fn band(length: F64, above: F64, below: F64) -> List<(F64, F64)> {
   [(-3.0, -above), (length + 3.0, -above), (length + 3.0, below), (-3.0, below)]
 }

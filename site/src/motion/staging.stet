@@ -2,6 +2,7 @@
 // that a bone is the same size wherever it's seen. The camera is set from the heap alone.
 import ../rules/anatomy { Figure, Place, place_count }
 import ../rules/deal { Heap }
+import ./collapse
 import ./dance { Posture, Routine }
 import ./pile { Pile }
 import ./point { Point }
@@ -13,9 +14,15 @@ pub const width = 640.0
 pub const height = 500.0
 pub const floor = 458.0
 
-// The part of the picture that the curtains leave clear.
+// The part of the picture that the curtains leave clear, apart from its two top corners.
 const clear_width = 600.0
 const clear_height = 410.0
+
+// How far a side curtain comes into the picture at this y. It's drawn in art/theater.stet.
+fn curtain_depth(y: F64) -> F64 { max(18.5, 58.0 - 48.0 * (y / 270.0).powi(2)) }
+
+// This leaves room for a bone's stroke, and for how it moves between the poses that are tried.
+const curtain_margin = 3.0
 
 const closest_zoom = 1.25
 
@@ -31,7 +38,7 @@ pub fn Camera.svg(self) -> Text {
   "translate({@project(Point {}).svg()}) scale({@zoom.to_fixed(3)})"
 }
 
-pub data Staging { camera: Camera, routine: Routine, pile: Pile }
+pub data Staging { camera: Camera, dance_shift: F64, routine: Routine, pile: Pile }
 
 // There has to be room for the largest animal that this heap could have come from to dance, and for
 // the largest that could be built from it to stand on the chart.
@@ -40,23 +47,54 @@ pub fn stage(heap: Heap, seed: Int) -> Staging {
   dancing = reach(pose.lengths_of(deal.longest_original(heap)), routine)
   standing = largest_figures(heap)
     .flat_map(figure => corners(pose.strike(pose.lengths_of(figure), Posture {})))
+  on_stage = largest_originals(heap).map(pose.lengths_of).flat_map(lengths => {
+    dance_poses(lengths, routine, 8) + fall_poses(lengths, routine)
+  })
+
   var camera = framing(dancing + standing)
   loop {
     piled = pile.pile_up(heap, clear_width / camera.zoom, seed)
     if piled.height * camera.zoom <= clear_height {
-      return Staging { camera, routine, pile: piled }
+      cleared = clear_of_curtains(camera, on_stage)
+      camera.zoom = cleared.zoom
+      return Staging { camera, dance_shift: cleared.shift, routine, pile: piled }
     }
 
     camera.zoom *= 0.96
   }
 }
 
+// The camera for the dance, which may be to one side of the chart's, to keep clear of the curtains.
+pub fn Staging.dance_camera(self) -> Camera { Camera { ..@camera, shift: @dance_shift } }
+
 // The camera for the heap, which is centered on the floor.
 pub fn Staging.floor_camera(self) -> Camera { Camera { ..@camera, shift: 0.0 } }
 
 // One camera for puppets that dance beside each other, so that their sizes can be compared.
 pub fn camera_for(puppets: [Lengths], routine: Routine) -> Camera {
-  framing(puppets.flat_map(lengths => reach(lengths, routine)))
+  camera = framing(puppets.flat_map(lengths => reach(lengths, routine)))
+  clear_of_curtains(camera, puppets.flat_map(lengths => dance_poses(lengths, routine, 8)))
+}
+
+// Slides the camera sideways, and draws it back if that isn't enough, to clear the side curtains.
+fn clear_of_curtains(take camera: Camera, poses: [Pose]) -> Camera {
+  points = poses.flat_map(struck => corners(struck) + outliers(struck))
+  loop {
+    var room_left = width, room_right = width
+    for point in points {
+      seen = camera.project(point)
+      depth = curtain_depth(seen.y) + curtain_margin
+      room_left = min(room_left, seen.x - depth)
+      room_right = min(room_right, width - depth - seen.x)
+    }
+
+    if room_left + room_right >= 0.0 {
+      camera.shift += min(max(0.0, -room_left), room_right) / camera.zoom
+      return camera
+    }
+
+    camera.zoom *= 0.99
+  }
 }
 
 // An SVG viewBox that just holds these poses, for a picture that isn't on the stage.
@@ -79,7 +117,7 @@ fn extent(points: [Point]) -> (F64, F64, F64) {
   (left, right, top)
 }
 
-// The longest bones that the heap offers, and the same on shorter legs, which tilts the back.
+// The longest bones that the heap offers, on legs of either extreme.
 fn largest_figures(heap: Heap) -> List<Figure> {
   var longest: Figure = [-6; place_count], shortest: Figure = [6; place_count]
   for at, place in Place.all {
@@ -89,26 +127,57 @@ fn largest_figures(heap: Heap) -> List<Figure> {
     }
   }
 
+  tilted(longest, shortest)
+}
+
+// The same for the originals that could have left this heap, whose bones differ by two steps.
+fn largest_originals(heap: Heap) -> List<Figure> {
+  longest = deal.longest_original(heap)
+  var shortest = copy longest
+  for edit step in shortest { step -= 2 }
+  tilted(longest, shortest)
+}
+
+// The longest figure, and the same with either pair of legs at its shortest, which tilts the back.
+fn tilted(longest: Figure, shortest: Figure) -> List<Figure> {
   var stooping = longest, rearing = longest
   for place in [Place.upper_arm, Place.forearm] { stooping[Int(place)] = shortest[Int(place)] }
   for place in [Place.thigh, Place.shin] { rearing[Int(place)] = shortest[Int(place)] }
   [longest, stooping, rearing]
 }
 
+// A puppet's poses all through the routine, which has 16 beats.
+fn dance_poses(lengths: Lengths, routine: Routine, per_beat: Int) -> List<Pose> {
+  List.filled_by(16 * per_beat, tick => {
+    seconds = F64(tick) / F64(per_beat) / dance.beats_per_second
+    pose.strike(lengths, dance.posture_at(routine, seconds))
+  })
+}
+
+// Its poses as it falls. The strings are cut after a whole number of seconds.
+fn fall_poses(lengths: Lengths, routine: Routine) -> List<Pose> {
+  List
+    .filled_by(8, second => pose.strike(lengths, dance.posture_at(routine, F64(second))))
+    .flat_map(
+      standing => List.filled_by(7, tick => collapse.fallen(standing, 0.15 * F64(tick + 1)))
+    )
+}
+
 // The corners of a puppet's bones, at each quarter of a beat of the routine.
 fn reach(lengths: Lengths, routine: Routine) -> List<Point> {
-  var points = List<Point>()
-  for tick in 0..64 {
-    posture = dance.posture_at(routine, F64(tick) / 4.0 / dance.beats_per_second)
-    points.append(corners(pose.strike(lengths, posture)))
-  }
-
-  points
+  dance_poses(lengths, routine, 4).flat_map(corners)
 }
 
 fn corners(struck: Pose) -> List<Point> {
   struck.parts.flat_map(part => {
     silhouette.corners(part.place.shape, part.rod.length)
+      .map(point => part.rod.at(point.x, point.y))
+  })
+}
+
+fn outliers(struck: Pose) -> List<Point> {
+  struck.parts.flat_map(part => {
+    silhouette.outliers(part.place.shape, part.rod.length)
       .map(point => part.rod.at(point.x, point.y))
   })
 }

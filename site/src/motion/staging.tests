@@ -29,7 +29,7 @@ test "the original stays in the picture as it dances" {
   dealt = animal.invent(number).deal
   staged = stage(dealt.heap(), number)
   points = reach(pose.lengths_of(dealt.original()), staged.routine)
-  expect points.all(point => is_in_picture(staged.camera, point))
+  expect points.all(point => is_in_picture(staged.dance_camera(), point))
 }
 
 test "whatever the player builds stays in the picture, on the chart and as it dances" {
@@ -63,4 +63,15 @@ test "a chart stays in the picture while it's only partly filled" {
     id = rng.below(40)
     expect strung.hang(id, strung.place_for(id, Place.all[rng.below(8)]))
   }
+}
+
+// A puppet could be kept from the curtains by making it tiny.
+test "clearing the curtains takes under a tenth of a puppet's size" (
+  number: animal.Number,
+  rebuilt: Figure,
+) {
+  routine = dance.routine(number)
+  puppets = [pose.lengths_of(animal.invent(number).deal.original()), pose.lengths_of(rebuilt)]
+  filling = framing(puppets.flat_map(lengths => reach(lengths, routine)))
+  expect camera_for(puppets, routine).zoom > 0.9 * filling.zoom
 }

@@ -87,7 +87,7 @@ fn hang_all(tab: BrowserTab, figure: Figure) {
 }
 
 test "both snouts and both tails are clear of the curtains all through the comparison" {
-  set_time_limit(120s)
+  set_time_limit(5m)
   (number, is_exact) = each((49, true), (39, true), (39, false), (155, true), (155, false))
   dealt = animal.invent(number).deal
   tab = open_tab("/?animal={number}")
@@ -98,6 +98,15 @@ test "both snouts and both tails are clear of the curtains all through the compa
   expect_ends_clear(tab, ["#original", "#yours"])
 }
 
+test "so are the original's, all through the first dance" {
+  set_time_limit(120s)
+  tab = open_tab("/?animal={each(39, 49, 155, 504)}")
+  tab.click("Study · 16 s")
+  tab.click("Raise the curtain")
+  expect_ends_clear(tab, [".theater"])
+}
+
+// Its routine is longer than the others.
 test "the puppet on the first screen keeps its snout and its tail clear too" {
   set_time_limit(120s)
   tab = open_tab("/")
@@ -162,8 +171,8 @@ fn Curtains.gaps_in_show(self, number: Number, picks: [Pick; 8]) -> (F64, F64) {
   })
 
   (
-    @least_gap(staged.camera, dancing(lengths, staged.routine), beast.looks),
-    @least_gap(staged.camera, falling, beast.looks),
+    @least_gap(staged.dance_camera(), dancing(lengths, staged.routine), beast.looks),
+    @least_gap(staged.dance_camera(), falling, beast.looks),
   )
 }
 

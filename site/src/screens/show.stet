@@ -29,7 +29,7 @@ pub view Show() {
           <Marionette
             pose={pose.strike(@lengths, game.posture)}
             looks={game.beast.looks}
-            camera={game.staged.camera}
+            camera={game.staged.dance_camera()}
           />
         } else {
           <Collapse standing={pose.strike(@lengths, game.last_posture)}/>
@@ -55,8 +55,8 @@ pub view Show() {
 // The fallen puppet is lost in the dust, and then the whole heap rains down alike. If its own bones
 // went straight to their places, a player could follow them with their eyes.
 view Collapse(standing: Pose) {
-  <g class="cut"><Strings pose={standing} camera={game.staged.camera}/></g>
-  <g class="falling" transform={game.staged.camera.svg()}>
+  <g class="cut"><Strings pose={standing} camera={game.staged.dance_camera()}/></g>
+  <g class="falling" transform={game.staged.dance_camera().svg()}>
     <Puppet pose={collapse.fallen(standing, game.seconds)} looks={game.beast.looks}/>
   </g>
   <g class="rising"><Sawdust staged={game.staged}/></g>
