@@ -1,7 +1,7 @@
 // Nothing on the restringing screen may tell which bones are the true ones. These tests show one
 // animal several times, with only that changed, and compare the screens.
 import test_tabs { BrowserTab, css, open_tab, role, wait }
-import ../helpers { hang_first_lit_bone, watch_the_show }
+import ../helpers { hang_first_lit_bone, pick_all, true_bones, watch_the_show }
 import ../menagerie { Menagerie }
 import ../rules/anatomy { Place, place_count }
 import ../rules/animal { Animal, Number }
@@ -31,11 +31,23 @@ with test_tabs, Menagerie = Changelings {}
 
 // A test can only ask for an attribute by its name. Styles are read separately, since that takes
 // Chromium, where all of these would take over a minute.
-const attribute_names: List<Text> = [
-  "id", "class", "role", "tabindex", "autofocus", "disabled", "hidden", "title",
-  "aria-label", "aria-description", "aria-selected", "aria-hidden", "data-place", "viewBox",
-  "transform", "d", "points", "x", "y", "width", "height", "cx", "cy", "r", "rx", "ry", "fill",
-  "fill-opacity", "stroke", "stroke-width", "stroke-opacity", "opacity", "filter",
+const attribute_names = geometry_names + appearance_names
+
+// These follow from a bone's length and from where it lies.
+const geometry_names: List<Text> = [
+  "aria-label", "viewBox", "transform", "d", "points", "x", "y", "width", "height", "cx", "cy", "r",
+  "rx", "ry", "stroke-width",
+]
+
+// From "clip-path" on, these are the other attributes by which SVG paints a shape.
+const appearance_names: List<Text> = [
+  "id", "class", "role", "tabindex", "autofocus", "disabled", "hidden", "title", "aria-description",
+  "aria-selected", "aria-hidden", "data-place", "clip-path", "clip-rule", "color",
+  "color-interpolation", "color-rendering", "cursor", "display", "fill", "fill-opacity",
+  "fill-rule", "filter", "href", "marker-end", "marker-mid", "marker-start", "mask", "opacity",
+  "overflow", "paint-order", "pathLength", "pointer-events", "shape-rendering", "stroke",
+  "stroke-dasharray", "stroke-dashoffset", "stroke-linecap", "stroke-linejoin", "stroke-miterlimit",
+  "stroke-opacity", "transform-origin", "vector-effect", "visibility",
 ]
 
 // A line for an element and each one inside it, in order, and for each of their attributes.
@@ -137,4 +149,43 @@ test "everything falls in the same order and on the same pixels, whichever lengt
 
 fn boxes(tab: BrowserTab, selector: Str) -> List<Text> {
   tab.bounding_boxes(css(selector)).map(box => "{box.width} by {box.height} at {box.x}, {box.y}")
+}
+
+// How one bone is drawn, leaving out where it is in the page, and its geometry.
+fn appearance(tab: BrowserTab, path: Str) -> List<Text> {
+  markup(tab, path, appearance_names + ["style"]).map(line => line.replace(path, ""))
+}
+
+test "in the heap, bones of one shape differ only in their geometry" {
+  set_time_limit(5m)
+  tab = open_tab("/?animal=7")
+  watch_the_show(tab)
+  for place in Place.all[..6] {
+    // The bones that don't fit the current place are dimmed.
+    tab.click(role(:tab, place.label))
+    lit = List.filled_by(
+      tab.count(css(".fits")),
+      at => appearance(tab, ".piece:nth-child({at + 1} of .fits)"),
+    )
+    expect lit.size >= 5 and lit.all(bone => bone == lit[0])
+  }
+}
+
+test "on the chart, so do all the bones that can hang in one place" {
+  set_time_limit(5m)
+  tab = open_tab("/?animal=7")
+  watch_the_show(tab)
+  pick_all(tab, true_bones)
+  for place in Place.all {
+    tab.click(role(:tab, place.label))
+    while tab.is_enabled("Shorter") { tab.click("Shorter") }
+    slot = ".slot:has(> [data-place={place.name}]:not(.far))"
+    var hung: List<List<Text>> = [appearance(tab, slot)]
+    while tab.is_enabled("Longer") {
+      tab.click("Longer")
+      hung.push(appearance(tab, slot))
+    }
+
+    expect hung.size >= 4 and hung.all(bone => bone == hung[0])
+  }
 }
