@@ -98,18 +98,25 @@ These are proved, in site/src/rules/.
   are counted. Adding a round clears that count. Finding the entries in the saved text, and keeping
   their order, is only tested.
 
-It's also proved, in site/src/app.stet, that the function that erases the sketchbook is called only
-after you confirm, and that nothing saves the sketchbook but that function and the one that adds a
-round. Those proofs rest on Stet's experimental model of pages.
+These are proved in site/src/app.stet, and rest on Stet's experimental model of pages.
+
+- The function that erases the sketchbook is called only after you confirm, and nothing saves the
+  sketchbook but that function and the one that adds a round.
+- Nothing reads which lengths are true but the first dance, the comparison, and the scoring of a
+  finished puppet. So code that draws a true bone differently in the heap or on the chart is refused,
+  whichever attribute or color it uses. That doesn't cover a leak that's made on purpose without
+  reading them, such as one of those three leaving the answer in a var, or a list of one animal's
+  true bones in the code or in a style sheet.
 
 No proof covers what the page draws or says. These are only tested:
 
 - Inventing the animals, the sketchbook's averages, the percentages for size and length, and the
   wording. A remark on a bone is true of its two lengths, or else says "for your puppet's size".
 - The restringing screen is the same whichever inner lengths are true. The tests show an animal with
-  four different truths. For two animals, they compare the text, the order of the elements, a list
-  of attributes and the Tab order. For one, they also compare the fall, the layout in pixels and
-  the filled chart. They don't compare the colors on the screen.
+  four different truths. For two animals, they compare the text, the order of the elements, the
+  attributes that place and paint them, and the Tab order. For one, they also compare the fall, the
+  layout in pixels and the filled chart, and check that a true bone is painted and styled like its
+  spares, in the heap and on the chart. They read the markup, and not the colors on the screen.
 - Over many animals, a bone's place in the pile, or whether it's unusual, doesn't tell which length
   is true, and nor does another place's true length.
 - All eight places are drawn at their lengths in the dance, on the chart and in the comparison, and
@@ -126,7 +133,8 @@ No proof covers what the page draws or says. These are only tested:
 - Each stage is wholly in sight, in 63 windows from 320 by 280 to 1920 by 1080.
 - A bone that's dropped on a place or its tag goes there, and one that's put down on itself stays.
 - A simulated player with no lean is given a habit in no more than 6% of 400 books of 20 rounds.
-- No kind of bad entry takes another with it, and opening a damaged sketchbook saves nothing.
+- None of eleven kinds of bad entry takes another with it, and opening a damaged sketchbook saves
+  nothing.
 - The page shows what the rules work out, by mouse, touch and keyboard.
 - The music runs without a fault. Nothing checks how it sounds.
 
@@ -139,7 +147,7 @@ No proof covers what the page draws or says. These are only tested:
 | art/ | The drawings of the bones and the theater |
 | screens/ | The views, and the page tests that go with them |
 | game.stet, bench.stet, records.stet, sound.stet | The page's state |
-| menagerie.stet | Where the page gets an animal, which a test can replace |
+| menagerie.stet | Where the page gets an animal, whose true lengths a test can replace |
 | helpers.tests, measuring.tests | The page tests' shared steps, and their ruler |
 
 The page uses Stet's look, icons, tabs, dialogs, toasts and data table. It leaves extra/sortable's

@@ -7,6 +7,7 @@ import ./art/theater { Paints }
 import ./game
 import ./menagerie { Invented, Menagerie }
 import ./records
+import ./rules/picks { Picks }
 import ./screens/comparison { Comparison }
 import ./screens/playbill { Playbill }
 import ./screens/show { Show }
@@ -22,6 +23,10 @@ with Menagerie = Invented {}
 // The sketchbook is written only to add a round, or to erase it once the player has confirmed.
 claim before records.erase() { dialog.confirm returned true }
 claim never uses Storage.set except [records.keep, records.erase]
+
+// Which lengths are true is read only for the two dances, and to score a finished puppet. So the
+// restringing screen can't give it away, by any attribute or color.
+claim never uses Picks.at except [Show, Comparison, game.compare]
 
 // Each screen begins with a picture, which the player may have scrolled away from.
 task return_to_top {

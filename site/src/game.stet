@@ -1,6 +1,6 @@
 // The state of a round, from the first look at an animal to the comparison.
 import router
-import ./menagerie { Menagerie }
+import ./menagerie
 import ./motion/dance
 import ./motion/staging
 import ./records
@@ -22,7 +22,7 @@ const collapse_seconds = 2.6
 
 pub var phase = Phase.waiting
 pub var look = Look.look
-pub var beast = Menagerie.fetch(linked_number() else any_number())
+pub var beast = menagerie.fetch(linked_number() else any_number())
 
 // How long the current phase has been going.
 pub var seconds = 0.0
@@ -65,7 +65,7 @@ pub fn toggle_pause() { @is_paused = not @is_paused }
 pub fn next_animal() {
   // A reload shouldn't bring back an animal from a link once the player has moved on.
   if router.query("animal") is not none { router.replace("?") }
-  @beast = Menagerie.fetch(any_number())
+  @beast = menagerie.fetch(any_number())
   enter(:watching)
 }
 

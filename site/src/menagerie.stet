@@ -1,13 +1,21 @@
-// Where the page gets its animals. It's a port so that a test can show the same animal with other
-// bones as its true ones, which no number would give, and see that the bench looks no different.
+// Where the page gets its animals. It asks a port so that a test can show the same animal with
+// other true bones, which no number would give, and see that the bench looks no different.
+import ./rules/anatomy { place_count }
 import ./rules/animal { Animal, Number }
+import ./rules/picks { Pick, Picks }
 
 pub port Menagerie {
-  fetch(number: Number) -> Animal
+  other_truth() -> [Pick; place_count]?
 }
 
 pub data Invented {}
 
 pub Invented is Menagerie {
-  fn fetch(self, number: Number) -> Animal { animal.invent(number) }
+  fn other_truth(self) -> [Pick; place_count]? { none }
+}
+
+pub fn fetch(number: Number) -> Animal {
+  var beast = animal.invent(number)
+  if Menagerie.other_truth() is some(rungs) { beast.deal.picks = Picks(rungs) }
+  beast
 }

@@ -2,7 +2,8 @@
 // be sent to a friend.
 import random { Rng }
 import ./anatomy { place_count }
-import ./deal { Build, Deal, Pick }
+import ./deal { Build, Deal }
+import ./picks { Pick, Picks }
 
 pub const animal_count = 999_999
 
@@ -28,9 +29,9 @@ pub fn invent(number: Number) -> Animal {
 
   // The picks are drawn by themselves, so that they owe nothing to what the player can see.
   builds = invent_builds(edit rng)
-  var picks: [Pick; place_count] = [0; place_count]
-  for edit pick in picks { pick = rng.between(-1, 1) }
-  Animal { number, name, looks, deal: Deal { builds, picks } }
+  var rungs: [Pick; place_count] = [0; place_count]
+  for edit pick in rungs { pick = rng.between(-1, 1) }
+  Animal { number, name, looks, deal: Deal { builds, picks: Picks(rungs) } }
 }
 
 // Three places are unusual. One is always long and one short, so that a caricature can't be had

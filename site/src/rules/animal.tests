@@ -34,7 +34,7 @@ test "a short, an ordinary and a long bone each have their three lengths about e
   var counts = [[0; 3]; 3]
   for number in 1..=2000 {
     dealt = invent(number).deal
-    for at, build in dealt.builds { counts[Int(build)][dealt.picks[at] + 1] += 1 }
+    for at, build in dealt.builds { counts[Int(build)][dealt.picks.at(at) + 1] += 1 }
   }
 
   for row in counts {
@@ -47,7 +47,7 @@ test "one place's true length says nothing of another's" {
   deals = List.filled_by(2000, at => invent(at + 1).deal)
   for later in 0..place_count {
     for earlier in 0..later {
-      expect 580 < deals.count(dealt => dealt.picks[earlier] == dealt.picks[later]) < 750
+      expect 580 < deals.count(dealt => dealt.picks.at(earlier) == dealt.picks.at(later)) < 750
     }
   }
 }

@@ -4,6 +4,7 @@
 // three inner rungs. So it always has a longer and a shorter spare, and since the heap was settled
 // first, nothing about the heap says which rung it is.
 import ./anatomy { Bone, Figure, Place, Step, place_count }
+import ./picks { Picks }
 
 pub const rungs = 5
 pub const heap_size = place_count * rungs
@@ -19,10 +20,7 @@ pub table Build | middle: Int {
   long          | 4
 }
 
-// Which of a ladder's inner rungs is the true one, counted from the middle.
-pub type Pick = Int where -1 <= it <= 1
-
-pub data Deal { builds: [Build; place_count], picks: [Pick; place_count] }
+pub data Deal { builds: [Build; place_count], picks: Picks }
 
 pub fn Deal.heap(self) -> Heap {
   var heap: Heap = [Bone { shape: :skull, step: 0 }; heap_size]
@@ -39,7 +37,7 @@ fn bone_on_ladder(builds: [Build; place_count], id: BoneId) -> Bone {
 // The skeleton that dances.
 pub fn Deal.original(self) -> Figure {
   var figure: Figure = [0; place_count]
-  for at in 0..place_count { figure[at] = @builds[at].middle + @picks[at] }
+  for at in 0..place_count { figure[at] = @builds[at].middle + @picks.at(at) }
   figure
 }
 
@@ -51,7 +49,9 @@ pub fn longest_original(heap: Heap) -> Figure {
 }
 
 // Where the animal's own bone for this place is in the heap.
-pub fn Deal.true_bone(self, place: Place) -> BoneId { Int(place) * rungs + 2 + @picks[Int(place)] }
+pub fn Deal.true_bone(self, place: Place) -> BoneId {
+  Int(place) * rungs + 2 + @picks.at(Int(place))
+}
 
 // Every original bone is in the heap, and no two places rely on the same one.
 pub proof fn originals_are_in_the_heap(deal: Deal, place: Place, other: Place) {
@@ -84,5 +84,5 @@ pub proof fn the_heap_gives_nothing_away(deal: Deal, other: Deal, place: Place) 
   require deal.builds == other.builds
   claim deal.heap() == other.heap()
   claim (deal.original()[Int(place)] == other.original()[Int(place)])
-    == (deal.picks[Int(place)] == other.picks[Int(place)])
+    == (deal.picks.at(Int(place)) == other.picks.at(Int(place)))
 }

@@ -1,6 +1,6 @@
 const giraffe = Deal {
   builds: [:short, :long, :ordinary, :ordinary, :long, :ordinary, :ordinary, :ordinary],
-  picks: [1, -1, 0, 1, -1, 0, 0, -1],
+  picks: Picks([1, -1, 0, 1, -1, 0, 0, -1]),
 }
 
 test "the animal's lengths come from its builds and its picks" {

@@ -12,7 +12,8 @@ import ../motion/pose { Lengths, Pose }
 import ../motion/staging { Camera }
 import ../rules/anatomy { Bone, Figure, Place, Shape, growth }
 import ../rules/animal { Looks, Number }
-import ../rules/deal { Heap, Pick }
+import ../rules/deal { Heap }
+import ../rules/picks { Pick, Picks }
 import ../rules/score
 
 with test_tabs
@@ -160,9 +161,9 @@ fn dancing(lengths: Lengths, routine: Routine) -> List<Pose> {
 }
 
 // The least gap in the first dance, and in the fall that ends it after a look of any length.
-fn Curtains.gaps_in_show(self, number: Number, picks: [Pick; 8]) -> (F64, F64) {
+fn Curtains.gaps_in_show(self, number: Number, rungs: [Pick; 8]) -> (F64, F64) {
   var beast = animal.invent(number)
-  beast.deal.picks = picks
+  beast.deal.picks = Picks(rungs)
   staged = staging.stage(beast.deal.heap(), number)
   lengths = pose.lengths_of(beast.deal.original())
   falling = Look.all.flat_map(look => {
@@ -180,9 +181,9 @@ fn page_curtains() -> Curtains { curtains_in(open_tab("/"), ".theater") }
 
 test "the first dance and its fall are clear of the curtains, whichever lengths are true" (
   number: Number,
-  picks: [Pick; 8],
+  rungs: [Pick; 8],
 ) {
-  (in_dance, in_fall) = page_curtains().gaps_in_show(number, picks)
+  (in_dance, in_fall) = page_curtains().gaps_in_show(number, rungs)
   expect in_dance >= stroke_reach and in_fall >= stroke_reach
 }
 

@@ -4,8 +4,8 @@ import test_tabs { BrowserTab, css, open_tab, role, wait }
 import ../helpers { hang_first_lit_bone, pick_all, true_bones, watch_the_show }
 import ../menagerie { Menagerie }
 import ../rules/anatomy { Place, place_count }
-import ../rules/animal { Animal, Number }
-import ../rules/deal { Pick }
+import ../rules/animal { Number }
+import ../rules/picks { Pick }
 
 // Between them, these make each of a place's three inner lengths the true one.
 const truths: List<[Pick; place_count]> = [
@@ -19,11 +19,9 @@ const truths: List<[Pick; place_count]> = [
 type Changelings { fetched: Size = 0 }
 
 Changelings is Menagerie {
-  fn fetch(edit self, number: Number) -> Animal {
-    var beast = animal.invent(number)
-    beast.deal.picks = truths[@fetched]
+  fn other_truth(edit self) -> [Pick; place_count]? {
     @fetched += 1
-    beast
+    truths[@fetched - 1]
   }
 }
 
