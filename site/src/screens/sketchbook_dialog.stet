@@ -26,7 +26,8 @@ pub view SketchbookDialog(on.close) {
     if records.book.habits() is some(habits) {
       <HabitsView habits={habits} count={records.book.sketches.size}/>
       <ul class="sketches" aria-label="Your animals, newest first">
-        for sketch in records.book.sketches { <SketchCard sketch={sketch}/> }
+        // A damaged sketchbook may have one animal twice.
+        for at, sketch in records.book.sketches key at { <SketchCard sketch={sketch}/> }
       </ul>
     }
     if records.book.sketches.is_empty() and @damage is none {
