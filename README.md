@@ -28,9 +28,30 @@ the same heap.
 If the saved sketchbook is damaged, every entry that can be read is kept, in its order, and the
 sketchbook says how many pages couldn't be. If what's saved isn't a sketchbook's list of entries at
 all, as when its text is cut short, it says "Your sketchbook couldn't be read." A page that was
-already open then goes on showing the rounds that it had. Either notice stays until a round is added
-or you erase the sketchbook, and nothing is saved before then. An animal whose only entry was left
-out counts as not yet tried.
+already open then goes on showing the rounds that it had. Either notice stays until a round or a
+drill is added or you erase the sketchbook, and nothing is saved before then. An animal whose only
+entry was left out counts as not yet tried. A drill that can't be read is one page. If the list of
+drills isn't a list, that's one page too, and so is the list of rounds if there are drills beside it.
+
+## Drills
+
+The sketchbook offers a drill for each of the eight bones. You choose one look, and restring six
+different animals, none of which is among the sketchbook's rounds.
+
+- In each, the drilled bone is unusual, and of the other two unusual bones one is long and one short.
+  The drilled bone's six unusual lengths are equally likely in every round.
+- The heap has all thirteen lengths of that bone in place of its five, which makes 48 bones. A drill
+  gives no link to its animals, and leaves their numbers off the chart.
+- The summary draws each true bone beside yours, and counts those that you exaggerated and toned
+  down. Your **miss** is the mean of the six errors in steps, with the size taken out and ignoring
+  sign, so one step is "15% off". It's compared with the latest drill of that bone and look that was
+  in the sketchbook when you finished, even if the new drill then pushes that one out.
+- A drill is saved when its sixth puppet is finished. The sketchbook keeps each bone's latest five,
+  and erasing it removes them. A drill never changes its rounds, averages or habits.
+- "Stop the drill" or a reload abandons an unfinished drill, and saves nothing. Starting a drill
+  abandons any unfinished round or drill. Each asks first if a bone is on the chart, or if you've
+  finished some of the drill's puppets. Like the sketchbook, "Stop the drill" can't be pressed during
+  the dance that you have to remember, since its question would cover that.
 
 ## How it's scored
 
@@ -50,6 +71,9 @@ out counts as not yet tried.
   leading habit is named only if the lead squared is more than four times the two counts together,
   and the verdict over all the animals' unusual bones goes the same way. It's Faithful if no unusual
   bone ever moved, and otherwise "No clear habit". The gauge is the percentage over all those bones.
+- **A bone's habit** counts the kept rounds in which that bone was unusual and, with the size taken
+  out, you moved it away from ordinary, or the other way. It's named only if the lead squared is more
+  than six times the two counts together, since eight bones give eight chances of a false alarm.
 
 ## Its limits
 
