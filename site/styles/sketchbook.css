@@ -7,8 +7,12 @@ dialog.sketchbook { width: min(940px, 100vw - 16px); max-width: none; background
 .sketchbook .gauge { margin-top: 8px; }
 
 .habits { display: grid; grid-template-columns: repeat(auto-fit, minmax(280px, 1fr)); gap: 20px; margin-block: 16px; }
-.slips { display: grid; grid-template-columns: auto 1fr; align-items: center; gap: 6px 14px; margin: 0; }
+.slips { display: grid; grid-template-columns: auto 1fr; align-items: center; gap: 0 14px; margin: 0; }
 .slips :is(dt, dd) { margin: 0; }
+.slips .moves { grid-column: 2; display: flex; flex-wrap: wrap; align-items: center; gap: 0 10px; margin-bottom: 8px; font-size: 0.85rem; color: var(--muted-foreground); }
+.moves strong { padding-inline: 8px; border-radius: 10px; color: #17100f; }
+.habit-caricature { background: #f07fae; }
+.habit-ordinary { background: #b4c3c5; }
 .sketchbook .paper { margin: 0; padding: 12px; text-align: center; box-shadow: none; }
 .minds-eye figcaption { color: inherit; font: italic 1rem var(--font-heading); }
 

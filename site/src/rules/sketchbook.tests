@@ -1,4 +1,5 @@
 import random
+import ./bone_habit
 
 const giraffe: Figure = [-3, 4, 0, 1, 3, 0, 0, -1]
 
@@ -48,6 +49,7 @@ test "habits agree with a plain model" (first: Sketch, rest: List<Sketch>) {
   sketches = [first] + rest
   var points = 0.0, sizes = 0.0, slips = [0.0; 8], had = 0.0, left = 0.0
   var odder = 0, plainer = 0, has_moved = false
+  var outward = [0; 8], inward = [0; 8]
   for sketch in sketches {
     errors = List.filled_by(8, at => sketch.rebuilt[at] - sketch.original[at])
     size = F64(errors.sorted()[3] + errors.sorted()[4]) / 2.0
@@ -59,6 +61,8 @@ test "habits agree with a plain model" (first: Sketch, rest: List<Sketch>) {
       lost += 6.0 * slip.abs()
       if step.abs() >= 3 { had += F64(step.abs()) }
       if step.abs() >= 3 and slip != 0.0 { has_moved = true }
+      if step.abs() >= 3 and slip * F64(step) > 0.0 { outward[at] += 1 }
+      if step.abs() >= 3 and slip * F64(step) < 0.0 { inward[at] += 1 }
       if step >= 3 { left += max(F64(sketch.rebuilt[at]) - size, 0.0) }
       if step <= -3 { left -= min(F64(sketch.rebuilt[at]) - size, 0.0) }
     }
@@ -82,6 +86,10 @@ test "habits agree with a plain model" (first: Sketch, rest: List<Sketch>) {
   expect (found.habit == :caricature) == (has_lead and odder > plainer and left > had)
   expect (found.habit == :ordinary) == (has_lead and plainer > odder and left < had)
   expect (found.habit == :faithful) == not has_moved
+  for at, place in Place.all {
+    moves = bone_habit.moves(sketches, place)
+    expect (moves.exaggerated, moves.toned_down) == (outward[at], inward[at])
+  }
 }
 
 // Each bone is a step too long, a step too short or right, by chance.
@@ -102,4 +110,13 @@ fn player_with_no_lean(seed: Int) -> Sketchbook {
 test "a player with no lean is seldom given a habit" {
   books = List.filled_by(400, player_with_no_lean)
   expect books.count(book => book.habits()?.habit != Habit.unclear) <= 24
+}
+
+test "nor is any of that player's eight bones" {
+  books = List.filled_by(400, player_with_no_lean)
+  named = books.count(book => {
+    Place.all.any(place => bone_habit.moves(book.sketches, place).habit() is not none)
+  })
+
+  expect named <= 24
 }

@@ -1,5 +1,6 @@
 // Puts a score into words.
 import ./anatomy { Figure, Step, growth }
+import ./bone_habit { Moves }
 import ./lean { Feature, Lean, Verdict }
 import ./score { Score }
 import ./sketchbook { Habit, Tally }
@@ -64,6 +65,10 @@ pub table habit(shown: Habit) -> Str {
 
 pub fn counts(tally: Tally) -> Text {
   "{tally.caricatures.with_noun("caricature", "caricatures")}, {tally.toned_down} toned down"
+}
+
+pub fn moves(counted: Moves) -> Text {
+  "{counted.exaggerated} exaggerated, {counted.toned_down} toned down"
 }
 
 pub fn oddness(leaning: Lean) -> Text {

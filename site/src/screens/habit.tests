@@ -1,6 +1,7 @@
 // When the sketchbook names a habit, and when it doesn't.
 import test_tabs { BrowserTab, css }
 import ../helpers { entries_of, exact_copy, open_sketchbook, saved_text }
+import ../rules/anatomy { Place }
 import ../rules/animal { Number }
 import ../rules/sketchbook { Sketch }
 
@@ -73,4 +74,51 @@ test "no habit is named against the gauge" {
 
 test "exact copies are faithful, and the counts are still shown" {
   expect_character(exact(10, 58), "Faithful", "0 caricatures, 0 toned down", 100)
+}
+
+// An exact copy, but for its neck, which is this many steps further from ordinary.
+fn neck_moved(number: Number, steps: Int) -> Sketch {
+  var sketch = exact_copy(number)
+  sketch.rebuilt[1] += if sketch.original[1] > 0 { steps } else { -steps }
+  sketch
+}
+
+// Also expects that no other bone has moved.
+fn expect_neck(sketches: [Sketch], counted: Str, named: Str?) {
+  tab = open_book(sketches)
+  expect tab.texts(css(".moves span")) == Place.all.map(place => if place == :neck {
+    "{counted}"
+  } else {
+    "0 exaggerated, 0 toned down"
+  })
+
+  expect tab.count(css(".moves strong")) == if named is none { 0 } else { 1 }
+  expect tab.texts(css(".moves:nth-of-type(4) strong")).first() == named
+}
+
+const odd_necks: List<Number> = [1, 7, 8, 13, 14, 15]
+
+test "it takes seven rounds to give a bone a habit, and one the other way undoes that" {
+  six = odd_necks.map(number => neck_moved(number, 1))
+  expect_neck(six, "6 exaggerated, 0 toned down", none)
+  expect habit(open_book(six)) == "Caricature"
+  expect_neck(six + [neck_moved(16, 1)], "7 exaggerated, 0 toned down", "Caricature")
+  expect_neck(six + [neck_moved(16, 1), neck_moved(18, -1)], "7 exaggerated, 1 toned down", none)
+}
+
+test "a bone that's pulled right past ordinary counts as toned down" {
+  sketches = odd_necks.map(number => neck_moved(number, -1)) + [neck_moved(16, -8)]
+  expect_neck(sketches, "0 exaggerated, 7 toned down", "Toned down")
+}
+
+test "a bone's counts take the size out, and leave out the rounds where it wasn't unusual" {
+  var large = exact_copy(13)
+  for edit step in large.rebuilt { step += 1 }
+  expect_neck([large], "0 exaggerated, 0 toned down", none)
+  large.rebuilt[1] -= 1
+  expect_neck([large], "0 exaggerated, 1 toned down", none)
+
+  var plain_neck = exact_copy(2)
+  plain_neck.rebuilt[1] += 1
+  expect_neck([plain_neck], "0 exaggerated, 0 toned down", none)
 }

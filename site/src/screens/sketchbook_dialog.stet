@@ -8,6 +8,7 @@ import ../motion/staging
 import ../records
 import ../rules/anatomy { Place, growth }
 import ../rules/animal { Looks }
+import ../rules/bone_habit
 import ../rules/sketchbook { Habits, Sketch }
 import ../rules/wording
 import ./gauges { LeanGauge, SlipBar }
@@ -24,7 +25,7 @@ pub view SketchbookDialog(on.close) {
     </header>
     if @damage is some(notice) { <p class="damage" role="status">{notice}</p> }
     if records.book.habits() is some(habits) {
-      <HabitsView habits={habits} count={records.book.sketches.size}/>
+      <HabitsView habits={habits} sketches={records.book.sketches}/>
       <ul class="sketches" aria-label="Your animals, newest first">
         // A damaged sketchbook may have one animal twice.
         for at, sketch in records.book.sketches key at { <SketchCard sketch={sketch}/> }
@@ -59,12 +60,12 @@ action ask_to_erase() {
   }
 }
 
-view HabitsView(habits: Habits, count: Int) {
+view HabitsView(habits: Habits, sketches: List<Sketch>) {
   <dl class="marks">
     <div>
       <dt>"Proportion"</dt>
       <dd class="mark">"{habits.points.to_fixed(0)} "<small>"out of 100"</small></dd>
-      <dd>"On average, over {count.with_noun("animal", "animals")}."</dd>
+      <dd>"On average, over {sketches.size.with_noun("animal", "animals")}."</dd>
     </div>
     <div>
       <dt>"Overall size"</dt>
@@ -82,8 +83,15 @@ view HabitsView(habits: Habits, count: Int) {
     <MindsEye habits={habits}/>
     <dl class="slips">
       for at, place in Place.all key place {
+        moves = bone_habit.moves(sketches, place)
         <dt>{place.label}</dt>
         <dd><SlipBar half_steps={habits.slips[at]}/></dd>
+        <dd class="moves">
+          <span>{wording.moves(moves)}</span>
+          if moves.habit() is some(habit) {
+            <strong class="habit-{habit.name}">{wording.habit(habit)}</strong>
+          }
+        </dd>
       }
     </dl>
   </div>

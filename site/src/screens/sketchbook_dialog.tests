@@ -16,7 +16,7 @@ const two_sketches = """
 test "the sketchbook shows the averages, and an animal that's bent by them" {
   tab = open_sketchbook(two_sketches)
   expect tab.texts(css(".sketchbook .mark")) == ["91 out of 100", "7% too large", "No clear habit"]
-  expect tab.texts(css(".slips dd"))[..4]
+  expect tab.texts(css(".slips .slip"))[..4]
     == ["In proportion", "15% too long", "In proportion", "7% too short"]
   expect drawn_length(tab, ".minds-eye .truth", "neck", "skull") == "74"
   expect drawn_length(tab, ".minds-eye .memory", "neck", "skull") == "85"
