@@ -28,7 +28,7 @@ pub var beast = menagerie.fetch(linked_number() else any_number())
 pub var seconds = 0.0
 pub var is_paused = prefers_stillness()
 
-pub live staged = staging.stage(@beast.deal.heap(), @beast.number)
+pub live staged = staging.stage(@beast.deal.heap(), @beast.number, drilled: @beast.deal.drilled)
 pub live posture = dance.posture_at(@staged.routine, @seconds)
 pub live last_posture = dance.posture_at(@staged.routine, curtain_seconds + @look.seconds)
 pub live seconds_left = min(@look.seconds, curtain_seconds + @look.seconds - @seconds)

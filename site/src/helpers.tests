@@ -1,8 +1,10 @@
 // Steps that the page's tests share. They play animal 7, whose lengths are worked out here by hand.
 import json
 import test_tabs { BoundingBox, BrowserTab, css, open_tab, wait }
-import ./rules/anatomy { Place }
+import ./rules/anatomy { Figure, Place }
 import ./rules/animal { Number }
+import ./rules/deal { Build, Deal }
+import ./rules/picks { Pick, Picks }
 import ./rules/sketchbook { Sketch }
 
 // Its steps are 0, -4, -1, 0, -1, -1, 3 and 4, so it has a short neck and long hind legs.
@@ -66,6 +68,29 @@ pub fn play_anyhow(tab: BrowserTab) {
 pub fn exact_copy(number: Number) -> Sketch {
   original = animal.invent(number).deal.original()
   Sketch { number, original, rebuilt: original }
+}
+
+// The deal that has this original, none of whose steps may be 2 or 6 from ordinary.
+pub fn deal_of(original: Figure, drilled: Place?) -> Deal {
+  var builds = [Build.ordinary; 8], rungs: [Pick; 8] = [0; 8]
+  for at, step in original {
+    builds[at] = Build.all.min_by(build => (step - build.middle).abs()) else panic("there are three")
+    rungs[at] = step - builds[at].middle
+  }
+
+  var dealt = Deal(builds, Picks(rungs))
+  dealt.drilled = drilled
+  dealt
+}
+
+pub const unusual_steps: List<Int> = [-5, -4, -3, 3, 4, 5]
+
+// A drill's deal, with the other bones of this animal. That may leave it more long bones than a
+// real drill has, which only makes it harder to stage.
+pub fn drill_deal(number: Number, place: Place, step: Int) -> Deal {
+  var original = animal.invent(number).deal.original()
+  original[Int(place)] = step
+  deal_of(original, place)
 }
 
 pub fn entries_of(sketches: [Sketch]) -> List<Text> { sketches.map(sketch => json.encode(sketch)) }

@@ -2,7 +2,7 @@
 // about whether it's an original.
 import random { Rng }
 import ../rules/anatomy { Bone }
-import ../rules/deal { BoneId, Heap, heap_size }
+import ../rules/deal { BoneId, Heap }
 import ./point { Point, Rod }
 import ./silhouette
 
@@ -25,7 +25,7 @@ type Ground { width: F64, tops: List<F64> }
 
 pub fn pile_up(heap: Heap, width: F64, seed: Int) -> Pile {
   var rng = random.stream(seed, 2)
-  var ids = List.filled_by(heap_size, id => id)
+  var ids = List.filled_by(heap.size, id => id)
   rng.shuffle(edit ids)
 
   columns = (width / column_width).ceil().to_int_clamped(1, 10_000)

@@ -23,7 +23,7 @@ test "how a bone lies in the pile makes it no likelier to be the true one" {
     pieces = pile_up(dealt.heap(), 600.0, number).pieces
     for at, place in Place.all {
       inner = List
-        .filled_by(heap_size, order => order)
+        .filled_by(pieces.size, order => order)
         .filter(order => 5 * at < pieces[order].id < 5 * at + 4)
       for clue in Clue.all {
         ranked = inner.sorted_by(order => reading(clue, order, pieces[order]))

@@ -42,12 +42,12 @@ pub data Staging { camera: Camera, dance_shift: F64, routine: Routine, pile: Pil
 
 // There has to be room for the largest animal that this heap could have come from to dance, and for
 // the largest that could be built from it to stand on the chart.
-pub fn stage(heap: Heap, seed: Int) -> Staging {
+pub fn stage(heap: Heap, seed: Int, drilled: Place? = none) -> Staging {
   routine = dance.routine(seed)
-  dancing = reach(pose.lengths_of(deal.longest_original(heap)), routine)
+  dancing = reach(pose.lengths_of(deal.longest_original(heap, drilled)), routine)
   standing = largest_figures(heap)
     .flat_map(figure => corners(pose.strike(pose.lengths_of(figure), Posture {})))
-  on_stage = largest_originals(heap).map(pose.lengths_of).flat_map(lengths => {
+  on_stage = largest_originals(heap, drilled).map(pose.lengths_of).flat_map(lengths => {
     dance_poses(lengths, routine, 8) + fall_poses(lengths, routine)
   })
 
@@ -130,12 +130,9 @@ fn largest_figures(heap: Heap) -> List<Figure> {
   tilted(longest, shortest)
 }
 
-// The same for the originals that could have left this heap, whose bones differ by two steps.
-fn largest_originals(heap: Heap) -> List<Figure> {
-  longest = deal.longest_original(heap)
-  var shortest = copy longest
-  for edit step in shortest { step -= 2 }
-  tilted(longest, shortest)
+// The same for the originals that could have left this heap.
+fn largest_originals(heap: Heap, drilled: Place?) -> List<Figure> {
+  tilted(deal.longest_original(heap, drilled), deal.shortest_original(heap, drilled))
 }
 
 // The longest figure, and the same with either pair of legs at its shortest, which tilts the back.

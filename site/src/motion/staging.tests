@@ -1,6 +1,8 @@
 import random
+import ../helpers { drill_deal }
 import ../rules/animal
 import ../rules/chart { Chart }
+import ../rules/deal { Deal }
 import ./layout
 
 fn is_in_picture(camera: Camera, point: Point) -> Bool {
@@ -8,12 +10,19 @@ fn is_in_picture(camera: Camera, point: Point) -> Bool {
   0.0 <= seen.x <= width and 20.0 <= seen.y <= height
 }
 
+// An ordinary round's deal, or else a drill's, whose bone and side go by the animal's number.
+fn deal_for(number: animal.Number, is_drill: Bool) -> Deal {
+  if not is_drill { return animal.invent(number).deal }
+  drill_deal(number, Place.all[number % 8], if number % 16 < 8 { 5 } else { -5 })
+}
+
 test "every bone lands once, inside the picture, and clear of the others" {
   number = each(1..=25)
-  heap = animal.invent(number).deal.heap()
-  staged = stage(heap, number)
+  dealt = deal_for(number, each(false, true))
+  heap = dealt.heap()
+  staged = stage(heap, number, drilled: dealt.drilled)
   pieces = staged.pile.pieces
-  expect pieces.map(piece => piece.id).sorted() == List.filled_by(40, id => id)
+  expect pieces.map(piece => piece.id).sorted() == List.filled_by(heap.size, id => id)
   for piece in pieces {
     expect piece.rod.length == heap[piece.id].length()
     for corner in silhouette.corners(heap[piece.id].shape, piece.rod.length) {
@@ -26,16 +35,17 @@ test "every bone lands once, inside the picture, and clear of the others" {
 
 test "the original stays in the picture as it dances" {
   number = each(1..=60)
-  dealt = animal.invent(number).deal
-  staged = stage(dealt.heap(), number)
+  dealt = deal_for(number, each(false, true))
+  staged = stage(dealt.heap(), number, drilled: dealt.drilled)
   points = reach(pose.lengths_of(dealt.original()), staged.routine)
   expect points.all(point => is_in_picture(staged.dance_camera(), point))
 }
 
 test "whatever the player builds stays in the picture, on the chart and as it dances" {
   number = each(1..=25)
-  heap = animal.invent(number).deal.heap()
-  staged = stage(heap, number)
+  dealt = deal_for(number, each(false, true))
+  heap = dealt.heap()
+  staged = stage(heap, number, drilled: dealt.drilled)
   var rng = random.new(number)
   for _ in 0..12 {
     // The longest and the shortest bones are the ones that might not fit.
@@ -55,12 +65,13 @@ test "whatever the player builds stays in the picture, on the chart and as it da
 
 test "a chart stays in the picture while it's only partly filled" {
   number = each(1..=25)
-  heap = animal.invent(number).deal.heap()
-  camera = stage(heap, number).camera
+  dealt = deal_for(number, each(false, true))
+  heap = dealt.heap()
+  camera = stage(heap, number, drilled: dealt.drilled).camera
   var strung = Chart(heap), rng = random.new(number)
   for _ in 0..30 {
     expect corners(layout.lay_out(strung)).all(point => is_in_picture(camera, point))
-    id = rng.below(40)
+    id = rng.below(heap.size)
     expect strung.hang(id, strung.place_for(id, Place.all[rng.below(8)]))
   }
 }

@@ -31,7 +31,7 @@ pub fn invent(number: Number) -> Animal {
   builds = invent_builds(edit rng)
   var rungs: [Pick; place_count] = [0; place_count]
   for edit pick in rungs { pick = rng.between(-1, 1) }
-  Animal { number, name, looks, deal: Deal { builds, picks: Picks(rungs) } }
+  Animal { number, name, looks, deal: Deal(builds, Picks(rungs)) }
 }
 
 // Three places are unusual. One is always long and one short, so that a caricature can't be had

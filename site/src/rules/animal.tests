@@ -34,7 +34,10 @@ test "a short, an ordinary and a long bone each have their three lengths about e
   var counts = [[0; 3]; 3]
   for number in 1..=2000 {
     dealt = invent(number).deal
-    for at, build in dealt.builds { counts[Int(build)][dealt.picks.at(at) + 1] += 1 }
+    for at, step in dealt.original() {
+      build = try Build.all.first_where(build => (step - build.middle).abs() <= 1)
+      counts[Int(build)][dealt.picks.at(at) + 1] += 1
+    }
   }
 
   for row in counts {

@@ -1,15 +1,15 @@
 // The stringing chart, on which the player hangs bones from the heap.
 import ./anatomy { Bone, Figure, Place, place_count }
-import ./deal { BoneId, Heap, heap_size }
+import ./deal { BoneId, Heap }
 
 pub type Chart { pub readonly bones: Heap, hung: [BoneId?; place_count] }
   // Each bone fills at most one place.
   claim every a in 0..place_count {
     every b in 0..place_count { a == b or @hung[a] is none or @hung[a] != @hung[b] }
   }
-  // A place only ever holds a bone of its own shape.
+  // A place only ever holds a bone from the heap, of its own shape.
   claim every at in 0..place_count {
-    if @hung[at] is some(id) { @bones[id].shape == Place.all[at].shape }
+    if @hung[at] is some(id) { id < @bones.size and @bones[id].shape == Place.all[at].shape }
   }
 
 pub type Direction = shorter | longer
@@ -80,14 +80,14 @@ pub fn Chart.next_bone(self, place: Place, direction: Direction) -> BoneId? {
       and (every other: Place { @id_at(other) != id })
   }
 
-  claim every other in 0..heap_size {
+  claim every other in 0..@bones.size {
     if @gain(other, place, direction) is some(gain) {
       result is some(id) and (@gain(id, place, direction) else 0) <= gain
     }
   }
 
   var nearest: BoneId? = none, least = 0
-  for id in 0..heap_size {
+  for id in 0..@bones.size {
     invariant if nearest is some(best) { @gain(best, place, direction) == least }
 
     gain = @gain(id, place, direction) else continue

@@ -3,7 +3,7 @@ import ./picks { Picks }
 
 // Every ladder runs from step -2 to step 2. So bones 20 to 24 are upper leg bones, and bones 30 to
 // 34 are their equals.
-const plain = Deal { builds: [:ordinary; place_count], picks: Picks([0; place_count]) }
+const plain = Deal([:ordinary; place_count], Picks([0; place_count]))
 
 fn chart_with(hung: [(BoneId, Place)]) -> Chart {
   var chart = Chart(plain.heap())

@@ -12,9 +12,9 @@ pub fn is_unusual(step: Step) -> Bool { step.abs() >= unusual_steps }
 
 // The bones that count are just those that the animal was given as long or short.
 pub proof fn unusual_bones_are_the_dealt_ones(dealt: Deal, place: Place) {
-  claim is_unusual(dealt.original()[Int(place)]) == (dealt.builds[Int(place)] != :ordinary)
-  claim if dealt.builds[Int(place)] == :long { 3 <= dealt.original()[Int(place)] <= 5 }
-  claim if dealt.builds[Int(place)] == :short { -5 <= dealt.original()[Int(place)] <= -3 }
+  claim is_unusual(dealt.original()[Int(place)]) == (dealt.build(place) != :ordinary)
+  claim if dealt.build(place) == :long { 3 <= dealt.original()[Int(place)] <= 5 }
+  claim if dealt.build(place) == :short { -5 <= dealt.original()[Int(place)] <= -3 }
 }
 
 pub type Treatment = kept | exaggerated | toned_down | reversed

@@ -4,7 +4,7 @@ import ../art/bones { placement }
 import ../art/outlines
 import ../art/skulls
 import ../game { Look }
-import ../helpers { watch_the_show }
+import ../helpers { drill_deal, watch_the_show }
 import ../measuring { Spot, follow, outline_of, transformed }
 import ../motion/collapse
 import ../motion/dance { Routine }
@@ -12,7 +12,7 @@ import ../motion/pose { Lengths, Pose }
 import ../motion/staging { Camera }
 import ../rules/anatomy { Bone, Figure, Place, Shape, growth }
 import ../rules/animal { Looks, Number }
-import ../rules/deal { Heap }
+import ../rules/deal { Deal, Heap }
 import ../rules/picks { Pick, Picks }
 import ../rules/score
 
@@ -162,10 +162,15 @@ fn dancing(lengths: Lengths, routine: Routine) -> List<Pose> {
 
 // The least gap in the first dance, and in the fall that ends it after a look of any length.
 fn Curtains.gaps_in_show(self, number: Number, rungs: [Pick; 8]) -> (F64, F64) {
-  var beast = animal.invent(number)
-  beast.deal.picks = Picks(rungs)
-  staged = staging.stage(beast.deal.heap(), number)
-  lengths = pose.lengths_of(beast.deal.original())
+  var dealt = animal.invent(number).deal
+  dealt.picks = Picks(rungs)
+  @gaps_for(number, dealt)
+}
+
+fn Curtains.gaps_for(self, number: Number, dealt: Deal) -> (F64, F64) {
+  beast = animal.invent(number)
+  staged = staging.stage(dealt.heap(), number, drilled: dealt.drilled)
+  lengths = pose.lengths_of(dealt.original())
   falling = Look.all.flat_map(look => {
     standing = pose.strike(lengths, dance.posture_at(staged.routine, 1.0 + look.seconds))
     List.filled_by(25, frame => collapse.fallen(standing, F64(frame) * 0.05))
@@ -193,6 +198,17 @@ test "so are those of the widest animals that could have left each heap" {
   (curtains, front, hind) = (page_curtains(), each(Pick(1), -1), each(Pick(1), -1))
   for number in 1..=60 {
     (in_dance, in_fall) = curtains.gaps_in_show(number, [1, 1, 1, 1, front, front, hind, hind])
+    expect in_dance >= stroke_reach and in_fall >= stroke_reach
+  }
+}
+
+test "so are a drill's, whose scale is the same for its longest bone and its shortest" (
+  number: Number,
+  place: Place,
+) {
+  curtains = page_curtains()
+  for step in [-5, 5] {
+    (in_dance, in_fall) = curtains.gaps_for(number, drill_deal(number, place, step))
     expect in_dance >= stroke_reach and in_fall >= stroke_reach
   }
 }
