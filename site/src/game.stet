@@ -6,15 +6,10 @@ import ./motion/staging
 import ./records
 import ./rules/anatomy { Figure }
 import ./rules/animal { Number, animal_count }
+import ./rules/look { Look }
 import ./rules/sketchbook { Sketch }
 
 pub type Phase = waiting | watching | collapsing | building | comparing(Figure)
-
-pub table Look | label: Str | seconds: F64 {
-  study        | "Study"    | 16.0
-  look         | "Look"     | 8.0
-  glance       | "Glance"   | 4.0
-}
 
 // The curtain takes this long to open, which isn't counted as part of the look.
 const curtain_seconds = 1.0

@@ -2,10 +2,9 @@
 import random { Rng }
 import ./anatomy { Figure, Place, Step }
 import ./animal { Animal, Number, animal_count }
+import ./drill { round_count }
 import ./lean
 import ./sketchbook { Sketch, Sketchbook }
-
-pub const round_count = 6
 
 const unusual_steps: List<Step> = [-5, -4, -3, 3, 4, 5]
 

@@ -2,10 +2,12 @@
 import json { Json, RawJson }
 import ./anatomy { Figure, Place, place_count }
 import ./animal { Number }
+import ./drill { Drill }
 import ./lean { Lean, Verdict }
 import ./score { Score }
 
 pub const capacity = 50
+pub const drills_per_bone = 5
 
 // The original's lengths are saved too, so a sketch stays true if animals are ever invented anew.
 pub data Sketch { key number: Number, original: Figure, rebuilt: Figure }
@@ -20,34 +22,59 @@ pub fn Sketch.verdict(self) -> Verdict {
   lean.judge(@features()).verdict
 }
 
-// The newest sketch comes first. `unread_pages` counts the saved entries that were left out.
-pub data Sketchbook { sketches: List<Sketch> = [], unread_pages: Size = 0 }
+// The newest sketch comes first, and each bone's newest drill last. `unread_pages` counts the saved
+// entries that were left out.
+pub data Sketchbook {
+  sketches: List<Sketch> = [],
+  drills: List<Drill> = [],
+  unread_pages: Size = 0,
+}
+
 pub Sketchbook is Json { skip unread_pages }
 
-// A saved sketchbook whose entries are still text, so that a bad one can't spoil the rest.
-data Pages { sketches: List<RawJson> }
-Pages is Json
+// A saved sketchbook whose lists are still text, so that one bad part can't spoil the rest.
+data Parts { sketches: RawJson?, drills: RawJson? }
+Parts is Json
 
 // Returns none if what's saved isn't a list of entries at all.
 pub fn read_saved(saved: Str) -> Sketchbook? {
-  pages = try json.try_decode<Pages>(saved)
+  parts = try json.try_decode<Parts>(saved)
+  sketch_pages = pages_in(parts.sketches)
+
+  // A sketchbook from before there were drills has no list of them.
+  drill_pages = if parts.drills is none { some(List<RawJson>()) } else { pages_in(parts.drills) }
+  if sketch_pages is none and (drill_pages?.size else 0) == 0 { return none }
 
   // It's tried as a whole first, since Stet checks changes to a saved type only if it's read so.
-  json.try_decode<Sketchbook>(saved) else salvage(pages.sketches)
+  var book =
+    json.try_decode<Sketchbook>(saved) else salvage(sketch_pages else [], drill_pages else [])
+
+  // Nobody can tell how many pages a list had if it's no longer a list, so it counts as one.
+  if sketch_pages is none or drill_pages is none { book.unread_pages += 1 }
+  book
 }
 
+fn pages_in(list: RawJson?) -> List<RawJson>? { json.try_decode<List<RawJson>>((try list).text()) }
 fn read_page(page: RawJson) -> Sketch? { json.try_decode<Sketch>(page.text()) }
+fn read_drill(page: RawJson) -> Drill? { json.try_decode<Drill>(page.text()) }
 
-fn salvage(pages: [RawJson]) -> Sketchbook {
+fn salvage(pages: [RawJson], drill_pages: [RawJson]) -> Sketchbook {
   // No page that can be read is lost, and every other is counted.
   claim every page in pages {
     if read_page(page) is some(sketch) { result.sketches.has(sketch) }
   }
 
-  claim result.unread_pages == pages.count(page => read_page(page) is none)
+  claim every page in drill_pages {
+    if read_drill(page) is some(drilled) { result.drills.has(drilled) }
+  }
 
-  sketches = pages.filter_map(read_page)
-  Sketchbook { sketches, unread_pages: pages.size - sketches.size }
+  claim result.unread_pages
+    == pages.count(page => read_page(page) is none)
+      + drill_pages.count(page => read_drill(page) is none)
+
+  (sketches, drills) = (pages.filter_map(read_page), drill_pages.filter_map(read_drill))
+  unread_pages = pages.size - sketches.size + drill_pages.size - drills.size
+  Sketchbook { sketches, drills, unread_pages }
 }
 
 pub fn Sketchbook.has(self, number: Number) -> Bool {
@@ -65,12 +92,46 @@ pub fn Sketchbook.add(edit self, sketch: Sketch) -> Bool {
   }
 
   claim if result { @unread_pages == 0 }
+  claim @drills == old @drills
 
   if @has(sketch.number) { return false }
   @unread_pages = 0
   @sketches.truncate(capacity - 1)
   @sketches.insert(0, sketch)
   true
+}
+
+// A bone's drills, oldest first.
+pub fn Sketchbook.drills_of(self, place: Place) -> List<Drill> {
+  @drills.filter(kept => kept.place == place)
+}
+
+// Returns the drill to compare it with, which is the latest that was kept for its bone and look.
+pub fn Sketchbook.add_drill(edit self, finished: Drill) -> Drill? {
+  claim @sketches == old @sketches and @unread_pages == 0
+
+  // Its bone's latest five are kept, and no other bone loses any.
+  spec had = (old self).drills_of(finished.place)
+  claim @drills_of(finished.place) == had[max(0, had.size - 4)..] + [finished]
+  claim every other: Place {
+    other == finished.place or @drills_of(other) == (old self).drills_of(other)
+  }
+
+  claim (result is none) == (every kept in had { kept.look != finished.look })
+  claim if result is some(earlier) {
+    any at in 0..had.size {
+      had[at] == earlier
+        and earlier.look == finished.look
+        and (every later in at + 1..had.size { had[later].look != finished.look })
+    }
+  }
+
+  own = @drills_of(finished.place)
+  @drills.retain(kept => kept.place != finished.place)
+  @drills.extend(own[max(0, own.size - (drills_per_bone - 1))..])
+  @drills.push(finished)
+  @unread_pages = 0
+  own.last_where(kept => kept.look == finished.look)
 }
 
 pub type Habit = faithful | caricature | ordinary | unclear

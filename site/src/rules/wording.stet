@@ -1,6 +1,7 @@
 // Puts a score into words.
 import ./anatomy { Figure, Step, growth }
 import ./bone_habit { Moves }
+import ./drill { Drill }
 import ./lean { Feature, Lean, Verdict }
 import ./score { Score }
 import ./sketchbook { Habit, Tally }
@@ -69,6 +70,19 @@ pub fn counts(tally: Tally) -> Text {
 
 pub fn moves(counted: Moves) -> Text {
   "{counted.exaggerated} exaggerated, {counted.toned_down} toned down"
+}
+
+pub fn miss(finished: Drill) -> Text { "{percent(finished.miss())}% off" }
+
+pub fn progress(finished: Drill, earlier: Drill) -> Text {
+  (now, before) = (percent(finished.miss()), percent(earlier.miss()))
+  if now < before {
+    "Closer than last time ({before}%)"
+  } else if now > before {
+    "Further off than last time ({before}%)"
+  } else {
+    "Same as last time"
+  }
 }
 
 pub fn oddness(leaning: Lean) -> Text {

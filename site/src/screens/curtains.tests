@@ -3,7 +3,6 @@ import test_tabs { BrowserTab, css, open_tab, wait }
 import ../art/bones { placement }
 import ../art/outlines
 import ../art/skulls
-import ../game { Look }
 import ../helpers { drill_deal, watch_the_show }
 import ../measuring { Spot, follow, outline_of, transformed }
 import ../motion/collapse
@@ -13,6 +12,7 @@ import ../motion/staging { Camera }
 import ../rules/anatomy { Bone, Figure, Place, Shape, growth }
 import ../rules/animal { Looks, Number }
 import ../rules/deal { Deal, Heap }
+import ../rules/look { Look }
 import ../rules/picks { Pick, Picks }
 import ../rules/score
 

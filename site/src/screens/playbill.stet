@@ -1,11 +1,12 @@
 // The first screen, which explains the game while another animal dances.
 import router
 import ../art/theater { Marionette, Theater }
-import ../game { Look }
+import ../game
 import ../motion/dance { Routine }
 import ../motion/pose
 import ../motion/staging { Camera }
 import ../rules/animal { Looks }
+import ../rules/look { Look }
 
 const mascot = pose.lengths_of([2, 4, 0, 0, 1, 1, 0, 0])
 const mascot_looks = Looks { head: :horned, ridge: :humped, tail_tip: :spiked }
