@@ -113,6 +113,15 @@ pub fn entries_of(sketches: [Sketch]) -> List<Text> { sketches.map(sketch => jso
 // The text that's saved for a sketchbook with these entries.
 pub fn saved_text(entries: [Text]) -> Text { "\{\"sketches\": [{entries.join(", ")}]\}" }
 
+pub fn saved_with_drills(entries: [Text], drills: [Text]) -> Text {
+  "\{\"sketches\": [{entries.join(", ")}], \"drills\": [{drills.join(", ")}]\}"
+}
+
+// What the open sketchbook shows of one bone's drills.
+pub fn drills_shown(tab: BrowserTab, place: Place) -> List<Text> {
+  tab.texts(css("[data-drill={place.name}] li"))
+}
+
 pub fn open_sketchbook(saved: Str, address: Str = "/") -> BrowserTab {
   tab = open_tab(address)
   tab.store(:local, "sketchbook", saved)

@@ -2,6 +2,7 @@
 dialog.sketchbook { width: min(940px, 100vw - 16px); max-width: none; background: #221816; }
 .sketchbook > :is(header, footer) { display: flex; flex-wrap: wrap; align-items: center; justify-content: space-between; gap: 8px; }
 .sketchbook h2 { font-size: 1.7rem; color: var(--gold); }
+.sketchbook h3 { margin-block: 18px 8px; font-size: 1.3rem; color: var(--gold); }
 .sketchbook .damage { margin-block: 12px; padding: 10px 16px; border: 1px solid var(--gold); border-radius: 10px; }
 .sketchbook .marks { grid-template-columns: repeat(auto-fit, minmax(200px, 1fr)); margin-top: 12px; }
 .sketchbook .gauge { margin-top: 8px; }
@@ -22,3 +23,16 @@ dialog.sketchbook { width: min(940px, 100vw - 16px); max-width: none; background
 .sketches { display: grid; grid-template-columns: repeat(auto-fill, minmax(140px, 1fr)); gap: 10px; margin: 0 0 12px; padding: 0; list-style: none; }
 .sketches li { display: grid; align-content: start; font: 0.9rem/1.3 var(--font-heading); }
 .sketches .portrait { height: 92px; margin-bottom: 4px; }
+
+.shelf > p { margin: -4px 0 10px; }
+.drills { display: grid; grid-template-columns: repeat(4, 1fr); gap: 10px; margin: 0; padding: 0; list-style: none; }
+.drills > li { display: grid; grid-template-columns: 1fr auto; align-content: start; align-items: center; gap: 8px 4px; margin: 0; padding: 10px 12px; border-radius: 10px; background: #ffffff0d; }
+.drills h4 { margin: 0; font: 700 1.05rem/1.1 var(--font-heading); }
+.drills :is(ol, p) { grid-column: 1 / -1; display: grid; gap: 3px; margin: 0; padding: 0; list-style: none; font-size: 0.9rem; }
+.drills ol li { position: relative; margin: 0; padding: 1px 6px; border-radius: 3px; background: #0003; font-variant-numeric: tabular-nums; }
+.drills ol span { position: absolute; inset: 0 auto 0 0; border-radius: inherit; background: #e2ac4540; }
+
+@media (max-width: 760px) {
+  .drills { grid-template-columns: 1fr 1fr; gap: 8px; }
+  .drills > li { padding: 8px; }
+}

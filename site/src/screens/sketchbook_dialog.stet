@@ -11,10 +11,13 @@ import ../rules/animal { Looks }
 import ../rules/bone_habit
 import ../rules/sketchbook { Habits, Sketch }
 import ../rules/wording
+import ./drill_shelf { DrillShelf }
 import ./gauges { LeanGauge, SlipBar }
 
 pub view SketchbookDialog(on.close) {
   live damage = damage_notice()
+  live is_blank =
+    records.book.sketches.is_empty() and records.book.drills.is_empty() and @damage is none
 
   <dialog.Dialog class="sketchbook" aria-label="Your sketchbook" on.close={on.close()}>
     <header>
@@ -26,16 +29,24 @@ pub view SketchbookDialog(on.close) {
     if @damage is some(notice) { <p class="damage" role="status">{notice}</p> }
     if records.book.habits() is some(habits) {
       <HabitsView habits={habits} sketches={records.book.sketches}/>
+    } else if @damage is none {
+      <p class="empty">
+        if @is_blank {
+          "It's blank so far. Restring a few animals, and your memory's habits will show here."
+        } else {
+          "It has no animals yet. Play a few ordinary rounds, and your habits will show here."
+        }
+      </p>
+    }
+    <DrillShelf/>
+    if not records.book.sketches.is_empty() {
+      <h3>"Animals"</h3>
       <ul class="sketches" aria-label="Your animals, newest first">
         // A damaged sketchbook may have one animal twice.
         for at, sketch in records.book.sketches key at { <SketchCard sketch={sketch}/> }
       </ul>
     }
-    if records.book.sketches.is_empty() and @damage is none {
-      <p class="empty">
-        "It's blank so far. Restring a few animals, and your memory's habits will show here."
-      </p>
-    } else {
+    if not @is_blank {
       <footer>
         <small>
           "Your latest {sketchbook.capacity} first tries are kept, in this browser only."
