@@ -8,6 +8,8 @@ import ./game
 import ./menagerie { Invented, Menagerie }
 import ./records
 import ./rules/picks { Picks }
+import ./rules/practice { Practice }
+import ./rules/wording
 import ./screens/comparison { Comparison }
 import ./screens/playbill { Playbill }
 import ./screens/show { Show }
@@ -20,13 +22,14 @@ const config = site.Config { base: "./" }
 
 with Menagerie = Invented {}
 
-// The sketchbook is written only to add a round, or to erase it once the player has confirmed.
+// The sketchbook is written only to add a round or a drill, or to erase it once the player has
+// confirmed.
 claim before records.erase() { dialog.confirm returned true }
-claim never uses Storage.set except [records.keep, records.erase]
+claim never uses Storage.set except [records.keep, records.keep_drill, records.erase]
 
-// Which lengths are true is read only for the two dances, and to score a finished puppet. So the
-// restringing screen can't give it away, by any attribute or color.
-claim never uses Picks.at except [Show, Comparison, game.compare]
+// Which lengths are true is read only to draw a drill's animal, for the two dances, and to score a
+// finished puppet. So the restringing screen can't give it away, by any attribute or color.
+claim never uses Picks.at except [Practice.draw, Show, Comparison, game.compare]
 
 // Each screen begins with a picture, which the player may have scrolled away from.
 task return_to_top {
@@ -42,7 +45,7 @@ view Page() {
   <div class="house dark">
     <Paints/>
     <header id="masthead">
-      <h1>"Put the Bones Back"</h1>
+      <h1>{heading()}</h1>
       <button class="ghost" aria-label="Music" aria-pressed={sound.is_on} on.click={sound.toggle()}>
         <Icon name={if sound.is_on { icons.volume_2 } else { icons.volume_x }}/>
         <span class="wide-only">"Music"</span>
@@ -68,4 +71,12 @@ view Page() {
     <dialog.ConfirmDialog/>
     <toasts.ToastList/>
   </div>
+}
+
+fn heading() -> Text {
+  drill = game.drill else return "Put the Bones Back"
+  wording.drill_round(
+    drill.place,
+    drill.done.size + if game.phase is :comparing(_) { 0 } else { 1 },
+  )
 }

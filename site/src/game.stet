@@ -1,12 +1,14 @@
-// The state of a round, from the first look at an animal to the comparison.
+// The state of a round, from the first look at an animal to the comparison, and of any drill that
+// it's part of.
 import router
 import ./menagerie
 import ./motion/dance
 import ./motion/staging
 import ./records
-import ./rules/anatomy { Figure }
+import ./rules/anatomy { Figure, Place }
 import ./rules/animal { Number, animal_count }
 import ./rules/look { Look }
+import ./rules/practice { Practice }
 import ./rules/sketchbook { Sketch }
 
 pub type Phase = waiting | watching | collapsing | building | comparing(Figure)
@@ -18,6 +20,10 @@ const collapse_seconds = 2.6
 pub var phase = Phase.waiting
 pub var look = Look.look
 pub var beast = menagerie.fetch(linked_number() else any_number())
+
+// This is none in an ordinary round.
+pub var drill: Practice? = none
+pub live finished_drill = @drill?.finished(@look)
 
 // How long the current phase has been going.
 pub var seconds = 0.0
@@ -43,7 +49,10 @@ fn enter(next: Phase) {
 
 fn prefers_stillness() -> Bool { Window.matches_media("(prefers-reduced-motion: reduce)") }
 
-pub fn choose_look(chosen: Look) { @look = chosen }
+// A drill has one look for all of its rounds.
+pub fn choose_look(chosen: Look) {
+  if @drill is none or @phase == :waiting { @look = chosen }
+}
 
 pub fn raise_curtain() {
   if @phase == :waiting { enter(:watching) }
@@ -51,17 +60,33 @@ pub fn raise_curtain() {
 
 pub fn compare(rebuilt: Figure) {
   if @phase != :building { return }
-  records.keep(Sketch { number: @beast.number, original: @beast.deal.original(), rebuilt })
+  sketch = Sketch { number: @beast.number, original: @beast.deal.original(), rebuilt }
+  if edit @drill is some(drill) { drill.done.push(sketch) } else { records.keep(sketch) }
+  if @finished_drill is some(finished) { records.keep_drill(finished) }
   enter(:comparing(rebuilt))
 }
 
 pub fn toggle_pause() { @is_paused = not @is_paused }
 
 pub fn next_animal() {
+  bring_animal()
+  enter(:watching)
+}
+
+// Abandons whatever is unfinished, for a drill of this bone or else for ordinary rounds.
+pub fn set_drill(drilled: Place?) {
+  @drill = drilled.map(place => Practice { place })
+  bring_animal()
+  enter(:waiting)
+}
+
+fn bring_animal() {
   // A reload shouldn't bring back an animal from a link once the player has moved on.
   if router.query("animal") is not none { router.replace("?") }
-  @beast = menagerie.fetch(any_number())
-  enter(:watching)
+  @beast = match @drill {
+    some(drill) => menagerie.fetch_for(drill, records.book)
+    none => menagerie.fetch(any_number())
+  }
 }
 
 task keep_time {

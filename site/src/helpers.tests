@@ -1,7 +1,7 @@
 // Steps that the page's tests share. They play animal 7, whose lengths are worked out here by hand.
 import json
 import test_tabs { BoundingBox, BrowserTab, css, open_tab, wait }
-import ./rules/anatomy { Figure, Place }
+import ./rules/anatomy { Bone, Figure, Place, Step }
 import ./rules/animal { Number }
 import ./rules/deal { Build, Deal }
 import ./rules/drill { Drill }
@@ -65,6 +65,68 @@ pub fn play_anyhow(tab: BrowserTab) {
   watch_the_show(tab)
   for _ in Place.all { _ = hang_first_lit_bone(tab) }
   tab.click("Make them dance")
+}
+
+pub fn hang_all(tab: BrowserTab, figure: Figure) {
+  for at, place in Place.all {
+    length = Bone { shape: place.shape, step: figure[at] }.length()
+    name = "{place.shape.label}, {length.to_fixed(0)} mm"
+    tab.press_in(css(".piece:nth-child(1 of [aria-label='{name}'])"), "enter")
+  }
+}
+
+// Reads the dancing animal's lengths, as someone who can't see it is told them.
+pub fn dancing_figure(tab: BrowserTab) -> Figure {
+  lengths = tab.name_of(css(".theater")).words().list().filter_map(word => word.to_float())
+  var figure: Figure = [0; 8]
+  for at, place in Place.all {
+    figure[at] = List
+        .filled_by(13, rung => Step(rung - 6))
+        .min_by(
+          step => (Bone { shape: place.shape, step }.length() - lengths[at]).abs().to_int_clamped()
+        )
+      else panic("there are thirteen")
+  }
+
+  figure
+}
+
+// Goes from the open sketchbook to a drill's first dance.
+pub fn start_drill(tab: BrowserTab, place: Place, look: Look) {
+  tab.set_frame_rate(4)
+  tab.click("Drill the {place.label.lower_ascii()}")
+  tab.click("{look.label} · {look.seconds.to_fixed(0)} s")
+  tab.click("Raise the curtain")
+}
+
+// Waits for the dance to end, and returns the lengths that it had.
+pub fn watch_to_the_end(tab: BrowserTab) -> Figure {
+  original = dancing_figure(tab)
+  while tab.count(css("#heap")) == 0 { wait(1s) }
+  original
+}
+
+// Goes from a dance to its comparison, with a copy that's exact but for one bone, which is this
+// many steps further from ordinary. It returns the original.
+pub fn rebuild(tab: BrowserTab, place: Place, steps: Int) -> Figure {
+  original = watch_to_the_end(tab)
+  var rebuilt = copy original
+  rebuilt[Int(place)] += if original[Int(place)] > 0 { steps } else { -steps }
+  hang_all(tab, rebuilt)
+  tab.click("Make them dance")
+  original
+}
+
+// Goes from a drill's first dance to the comparison of its last round, or of an earlier one if
+// there are fewer than six moves. It returns the originals.
+pub fn rebuild_each(tab: BrowserTab, place: Place, moves: [Int]) -> List<Figure> {
+  var originals = List<Figure>()
+  for round, steps in moves {
+    if round > 0 { tab.click("Next animal") }
+    originals.push(rebuild(tab, place, steps))
+  }
+
+  originals
 }
 
 pub fn exact_copy(number: Number) -> Sketch {

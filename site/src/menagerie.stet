@@ -1,8 +1,11 @@
 // Where the page gets its animals. It asks a port so that a test can show the same animal with
 // other true bones, which no number would give, and see that the bench looks no different.
+import random
 import ./rules/anatomy { place_count }
 import ./rules/animal { Animal, Number }
 import ./rules/picks { Pick, Picks }
+import ./rules/practice { Practice }
+import ./rules/sketchbook { Sketchbook }
 
 pub port Menagerie {
   other_truth() -> [Pick; place_count]?
@@ -18,4 +21,9 @@ pub fn fetch(number: Number) -> Animal {
   var beast = animal.invent(number)
   if Menagerie.other_truth() is some(rungs) { beast.deal.picks = Picks(rungs) }
   beast
+}
+
+pub fn fetch_for(drill: Practice, book: Sketchbook) -> Animal {
+  var rng = random.new(Random.bytes(8).load_le64(0))
+  drill.draw(book, edit rng)
 }

@@ -1,5 +1,6 @@
 // The sketchbook, which is kept in the browser.
 import storage
+import ./rules/drill { Drill }
 import ./rules/sketchbook { Sketch, Sketchbook }
 
 const storage_key = "sketchbook"
@@ -13,6 +14,8 @@ pub live is_unreadable = @saved.is_unreadable
 pub var was_repeat = false
 
 pub fn keep(sketch: Sketch) { @was_repeat = not @saved.change(it => it.add(sketch)) }
+
+pub fn keep_drill(finished: Drill) { _ = @saved.change(it => it.add_drill(finished)) }
 
 pub fn erase() {
   // A slot saves only a change, and to it a sketchbook with nothing readable is blank already.

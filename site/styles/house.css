@@ -31,7 +31,7 @@ h1 { margin-inline-end: auto; font-size: 1.75rem; color: var(--gold); }
 
 .panels { display: grid; grid-template-columns: 1fr 1fr; gap: var(--panel-gap); }
 .panels > * { min-width: 0; }
-main [tabindex="-1"]:is(div, svg) { outline: none; }
+main [tabindex="-1"]:is(div, svg, h2) { outline: none; }
 .panels.foyer { margin-top: max(0px, 50dvh - 350px); }
 .foyer .theater { align-self: center; }
 .panels.solo { grid-template-columns: calc(50% - var(--panel-gap) / 2); justify-content: center; }

@@ -2,8 +2,9 @@
 import random { Rng }
 import ./anatomy { Figure, Place, Step }
 import ./animal { Animal, Number, animal_count }
-import ./drill { round_count }
+import ./drill { Drill, Rounds }
 import ./lean
+import ./look { Look }
 import ./sketchbook { Sketch, Sketchbook }
 
 const unusual_steps: List<Step> = [-5, -4, -3, 3, 4, 5]
@@ -11,7 +12,15 @@ const unusual_steps: List<Step> = [-5, -4, -3, 3, 4, 5]
 // `done` has the puppets that have been finished, in order.
 pub data Practice { place: Place, done: List<Sketch> = [] }
 
-pub fn Practice.is_finished(self) -> Bool { @done.size == round_count }
+// The drill to save, once its sixth puppet is finished.
+pub fn Practice.finished(self, look: Look) -> Drill? {
+  claim (result is none) == (@done.size != 6)
+  claim if result is some(whole) {
+    whole.place == @place and whole.look == look and whole.rounds == @done
+  }
+
+  Drill { place: @place, look, rounds: try Rounds.of(@done) }
+}
 
 // The length is chosen first, since most animals that would suit a drill have its bone long.
 pub fn Practice.draw(self, book: Sketchbook, edit rng: Rng) -> Animal {

@@ -41,7 +41,7 @@ fn neck_drills(count: Int) -> List<List<Step>> {
   var rng = random.new(1), drills = List<List<Step>>()
   for _ in 0..count {
     var drill = Practice { place: :neck }
-    while not drill.is_finished() {
+    for _ in 0..6 {
       drill.done.push(sketch_of(drill.draw(Sketchbook {}, edit rng)))
     }
 

@@ -1,5 +1,5 @@
 // Puts a score into words.
-import ./anatomy { Figure, Step, growth }
+import ./anatomy { Figure, Place, Step, growth }
 import ./bone_habit { Moves }
 import ./drill { Drill }
 import ./lean { Feature, Lean, Verdict }
@@ -70,6 +70,10 @@ pub fn counts(tally: Tally) -> Text {
 
 pub fn moves(counted: Moves) -> Text {
   "{counted.exaggerated} exaggerated, {counted.toned_down} toned down"
+}
+
+pub fn drill_round(place: Place, round: Int) -> Text {
+  "{place.label} drill, {round} of {drill.round_count}"
 }
 
 pub fn miss(finished: Drill) -> Text { "{percent(finished.miss())}% off" }

@@ -22,7 +22,10 @@ pub view ChartPanel() {
   >
     <rect class="border" x="8" y="8" width={width - 16.0} height={height - 16.0}/>
     <text class="title" x="30" y="46">"The {game.beast.name}"</text>
-    <text class="note" x={width - 30.0} y="44">"Stringing chart no. {game.beast.number}"</text>
+    // An animal's number is as good as a link to it, which a drill doesn't offer.
+    <text class="note" x={width - 30.0} y="44">
+      if game.drill is none { "Stringing chart no. {game.beast.number}" } else { "Stringing chart" }
+    </text>
     <path class="ground" d="M 30 {floor} H {width - 30.0}"/>
     for place in Place.all { <Tag place={place} rod={@laid.rod(place)}/> }
     <g transform={game.staged.camera.svg()}>

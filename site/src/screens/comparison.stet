@@ -8,6 +8,7 @@ import ../motion/pose { Lengths }
 import ../motion/staging
 import ../rules/anatomy { Figure, growth }
 import ../rules/score { Score }
+import ./drilling
 import ./encore { Encore }
 import ./report { Report }
 import ./show { describe }
@@ -19,7 +20,7 @@ pub view Comparison(rebuilt: Figure) {
   <div class="comparison" tabindex="-1" autofocus>
     <Duet original={@original} rebuilt={rebuilt} marks={@marks}/>
     <Report original={@original} rebuilt={rebuilt} marks={@marks}/>
-    <Encore/>
+    if game.drill is none { <Encore/> }
   </div>
 }
 
@@ -79,7 +80,11 @@ view Duet(original: Figure, rebuilt: Figure, marks: Score) {
       </label>
     }
     <p class="legend"><span class="long">"Too long"</span><span class="short">"Too short"</span></p>
-    <button class="primary big" on.click={play_again()}>"Next animal"</button>
+    if game.finished_drill is none {
+      <button class="primary big" on.click={play_again()}>"Next animal"</button>
+    } else {
+      <button class="primary big" on.click={drilling.leave()}>"Back to ordinary rounds"</button>
+    }
   </div>
 }
 

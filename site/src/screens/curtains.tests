@@ -3,13 +3,13 @@ import test_tabs { BrowserTab, css, open_tab, wait }
 import ../art/bones { placement }
 import ../art/outlines
 import ../art/skulls
-import ../helpers { drill_deal, watch_the_show }
+import ../helpers { drill_deal, hang_all, watch_the_show }
 import ../measuring { Spot, follow, outline_of, transformed }
 import ../motion/collapse
 import ../motion/dance { Routine }
 import ../motion/pose { Lengths, Pose }
 import ../motion/staging { Camera }
-import ../rules/anatomy { Bone, Figure, Place, Shape, growth }
+import ../rules/anatomy { Figure, Place, Shape, growth }
 import ../rules/animal { Looks, Number }
 import ../rules/deal { Deal, Heap }
 import ../rules/look { Look }
@@ -77,14 +77,6 @@ fn longest_in(heap: Heap) -> Figure {
   }
 
   figure
-}
-
-fn hang_all(tab: BrowserTab, figure: Figure) {
-  for at, place in Place.all {
-    length = Bone { shape: place.shape, step: figure[at] }.length()
-    name = "{place.shape.label}, {length.to_fixed(0)} mm"
-    tab.press_in(css(".piece:nth-child(1 of [aria-label='{name}'])"), "enter")
-  }
 }
 
 test "both snouts and both tails are clear of the curtains all through the comparison" {

@@ -1,10 +1,11 @@
-// The first screen, which explains the game while another animal dances.
+// The first screen, which explains the game or a drill while another animal dances.
 import router
 import ../art/theater { Marionette, Theater }
 import ../game
 import ../motion/dance { Routine }
 import ../motion/pose
 import ../motion/staging { Camera }
+import ../rules/anatomy { Place }
 import ../rules/animal { Looks }
 import ../rules/look { Look }
 
@@ -22,19 +23,7 @@ pub view Playbill() {
       />
     </Theater>
     <section class="playbill paper">
-      <h2>"How well do you remember a shape?"</h2>
-      <ol>
-        <li>
-          <strong>"Watch. "</strong>"An animal you've never seen dances, and then falls to pieces."
-        </li>
-        <li>
-          <strong>"Restring. "</strong>"Find its eight lengths in a heap that's full of spares."
-        </li>
-        <li>
-          <strong>"Compare. "</strong>
-          "See whether your memory draws caricatures, or makes everything ordinary."
-        </li>
-      </ol>
+      if game.drill is some(drill) { <Briefing place={drill.place}/> } else { <Welcome/> }
       <LookChooser/>
       <button class="primary big" on.click={game.raise_curtain()}>"Raise the curtain"</button>
       if game.linked_number() is some(number) {
@@ -44,6 +33,37 @@ pub view Playbill() {
       }
     </section>
   </div>
+}
+
+view Welcome() {
+  <h2>"How well do you remember a shape?"</h2>
+  <ol>
+    <li>
+      <strong>"Watch. "</strong>"An animal you've never seen dances, and then falls to pieces."
+    </li>
+    <li>
+      <strong>"Restring. "</strong>"Find its eight lengths in a heap that's full of spares."
+    </li>
+    <li>
+      <strong>"Compare. "</strong>
+      "See whether your memory draws caricatures, or makes everything ordinary."
+    </li>
+  </ol>
+}
+
+view Briefing(place: Place) {
+  live name = place.label.lower_ascii()
+
+  <h2 tabindex="-1" autofocus>"How well do you remember the {@name}?"</h2>
+  <ol>
+    <li>
+      <strong>"Six animals. "</strong>"In each, the {@name} is unusually long, or unusually short."
+    </li>
+    <li>
+      <strong>"Thirteen lengths. "</strong>"The heap has them all, so it won't remember for you."
+    </li>
+    <li><strong>"One look. "</strong>"The time that you choose here holds for all six."</li>
+  </ol>
 }
 
 pub view LookChooser() {

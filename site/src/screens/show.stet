@@ -66,12 +66,15 @@ view Collapse(standing: Pose) {
   }
 }
 
+// The bones all start to fall within this many milliseconds, however many there are.
+const downpour_ms = 1120
+
 view Downpour() {
   live heap = game.beast.deal.heap()
 
   <g transform={game.staged.floor_camera().svg()}>
     for order, piece in game.staged.pile.pieces {
-      <g class="raining" style.animation-delay="{800 + 28 * order}ms">
+      <g class="raining" style.animation-delay="{800 + downpour_ms * order / @heap.size}ms">
         <g transform={placement(piece.rod)}>
           <LooseBone bone={@heap[piece.id]} looks={game.beast.looks}/>
         </g>

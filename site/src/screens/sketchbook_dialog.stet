@@ -12,12 +12,18 @@ import ../rules/bone_habit
 import ../rules/sketchbook { Habits, Sketch }
 import ../rules/wording
 import ./drill_shelf { DrillShelf }
+import ./drilling
 import ./gauges { LeanGauge, SlipBar }
 
 pub view SketchbookDialog(on.close) {
   live damage = damage_notice()
   live is_blank =
     records.book.sketches.is_empty() and records.book.drills.is_empty() and @damage is none
+
+  fn begin_drill(place: Place) {
+    drilling.begin(place)
+    on.close()
+  }
 
   <dialog.Dialog class="sketchbook" aria-label="Your sketchbook" on.close={on.close()}>
     <header>
@@ -38,7 +44,7 @@ pub view SketchbookDialog(on.close) {
         }
       </p>
     }
-    <DrillShelf/>
+    <DrillShelf on.choose={begin_drill(value)}/>
     if not records.book.sketches.is_empty() {
       <h3>"Animals"</h3>
       <ul class="sketches" aria-label="Your animals, newest first">

@@ -1,0 +1,135 @@
+import json
+import test_tabs { BrowserTab, css, open_tab, role, wait }
+import ../helpers {
+  dancing_figure, drill_with, drills_shown, entries_of, exact_copy, hang_all, open_sketchbook,
+  play_anyhow, rebuild_each, saved_text, saved_with_drills, start_drill, watch_to_the_end,
+}
+
+with test_tabs
+
+fn heading(tab: BrowserTab) -> Text { tab.texts(css("h1"))[0] }
+
+fn open_drill(place: Place, address: Str = "/") -> BrowserTab {
+  tab = open_tab(address)
+  tab.click("Sketchbook")
+  start_drill(tab, place, :glance)
+  tab
+}
+
+test "a blank or a damaged sketchbook offers a drill for each bone" {
+  tab = open_sketchbook(each(saved_text([]), saved_text(["7"]), "damaged"))
+  for place in Place.all {
+    tab.click("Drill the {place.label.lower_ascii()}")
+    expect heading(tab) == "{place.label} drill, 1 of 6" and tab.is_visible("Raise the curtain")
+    expect tab.count(css(".sketchbook")) == 0
+    tab.click("Sketchbook")
+  }
+}
+
+test "each round says where it is, and has the one look, all thirteen necks and no link" {
+  set_time_limit(5m)
+  tab = open_drill(:neck, address: "/?animal=7")
+  expect not tab.address().contains("animal")
+  for round in 1..=6 {
+    if round > 1 { tab.click("Next animal") }
+    expect heading(tab) == "Neck drill, {round} of 6" and tab.is_visible(role(:timer, "4 s left"))
+    original = watch_to_the_end(tab)
+    expect original[1].abs() >= 3 and tab.count(css(".piece")) == 48
+    expect tab.count(css("[aria-label^='Neck, ']")) == 13
+    for length in [32, 37, 42, 49, 56, 64, 74, 85, 98, 113, 129, 149, 171] {
+      expect tab.count(css("[aria-label='Neck, {length} mm']")) == 1
+    }
+
+    expect tab.texts(css("#chart .note")) == ["Stringing chart"]
+    hang_all(tab, original)
+    expect heading(tab) == "Neck drill, {round} of 6" and tab.stored_keys(:local).is_empty()
+    tab.click("Make them dance")
+    expect heading(tab) == "Neck drill, {round} of 6"
+    expect tab.is_visible("Bone for bone, that's the animal.")
+    expect not tab.is_visible("Copy a link to this animal") and not tab.is_visible("Look · 8 s")
+  }
+
+  tab.reload()
+  tab.click("Sketchbook")
+  expect drills_shown(tab, :neck) == ["0% off · Glance"] and tab.count(css(".sketches li")) == 0
+}
+
+test "any of a thigh drill's 18 upper leg bones fits the thigh or the upper arm" {
+  set_time_limit(120s)
+  tab = open_drill(:thigh)
+  _ = watch_to_the_end(tab)
+  for label in ["Thigh", "Upper arm"] {
+    tab.click(role(:tab, label))
+    expect tab.count(css(".fits")) == 18 and tab.count(css(".fits[aria-label^=Upper]")) == 18
+  }
+}
+
+// The collapse lasts 2.6 seconds, and a bone takes 0.6 to fall.
+test "the last of the 48 bones has landed before the restringing begins" {
+  tab = open_drill(:spine)
+  wait(6s)
+  expect tab.count(css(".raining")) == 48
+  expect tab.attribute(css(".raining:last-child"), "style") == "animation-delay: 1896ms;"
+}
+
+// Everything that the open sketchbook says of its rounds.
+fn of_the_rounds(tab: BrowserTab) -> List<Text> {
+  tab.texts(css(".sketchbook .marks, .habits, .sketches li"))
+}
+
+test "a drill leaves fifty rounds as they were, and a later round leaves the drill" {
+  set_time_limit(5m)
+  tab = open_sketchbook(saved_text(entries_of(List.filled_by(50, at => exact_copy(1 + at)))))
+  (before, names) = (of_the_rounds(tab), tab.texts(css(".sketches strong")))
+  start_drill(tab, :neck, :glance)
+  _ = rebuild_each(tab, :neck, [1; 6])
+  tab.click("Sketchbook")
+  expect of_the_rounds(tab) == before and before.size == 52
+  expect drills_shown(tab, :neck) == ["15% off · Glance"]
+  tab.click("Close")
+
+  tab.click("Back to ordinary rounds")
+  expect heading(tab) == "Put the Bones Back"
+  tab.click("Raise the curtain")
+  original = watch_to_the_end(tab)
+  expect tab.count(css(".piece")) == 40
+  hang_all(tab, original)
+  tab.click("Make them dance")
+  expect tab.is_visible("Copy a link to this animal")
+  tab.click("Sketchbook")
+  expect tab.texts(css(".sketches strong"))[1..] == names[..49]
+  expect drills_shown(tab, :neck) == ["15% off · Glance"]
+
+  tab.click("Tear out every page")
+  tab.click("Erase it")
+  tab.reload()
+  tab.click("Sketchbook")
+  expect drills_shown(tab, :neck).is_empty() and tab.count(css(".sketches li")) == 0
+}
+
+test "a drill keeps what other tabs saved while it was under way" {
+  set_time_limit(5m)
+  (drilling, playing) = (open_drill(:neck), open_tab("/?animal=7"))
+  _ = rebuild_each(drilling, :neck, [0; 5])
+  drilling.click("Next animal")
+  hang_all(drilling, watch_to_the_end(drilling))
+  earlier = json.encode(drill_with(:neck, :look, [1; 6]))
+  playing.store(:local, "sketchbook", saved_with_drills([], [earlier]), is_heard: false)
+  play_anyhow(playing)
+  drilling.click("Make them dance")
+  playing.click("Sketchbook")
+  expect playing.texts(css(".sketches strong")) == ["Moorland Plodinger"]
+  expect drills_shown(playing, :neck) == ["15% off · Look", "0% off · Glance"]
+}
+
+test "a drill keeps the rounds that the page still shows, if what's saved has become unreadable" {
+  set_time_limit(5m)
+  tab = open_sketchbook(saved_text(entries_of([exact_copy(7)])))
+  start_drill(tab, :neck, :glance)
+  tab.store(:local, "sketchbook", "damaged")
+  _ = rebuild_each(tab, :neck, [0; 6])
+  tab.reload()
+  tab.click("Sketchbook")
+  expect tab.texts(css(".sketches strong")) == ["Moorland Plodinger"]
+  expect drills_shown(tab, :neck) == ["0% off · Glance"] and tab.count(css(".damage")) == 0
+}
