@@ -5,5 +5,6 @@
 @import "./styles/comparison.css";
 @import "./styles/report.css";
 @import "./styles/sketchbook.css";
+@import "./styles/summary.css";
 
 @palette { color: #e2ac45; gray: warm }

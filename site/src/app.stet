@@ -14,6 +14,7 @@ import ./screens/comparison { Comparison }
 import ./screens/playbill { Playbill }
 import ./screens/show { Show }
 import ./screens/sketchbook_dialog { SketchbookDialog }
+import ./screens/summary { Summary }
 import ./screens/workshop { Workshop }
 import ./sound
 
@@ -65,6 +66,7 @@ view Page() {
         :watching | :collapsing => <Show/>
         :building => <Workshop/>
         :comparing(rebuilt) => <Comparison rebuilt={rebuilt}/>
+        :summing_up(finished) => <Summary finished={finished}/>
       }
     </main>
     if @shows_sketchbook { <SketchbookDialog on.close={@shows_sketchbook = false}/> }
@@ -75,8 +77,9 @@ view Page() {
 
 fn heading() -> Text {
   drill = game.drill else return "Put the Bones Back"
-  wording.drill_round(
-    drill.place,
-    drill.done.size + if game.phase is :comparing(_) { 0 } else { 1 },
-  )
+  match game.phase {
+    :summing_up(_) => "{drill.place.label} drill"
+    :comparing(_) => wording.drill_round(drill.place, drill.done.size)
+    else => wording.drill_round(drill.place, drill.done.size + 1)
+  }
 }

@@ -7,11 +7,12 @@ import ./motion/staging
 import ./records
 import ./rules/anatomy { Figure, Place }
 import ./rules/animal { Number, animal_count }
+import ./rules/drill { Drill }
 import ./rules/look { Look }
 import ./rules/practice { Practice }
 import ./rules/sketchbook { Sketch }
 
-pub type Phase = waiting | watching | collapsing | building | comparing(Figure)
+pub type Phase = waiting | watching | collapsing | building | comparing(Figure) | summing_up(Drill)
 
 // The curtain takes this long to open, which isn't counted as part of the look.
 const curtain_seconds = 1.0
@@ -64,6 +65,10 @@ pub fn compare(rebuilt: Figure) {
   if edit @drill is some(drill) { drill.done.push(sketch) } else { records.keep(sketch) }
   if @finished_drill is some(finished) { records.keep_drill(finished) }
   enter(:comparing(rebuilt))
+}
+
+pub fn sum_up() {
+  if @finished_drill is some(finished) { enter(:summing_up(finished)) }
 }
 
 pub fn toggle_pause() { @is_paused = not @is_paused }

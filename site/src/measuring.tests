@@ -26,7 +26,8 @@ pub fn measure(tab: BrowserTab, group: Str, within: Str = "") -> Measure {
   size = extent(follow(drawing)) * growth
 
   // The browser gives the upright box round the outline's own box, once that has been turned.
-  angle = argument(tab, group, "rotate").to_radians()
+  is_placed = tab.attribute(css(group), "transform") is not none
+  angle = if is_placed { argument(tab, group, "rotate").to_radians() } else { 0.0 }
   turned = (size.x + size.y) * (angle.cos().abs() + angle.sin().abs())
   box = tab.bounding_box(path)
   Measure { length: size.x, scale: (box.width + box.height) / turned }

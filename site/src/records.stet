@@ -13,9 +13,12 @@ pub live is_unreadable = @saved.is_unreadable
 // Whether the latest attempt was left out, for being a second try at its animal.
 pub var was_repeat = false
 
+// The drill that the latest one is compared with.
+pub var earlier_drill: Drill? = none
+
 pub fn keep(sketch: Sketch) { @was_repeat = not @saved.change(it => it.add(sketch)) }
 
-pub fn keep_drill(finished: Drill) { _ = @saved.change(it => it.add_drill(finished)) }
+pub fn keep_drill(finished: Drill) { @earlier_drill = @saved.change(it => it.add_drill(finished)) }
 
 pub fn erase() {
   // A slot saves only a change, and to it a sketchbook with nothing readable is blank already.

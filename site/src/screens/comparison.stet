@@ -8,7 +8,6 @@ import ../motion/pose { Lengths }
 import ../motion/staging
 import ../rules/anatomy { Figure, growth }
 import ../rules/score { Score }
-import ./drilling
 import ./encore { Encore }
 import ./report { Report }
 import ./show { describe }
@@ -83,7 +82,7 @@ view Duet(original: Figure, rebuilt: Figure, marks: Score) {
     if game.finished_drill is none {
       <button class="primary big" on.click={play_again()}>"Next animal"</button>
     } else {
-      <button class="primary big" on.click={drilling.leave()}>"Back to ordinary rounds"</button>
+      <button class="primary big" on.click={game.sum_up()}>"See the summary"</button>
     }
   </div>
 }

@@ -88,6 +88,7 @@ test "a drill leaves fifty rounds as they were, and a later round leaves the dri
   expect drills_shown(tab, :neck) == ["15% off · Glance"]
   tab.click("Close")
 
+  tab.click("See the summary")
   tab.click("Back to ordinary rounds")
   expect heading(tab) == "Put the Bones Back"
   tab.click("Raise the curtain")
