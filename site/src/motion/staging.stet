@@ -24,6 +24,9 @@ fn curtain_depth(y: F64) -> F64 { max(18.5, 58.0 - 48.0 * (y / 270.0).powi(2)) }
 // This leaves room for a bone's stroke, and for how it moves between the poses that are tried.
 const curtain_margin = 3.0
 
+// A drill's pile leaves this much, since a large skull's horns reach past its rough shape.
+const pile_margin = 8.0
+
 const closest_zoom = 1.25
 
 // `shift` moves a puppet sideways, to center one whose head sticks out further than its tail.
@@ -51,10 +54,14 @@ pub fn stage(heap: Heap, seed: Int, drilled: Place? = none) -> Staging {
     dance_poses(lengths, routine, 8) + fall_poses(lengths, routine)
   })
 
+  floor_width = if drilled is none { clear_width } else { clear_width - 2.0 * pile_margin }
   var camera = framing(dancing + standing)
   loop {
-    piled = pile.pile_up(heap, clear_width / camera.zoom, seed)
-    if piled.height * camera.zoom <= clear_height {
+    piled = pile.pile_up(heap, floor_width / camera.zoom, seed)
+
+    // A drill's pile is tall enough to reach the top corners, where a curtain could hide a bone.
+    is_hidden = drilled is not none and reaches_curtains(heap, piled, camera.zoom)
+    if piled.height * camera.zoom <= clear_height and not is_hidden {
       cleared = clear_of_curtains(camera, on_stage)
       camera.zoom = cleared.zoom
       return Staging { camera, dance_shift: cleared.shift, routine, pile: piled }
@@ -62,6 +69,15 @@ pub fn stage(heap: Heap, seed: Int, drilled: Place? = none) -> Staging {
 
     camera.zoom *= 0.96
   }
+}
+
+fn reaches_curtains(heap: Heap, piled: Pile, zoom: F64) -> Bool {
+  piled.pieces.any(piece => {
+    silhouette.corners(heap[piece.id].shape, piece.rod.length).any(corner => {
+      seen = Camera { zoom, shift: 0.0 }.project(piece.rod.at(corner.x, corner.y))
+      min(seen.x, width - seen.x) < curtain_depth(seen.y) + pile_margin
+    })
+  })
 }
 
 // The camera for the dance, which may be to one side of the chart's, to keep clear of the curtains.

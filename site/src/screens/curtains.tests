@@ -205,6 +205,24 @@ test "so are a drill's, whose scale is the same for its longest bone and its sho
   }
 }
 
+fn Curtains.gap_in_heap(self, number: Number, dealt: Deal) -> F64 {
+  (heap, looks) = (dealt.heap(), animal.invent(number).looks)
+  staged = staging.stage(heap, number, drilled: dealt.drilled)
+  @gap(staged.pile.pieces.flat_map(piece => {
+    spots = drawing(heap[piece.id].shape, piece.rod.length, looks)
+    transformed(spots, "{staged.floor_camera().svg()} {placement(piece.rod)}")
+  }))
+}
+
+// These two make the tallest piles.
+test "no bone of a drill's heap is hidden by a curtain" {
+  set_time_limit(120s)
+  (curtains, place) = (page_curtains(), each(Place.spine, :skull))
+  for number in 1..=150 {
+    expect curtains.gap_in_heap(number, drill_deal(number, place, 3)) >= stroke_reach
+  }
+}
+
 test "the comparison is clear of the curtains, whatever is built, and with the sizes matched" (
   number: Number,
   rebuilt: Figure,
