@@ -4,6 +4,7 @@ import site
 import widgets/dialog
 import widgets/toasts
 import ./art/theater { Paints }
+import ./bench
 import ./game
 import ./menagerie { Invented, Menagerie }
 import ./records
@@ -11,6 +12,7 @@ import ./rules/picks { Picks }
 import ./rules/practice { Practice }
 import ./rules/wording
 import ./screens/comparison { Comparison }
+import ./screens/drilling { StopButton }
 import ./screens/playbill { Playbill }
 import ./screens/show { Show }
 import ./screens/sketchbook_dialog { SketchbookDialog }
@@ -27,6 +29,11 @@ with Menagerie = Invented {}
 // confirmed.
 claim before records.erase() { dialog.confirm returned true }
 claim never uses Storage.set except [records.keep, records.keep_drill, records.erase]
+
+// Starting or stopping a drill throws no work away unless the player has confirmed.
+claim before game.set_drill(_) {
+  last bench.has_unsaved_work() returned false or dialog.confirm returned true
+}
 
 // Which lengths are true is read only to draw a drill's animal, for the two dances, and to score a
 // finished puppet. So the restringing screen can't give it away, by any attribute or color.
@@ -51,14 +58,10 @@ view Page() {
         <Icon name={if sound.is_on { icons.volume_2 } else { icons.volume_x }}/>
         <span class="wide-only">"Music"</span>
       </button>
-      // The dance doesn't wait, so nothing may cover it.
-      <button
-        class="ghost"
-        disabled={game.phase is :watching | :collapsing}
-        on.click={@shows_sketchbook = true}
-      >
-        <Icon name={icons.notebook_pen}/>"Sketchbook"
+      <button class="ghost" disabled={game.is_performing} on.click={@shows_sketchbook = true}>
+        <Icon name={icons.notebook_pen}/><span class="label">"Sketchbook"</span>
       </button>
+      if game.is_drilling { <StopButton/> }
     </header>
     <main>
       match game.phase {

@@ -137,9 +137,14 @@ fn pointer_over(selector: Str) -> Point? {
   offset * (staging.width / box.width)
 }
 
-// The chart isn't saved, so it would be lost with the page.
-task guard_the_chart {
-  run while game.phase == :building and @strung.empty_count() < place_count
+// Neither the chart nor an unfinished drill is saved, so they would be lost with the page.
+pub fn has_unsaved_work() -> Bool {
+  game.phase == :building and @strung.empty_count() < place_count
+    or game.is_drilling and game.drill is some(drill) and not drill.done.is_empty()
+}
+
+task guard_unsaved_work {
+  run while has_unsaved_work()
 
   await router.ask_before_leaving("Leave your puppet half strung?")
 }

@@ -25,6 +25,10 @@ pub var beast = menagerie.fetch(linked_number() else any_number())
 // This is none in an ordinary round.
 pub var drill: Practice? = none
 pub live finished_drill = @drill?.finished(@look)
+pub live is_drilling = @drill is not none and @finished_drill is none
+
+// The dance that has to be remembered doesn't wait, so nothing may cover it.
+pub live is_performing = @phase is :watching | :collapsing
 
 // How long the current phase has been going.
 pub var seconds = 0.0

@@ -99,6 +99,15 @@ pub fn start_drill(tab: BrowserTab, place: Place, look: Look) {
   tab.click("Raise the curtain")
 }
 
+pub fn open_drill(place: Place, address: Str = "/") -> BrowserTab {
+  tab = open_tab(address)
+  tab.click("Sketchbook")
+  start_drill(tab, place, :glance)
+  tab
+}
+
+pub fn heading(tab: BrowserTab) -> Text { tab.texts(css("h1"))[0] }
+
 // Waits for the dance to end, and returns the lengths that it had.
 pub fn watch_to_the_end(tab: BrowserTab) -> Figure {
   original = dancing_figure(tab)

@@ -81,6 +81,16 @@ button.big { min-height: 46px; padding-inline: 26px; font-size: 1.05rem; font-we
   .playbill ol { font-size: 1.05rem; }
 }
 
+/* A drill's longer heading and its third button mustn't make the header taller. */
+@media (max-width: 900px) {
+  header:has(.stop) h1 { font-size: clamp(0.9rem, 4vw, 1.5rem); line-height: 1.15; }
+}
+
+@media (max-width: 560px) {
+  header:has(.stop) .label { position: absolute; width: 1px; overflow: hidden; clip-path: inset(50%); }
+  .stop svg { display: none; }
+}
+
 @media (max-width: 760px) and (orientation: portrait) {
   .panels, .panels.solo, .panels.foyer { grid-template-columns: 1fr; }
 }

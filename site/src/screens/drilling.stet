@@ -1,14 +1,32 @@
 // Going into a drill, and coming out of one.
+import icons { Icon }
+import widgets/dialog
 import ../bench
 import ../game
 import ../rules/anatomy { Place }
 
-pub fn begin(place: Place) {
-  game.set_drill(place)
+// Starts a drill of this bone, or else goes back to ordinary rounds. It returns false if the player
+// would rather keep what they're in the middle of.
+pub fn switch_to(drilled: Place?) -> Bool {
+  if bench.has_unsaved_work() {
+    abandoned = if game.drill is none { "round" } else { "drill" }
+    is_sure = await dialog.confirm(
+      "Abandon this {abandoned}?",
+      detail: "Nothing from it will be saved.",
+      accept: "Abandon it",
+      is_destructive: true,
+    )
+
+    if not is_sure { return false }
+  }
+
+  game.set_drill(drilled)
   bench.clear()
+  true
 }
 
-pub fn leave() {
-  game.set_drill(none)
-  bench.clear()
+pub view StopButton() {
+  <button class="ghost stop" disabled={game.is_performing} on.click={_ = await switch_to(none)}>
+    <Icon name={icons.circle_stop}/>"Stop the drill"
+  </button>
 }

@@ -1,20 +1,11 @@
 import json
 import test_tabs { BrowserTab, css, open_tab, role, wait }
 import ../helpers {
-  dancing_figure, drill_with, drills_shown, entries_of, exact_copy, hang_all, open_sketchbook,
+  drill_with, drills_shown, entries_of, exact_copy, hang_all, heading, open_drill, open_sketchbook,
   play_anyhow, rebuild_each, saved_text, saved_with_drills, start_drill, watch_to_the_end,
 }
 
 with test_tabs
-
-fn heading(tab: BrowserTab) -> Text { tab.texts(css("h1"))[0] }
-
-fn open_drill(place: Place, address: Str = "/") -> BrowserTab {
-  tab = open_tab(address)
-  tab.click("Sketchbook")
-  start_drill(tab, place, :glance)
-  tab
-}
 
 test "a blank or a damaged sketchbook offers a drill for each bone" {
   tab = open_sketchbook(each(saved_text([]), saved_text(["7"]), "damaged"))

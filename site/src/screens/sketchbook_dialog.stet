@@ -20,9 +20,10 @@ pub view SketchbookDialog(on.close) {
   live is_blank =
     records.book.sketches.is_empty() and records.book.drills.is_empty() and @damage is none
 
-  fn begin_drill(place: Place) {
-    drilling.begin(place)
-    on.close()
+  action begin_drill(place: Place) {
+    skip if running
+
+    if await drilling.switch_to(place) { await on.close() }
   }
 
   <dialog.Dialog class="sketchbook" aria-label="Your sketchbook" on.close={on.close()}>

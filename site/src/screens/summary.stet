@@ -34,8 +34,12 @@ pub view Summary(finished: Drill) {
       for at, round in finished.rounds key at { <Pair round={round} place={finished.place}/> }
     </ol>
     <footer class="row">
-      <button class="primary big" on.click={drilling.begin(finished.place)}>"Drill again"</button>
-      <button class="big" on.click={drilling.leave()}>"Back to ordinary rounds"</button>
+      <button class="primary big" on.click={_ = await drilling.switch_to(finished.place)}>
+        "Drill again"
+      </button>
+      <button class="big" on.click={_ = await drilling.switch_to(none)}>
+        "Back to ordinary rounds"
+      </button>
     </footer>
   </div>
 }

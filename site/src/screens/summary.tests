@@ -1,8 +1,8 @@
 import json
-import test_tabs { BrowserTab, css, open_tab, role }
+import test_tabs { BrowserTab, css, role }
 import ../helpers {
-  drill_with, drills_shown, hang_all, open_sketchbook, rebuild_each, saved_with_drills, start_drill,
-  watch_to_the_end,
+  drill_with, drills_shown, hang_all, open_drill, open_sketchbook, rebuild_each, saved_with_drills,
+  start_drill, watch_to_the_end,
 }
 import ../measuring { measure }
 import ../rules/look { Look }
@@ -34,9 +34,7 @@ fn expect_neck(tab: BrowserTab, figure: Str, step: Int, scale: F64) {
 
 test "the summary draws each true bone beside mine at one scale, with the errors and the miss" {
   set_time_limit(5m)
-  tab = open_tab("/")
-  tab.click("Sketchbook")
-  start_drill(tab, :neck, :glance)
+  tab = open_drill(:neck)
   moves: List<Int> = [1, 0, -4, 0, 1, 0]
   truths = rebuild_each(tab, :neck, moves).map(original => original[1])
   tab.click("See the summary")

@@ -1,6 +1,6 @@
 // The dance doesn't wait for the player to scroll, so all of it has to be in the window.
 import test_tabs { BrowserTab, css, open_tab, wait }
-import ../helpers { pick_all, true_bones }
+import ../helpers { hang_all, pick_all, start_drill, true_bones, watch_to_the_end }
 
 with test_tabs
 
@@ -51,6 +51,25 @@ test "in a window of any shape, each stage is wholly in sight, and the heap's is
   wait(13s)
   for at, width in widths_in_sight(tab, "#heap") { expect width.is_near(dancing[at], 0.1) }
   pick_all(tab, true_bones)
+  tab.click("Make them dance")
+  _ = widths_in_sight(tab, ".theater")
+}
+
+test "so is each stage of a drill, with its heading and its buttons" {
+  set_time_limit(5m)
+  tab = open_tab("/")
+  tab.set_reduced_motion(true)
+  tab.click("Sketchbook")
+  start_drill(tab, :upper_arm, :glance)
+  dancing = widths_in_sight(tab, ".theater, .fuse")
+  original = watch_to_the_end(tab)
+  for at, width in widths_in_sight(tab, "#heap") { expect width.is_near(dancing[at], 0.1) }
+  for width in widths {
+    tab.resize(width, 568)
+    expect not tab.overflows_horizontally(css("#masthead")) and tab.is_visible("Stop the drill")
+  }
+
+  hang_all(tab, original)
   tab.click("Make them dance")
   _ = widths_in_sight(tab, ".theater")
 }

@@ -1,0 +1,126 @@
+// Abandoning a drill, and abandoning something else to start one.
+import test_tabs { BrowserTab, css }
+import ../helpers {
+  drills_shown, hang_first_lit_bone, heading, open_drill, open_workshop, play, rebuild_each,
+  true_bones, watch_to_the_end,
+}
+
+with test_tabs
+
+fn questions(tab: BrowserTab) -> List<Text> { tab.texts(css("dialog.confirm h2")) }
+
+fn at_third_chart() -> BrowserTab {
+  tab = open_drill(:neck)
+  _ = rebuild_each(tab, :neck, [0, 0])
+  tab.click("Next animal")
+  _ = watch_to_the_end(tab)
+  tab
+}
+
+test "stopping at the third chart asks, and saves nothing" {
+  set_time_limit(5m)
+  tab = at_third_chart()
+  before = tab.screen()
+  tab.click("Stop the drill")
+  expect questions(tab) == ["Abandon this drill?"]
+  tab.click("Cancel")
+  expect tab.screen() == before and heading(tab) == "Neck drill, 3 of 6"
+
+  tab.click("Stop the drill")
+  tab.click("Abandon it")
+  expect heading(tab) == "Put the Bones Back" and not tab.is_visible("Stop the drill")
+  tab.click("Raise the curtain")
+  _ = watch_to_the_end(tab)
+  expect tab.count(css(".piece")) == 40 and tab.stored_keys(:local).is_empty()
+  tab.reload()
+  expect tab.browser_messages().is_empty()
+}
+
+test "a reload at the third chart has the browser ask, and saves nothing" {
+  set_time_limit(5m)
+  tab = at_third_chart()
+  tab.reload()
+  expect tab.browser_messages() == ["Leave site?"]
+  expect heading(tab) == "Put the Bones Back" and tab.stored_keys(:local).is_empty()
+}
+
+type Progress = empty_chart | one_bone | first_comparison
+type Exit = stop | reload | other_drill
+
+test "each way out of a drill asks just when a bone has been hung in it" {
+  set_time_limit(120s)
+  (progress, exit) = (each(Progress.all), each(Exit.all))
+  tab = open_drill(:neck)
+  if progress == :first_comparison {
+    _ = rebuild_each(tab, :neck, [0])
+  } else {
+    _ = watch_to_the_end(tab)
+  }
+
+  if progress == :one_bone { _ = hang_first_lit_bone(tab) }
+  match exit {
+    :stop => tab.click("Stop the drill")
+    :reload => tab.reload()
+    :other_drill => {
+      tab.click("Sketchbook")
+      tab.click("Drill the tail")
+    }
+  }
+
+  expect questions(tab).size + tab.browser_messages().size
+    == if progress == :empty_chart { 0 } else { 1 }
+  if not questions(tab).is_empty() { tab.click("Abandon it") }
+  expect heading(tab)
+    == if exit == :other_drill { "Tail drill, 1 of 6" } else { "Put the Bones Back" }
+  expect tab.stored_keys(:local).is_empty()
+}
+
+test "a later dance can't be covered by a question, but a reload there is still asked about" {
+  set_time_limit(120s)
+  tab = open_drill(:neck)
+  _ = rebuild_each(tab, :neck, [0])
+  tab.click("Next animal")
+  expect tab.is_disabled("Stop the drill") and tab.is_disabled("Sketchbook")
+  tab.reload()
+  expect tab.browser_messages() == ["Leave site?"]
+}
+
+test "once the sixth puppet is finished, there's nothing to stop and nothing to ask" {
+  set_time_limit(5m)
+  tab = open_drill(:neck)
+  _ = rebuild_each(tab, :neck, [0; 6])
+  expect not tab.is_visible("Stop the drill")
+  tab.click("Sketchbook")
+  tab.click("Drill the tail")
+  expect heading(tab) == "Tail drill, 1 of 6"
+  tab.click("Stop the drill")
+  tab.click("Sketchbook")
+  expect drills_shown(tab, :neck) == ["0% off · Glance"] and drills_shown(tab, :tail).is_empty()
+}
+
+test "starting a drill asks if a bone is hung in an ordinary round" {
+  set_time_limit(120s)
+  tab = open_workshop()
+  tab.click("Skull, 66 mm")
+  tab.click("Sketchbook")
+  tab.click("Drill the neck")
+  expect questions(tab) == ["Abandon this round?"]
+  tab.click("Cancel")
+  tab.click("Close")
+  expect tab.is_visible("7 bones to go") and tab.address().contains("animal=7")
+
+  tab.click("Sketchbook")
+  tab.click("Drill the neck")
+  tab.click("Abandon it")
+  tab.click("Raise the curtain")
+  _ = watch_to_the_end(tab)
+  expect tab.is_visible("8 bones to go") and tab.count(css(".piece")) == 48
+}
+
+test "it doesn't ask at an ordinary round's empty chart, or at its comparison" {
+  set_time_limit(120s)
+  tab = if each(true, false) { open_workshop() } else { play(true_bones) }
+  tab.click("Sketchbook")
+  tab.click("Drill the neck")
+  expect questions(tab).is_empty() and heading(tab) == "Neck drill, 1 of 6"
+}
