@@ -3,7 +3,7 @@ import test_tabs { BrowserTab, css, open_tab, wait }
 import ../art/bones { placement }
 import ../art/outlines
 import ../art/skulls
-import ../helpers { drill_deal, hang_all, watch_the_show }
+import ../helpers { drill_deal, hang_all, open_drill, watch_the_show, watch_to_the_end }
 import ../measuring { Spot, follow, outline_of, transformed }
 import ../motion/collapse
 import ../motion/dance { Routine }
@@ -97,6 +97,18 @@ test "so are the original's, all through the first dance" {
   tab.click("Study · 16 s")
   tab.click("Raise the curtain")
   expect_ends_clear(tab, [".theater"])
+}
+
+test "so are those of a spine drill's puppets on a phone, with the 312 mm spine hung" {
+  set_time_limit(120s)
+  tab = open_drill(:spine)
+  tab.resize(390, 800)
+  var rebuilt = watch_to_the_end(tab)
+  rebuilt[2] = 6
+  hang_all(tab, rebuilt)
+  tab.click("Make them dance")
+  expect tab.name_of(css("#yours .theater")).contains("spine 312 mm")
+  expect_ends_clear(tab, ["#original", "#yours"])
 }
 
 // Its routine is longer than the others.

@@ -1,7 +1,10 @@
 // The game is only fair if a bone takes up the same pixels wherever the player sees it.
 import test_tabs { BrowserTab, css, open_tab, wait }
-import ../helpers { hang_first_lit_bone, open_workshop, point_at_middle }
+import ../helpers {
+  dancing_figure, hang_first_lit_bone, open_drill, open_workshop, point_at_middle, watch_to_the_end,
+}
 import ../measuring { measure }
+import ../motion/pose
 import ../rules/anatomy { Place }
 
 with test_tabs
@@ -19,10 +22,13 @@ const toothed = Specimen {
 }
 
 // An outline bulges a little past its joints, and a skull's crest and a spine's thorns lean out
-// further. Each is under half of the 15% between one length and the next.
+// further. But for a short spine's, each is under half of the 15% between one length and the next.
 fn overhang(tab: BrowserTab, group: Str, length: F64) -> F64 {
   if tab.count(css("{group} .hollow")) > 0 { return 0.025 * length }
-  if tab.count(css("{group} .rib")) > 0 { 3.0 } else { 2.0 }
+  if tab.count(css("{group} .rib")) == 0 { return 2.0 }
+
+  // An unusually short spine arches steeply, which fans its thorns out at both ends.
+  if length < 100.0 { 8.0 } else { 3.0 }
 }
 
 // A length that comes from a bone's name may have been rounded by half a millimeter.
@@ -46,8 +52,8 @@ fn expect_puppet(tab: BrowserTab, puppet: Str, lengths: [F64], scale: F64) {
 // The length in a name such as "Neck, 42 mm".
 fn named_length(name: Str) -> F64 { name.words().list().filter_map(word => word.to_float())[0] }
 
-fn expect_heap(tab: BrowserTab, scale: F64) {
-  for position in 1..=40 {
+fn expect_heap(tab: BrowserTab, scale: F64, count: Int = 40) {
+  for position in 1..=count {
     piece = ".piece:nth-child({position})"
     name = tab.name_of(css(piece))
     expect_drawn(tab, piece, named_length(name), scale)
@@ -80,6 +86,23 @@ test "every bone has its length, at one scale in pixels, in the dance, the heap 
   expect_puppet(tab, ".falling", beast.lengths, scale)
   wait(4s)
   expect_heap(tab, scale)
+
+  var hung = List<F64>()
+  for _ in Place.all { hung.push(named_length(hang_first_lit_bone(tab))) }
+  expect_puppet(tab, "#chart", hung, scale)
+}
+
+test "so has every bone of a drill" {
+  set_time_limit(120s)
+  (place, width, height) = each((Place.spine, 390, 800), (Place.thigh, 1280, 800))
+  tab = open_drill(place)
+  tab.resize(width, height)
+  wait(2s)
+  scale = measure(tab, part(".marionette", :spine)).scale
+  expect_puppet(tab, ".marionette", pose.lengths_of(dancing_figure(tab)), scale)
+  _ = watch_to_the_end(tab)
+  wait(1s)
+  expect_heap(tab, scale, count: 48)
 
   var hung = List<F64>()
   for _ in Place.all { hung.push(named_length(hang_first_lit_bone(tab))) }

@@ -1,10 +1,14 @@
 // Nothing on the restringing screen may tell which bones are the true ones. These tests show one
 // animal several times, with only that changed, and compare the screens.
 import test_tabs { BrowserTab, css, open_tab, role, wait }
-import ../helpers { hang_first_lit_bone, pick_all, true_bones, watch_the_show }
-import ../menagerie { Menagerie }
+import ../helpers {
+  hang_first_lit_bone, open_drill, pick_all, start_drill, true_bones, watch_the_show,
+  watch_to_the_end,
+}
+import ../menagerie { Menagerie, Truth }
 import ../rules/anatomy { Place, place_count }
 import ../rules/animal { Number }
+import ../rules/deal { Build }
 import ../rules/picks { Pick }
 
 // Between them, these make each of a place's three inner lengths the true one.
@@ -22,6 +26,14 @@ Changelings is Menagerie {
   fn other_truth(edit self) -> [Pick; place_count]? {
     @fetched += 1
     truths[@fetched - 1]
+  }
+
+  // In a drill, the bone's side changes too. This suits any place but the skull and the tail.
+  fn other_drill_truth(self, place: Place) -> Truth? {
+    var builds = [Build.ordinary; place_count]
+    (builds[Int(Place.skull)], builds[Int(Place.tail)]) = (Build.long, Build.short)
+    builds[Int(place)] = [Build.short, :long, :long, :short][@fetched - 1]
+    Truth { number: 13, builds, rungs: truths[@fetched - 1] }
   }
 }
 
@@ -186,4 +198,35 @@ test "on the chart, so do all the bones that can hang in one place" {
 
     expect hung.size >= 4 and hung.all(bone => bone == hung[0])
   }
+}
+
+test "the drills that the next tests compare do have their bone long in some, and short in others" {
+  for neck in [37, 129, 149, 37] {
+    expect open_drill(:neck).name_of(css(".theater")).contains("neck {neck} mm")
+  }
+}
+
+test "a drill's heap and chart are the same, scale and all, whether its bone was long or short" {
+  set_time_limit(5m)
+  place = each(Place.neck, :spine, :thigh)
+  expect_same_for_every_truth(7, tab => {
+    tab.click("Sketchbook")
+    start_drill(tab, place, :glance)
+    _ = watch_to_the_end(tab)
+    expect tab.count(css(".piece")) == 48
+    empty = [tab.screen()] + markup(tab, ".house", attribute_names)
+    for _ in Place.all { _ = hang_first_lit_bone(tab) }
+    empty + [tab.screen()] + markup(tab, ".house", attribute_names)
+  })
+}
+
+test "so are its styles, and its layout in pixels" {
+  set_time_limit(5m)
+  expect_same_for_every_truth(7, tab => {
+    tab.set_reduced_motion(true)
+    tab.click("Sketchbook")
+    start_drill(tab, :spine, :glance)
+    _ = watch_to_the_end(tab)
+    boxes(tab, "main *, #masthead > *") + markup(tab, ".panels", ["style"])
+  })
 }
