@@ -24,6 +24,10 @@ var target: Place? = none
 // A drag that ends on the bone where it began also sends it a click, which mustn't hang it.
 var last_dragged: BoneId? = none
 
+// A browser may send a touch to a large bone that's merely near the finger. This is the bone that
+// the latest touch was sent to, and the one that it was really on.
+var misdirected: (BoneId, BoneId)? = none
+
 // How many pixels wide the pictures are, which a dragged bone needs so as to keep its size.
 pub var picture_pixels = staging.width
 
@@ -57,7 +61,13 @@ pub fn point_at(id: BoneId?) { @pointed_at = id }
 
 pub fn pick(id: BoneId) { hang(id, @strung.place_for(id, @current)) }
 
-pub fn click(id: BoneId) {
+pub fn click(sent_to: BoneId) {
+  id = if @misdirected.take() is some((wrong, meant)) and wrong == sent_to {
+    meant
+  } else {
+    sent_to
+  }
+
   if @last_dragged.take() != id { pick(id) }
 }
 
@@ -84,6 +94,18 @@ pub fn take_down(place: Place) {
 pub fn press(id: BoneId, event: PointerEvent) {
   @last_dragged = none
   @drag.begin(id, event.handle)
+}
+
+pub fn press_in_heap(sent_to: BoneId, event: PointerEvent) {
+  touched = if event.touch { point_in("#heap", event.client_x, event.client_y) } else { none }
+  id = if touched is some(at) {
+    layout.bone_in_heap(@strung, game.staged, at) else sent_to
+  } else {
+    sent_to
+  }
+
+  @misdirected = if id == sent_to { none } else { (sent_to, id) }
+  press(id, event)
 }
 
 fn lift(id: BoneId) {
@@ -129,10 +151,12 @@ fn let_go() {
   @pointed_at = none
 }
 
-// Where the pointer is in a picture's own coordinates, if it's over that picture.
-fn pointer_over(selector: Str) -> Point? {
+fn pointer_over(selector: Str) -> Point? { point_in(selector, @drag.pointer.x, @drag.pointer.y) }
+
+// Where a point of the window is in a picture's own coordinates, if it's over that picture.
+fn point_in(selector: Str, x: F64, y: F64) -> Point? {
   box = try page.rect(selector)
-  offset = Point { x: @drag.pointer.x - box.x, y: @drag.pointer.y - box.y }
+  offset = Point { x: x - box.x, y: y - box.y }
   if not (0.0 <= offset.x <= box.width and 0.0 <= offset.y <= box.height) { return none }
   offset * (staging.width / box.width)
 }
@@ -156,6 +180,7 @@ pub fn finish() {
 // Makes the bench ready for the game's current animal.
 pub fn clear() {
   @strung = Chart(game.beast.deal.heap())
+  @misdirected = none
   let_go()
   select(:skull)
 }

@@ -1,5 +1,5 @@
 import json
-import test_tabs { BrowserTab, css, open_tab, role, wait }
+import test_tabs { BoundingBox, BrowserTab, css, open_blank_tab, open_tab, role, wait }
 import ../helpers {
   drill_with, drills_shown, entries_of, exact_copy, hang_all, heading, open_drill, open_sketchbook,
   play_anyhow, rebuild_each, saved_text, saved_with_drills, start_drill, watch_to_the_end,
@@ -124,4 +124,59 @@ test "a drill keeps the rounds that the page still shows, if what's saved has be
   tab.click("Sketchbook")
   expect tab.texts(css(".sketches strong")) == ["Moorland Plodinger"]
   expect drills_shown(tab, :neck) == ["0% off · Glance"] and tab.count(css(".damage")) == 0
+}
+
+fn is_inside(box: BoundingBox, frame: BoundingBox) -> Bool {
+  frame.x <= box.x
+    and box.x + box.width <= frame.x + frame.width
+    and frame.y <= box.y
+    and box.y + box.height <= frame.y + frame.height
+}
+
+test "a spine drill can be played on a phone, and saving it clears the sketchbook's notice" {
+  set_time_limit(5m)
+  rounds = entries_of([exact_copy(1), exact_copy(2), exact_copy(3)])
+  good = json.encode(drill_with(:neck, :look, [1; 6]))
+  tab = open_blank_tab()
+  tab.add_touch_screen()
+  tab.set_reduced_motion(true)
+  tab.resize(390, 800)
+  tab.visit("/")
+  tab.store(:local, "sketchbook", saved_with_drills(rounds, [good.replace("neck", "wing"), good]))
+  tab.click("Sketchbook")
+  expect tab.texts(css(".damage")) == ["1 page couldn't be read."]
+  expect not tab.overflows_horizontally(css(".sketchbook"))
+  start_drill(tab, :spine, :glance)
+
+  var rebuilt = watch_to_the_end(tab)
+  (heap, grips) = (tab.bounding_box(css("#heap")), tab.bounding_boxes(css(".piece .grip")))
+  expect grips.size == 48 and grips.all(grip => is_inside(grip, heap))
+  expect is_inside(heap, BoundingBox { x: 0.0, y: 0.0, width: 390.0, height: 800.0 })
+  for position in 1..=48 {
+    placed =
+      tab.attribute(css(".piece:nth-child({position})"), "transform") else panic("it isn't placed")
+    tab.tap(css(".piece:nth-child({position})"))
+    expect tab.count(css(".piece[transform='{placed}']")) == 0
+    tab.tap(css("[role=tab]:has(.tied)"))
+    tab.tap("Take down")
+  }
+
+  rebuilt[2] = 6
+  tab.tap(role(:tab, "Skull"))
+  hang_all(tab, rebuilt)
+  chart = tab.bounding_box(css("#chart"))
+  expect tab.bounding_boxes(css("#chart :is(.bone, .hoof)")).all(bone => is_inside(bone, chart))
+  tab.click("Make them dance")
+  tab.click("Next animal")
+  _ = rebuild_each(tab, :spine, [0; 5])
+  tab.click("Sketchbook")
+  expect tab.count(css(".damage")) == 0 and tab.count(css(".sketches li")) == 3
+  expect drills_shown(tab, :neck) == ["15% off · Look"] and drills_shown(tab, :spine).size == 1
+}
+
+test "random clicks and keys break nothing in a drill" {
+  set_time_limit(120s)
+  tab = open_drill(:shin)
+  _ = rebuild_each(tab, :shin, [0])
+  tab.run_random_steps(40)
 }

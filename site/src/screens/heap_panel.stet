@@ -30,7 +30,7 @@ view HeapPiece(piece: Piece) {
     tabindex={if @fits { 0 } else { -1 }}
     aria-label={bench.name_of(@bone)}
     transform={placement(piece.rod)}
-    on.pointerdown={bench.press(piece.id, event)}
+    on.pointerdown={bench.press_in_heap(piece.id, event)}
     on.click={bench.click(piece.id)}
     on.keydown.enter.prevent={bench.pick(piece.id)}
     on.keydown.space.prevent={bench.pick(piece.id)}
