@@ -32,7 +32,7 @@ claim never uses Storage.set except [records.keep, records.keep_drill, records.e
 
 // Starting or stopping a drill throws no work away unless the player has confirmed.
 claim before game.set_drill(_) {
-  last bench.has_unsaved_work() returned false or dialog.confirm returned true
+  bench.has_unsaved_work() returned false or dialog.confirm returned true
 }
 
 // Which lengths are true is read only to draw a drill's animal, for the two dances, and to score a

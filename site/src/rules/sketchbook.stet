@@ -127,11 +127,35 @@ pub fn Sketchbook.add_drill(edit self, finished: Drill) -> Drill? {
   }
 
   own = @drills_of(finished.place)
-  @drills.retain(kept => kept.place != finished.place)
-  @drills.extend(own[max(0, own.size - (drills_per_bone - 1))..])
-  @drills.push(finished)
+  latest = own[max(0, own.size - (drills_per_bone - 1))..] + [finished]
+  others = @drills.filter(kept => kept.place != finished.place)
+  prove every place: Place {
+    (others + latest).filter(kept => kept.place == place)
+      == if place == finished.place { latest } else { @drills_of(place) }
+  } by {
+    other_bones_stay(@drills, finished.place, place)
+    filter_join(others, latest, kept => kept.place == place)
+    if place == finished.place {
+      filter_none(others, kept => kept.place == place)
+      filter_all(latest, kept => kept.place == place)
+    } else {
+      filter_none(latest, kept => kept.place == place)
+    }
+  }
+
+  @drills = others + latest
   @unread_pages = 0
   own.last_where(kept => kept.look == finished.look)
+}
+
+proof fn other_bones_stay(drills: [Drill], dropped: Place, other: Place) {
+  claim other == dropped
+    or identical(
+      drills.filter(kept => kept.place != dropped).filter(kept => kept.place == other),
+      drills.filter(kept => kept.place == other),
+    )
+
+  if drills.size > 0 { other_bones_stay(drills[..drills.size - 1], dropped, other) }
 }
 
 pub type Habit = faithful | caricature | ordinary | unclear
