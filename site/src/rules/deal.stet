@@ -121,8 +121,6 @@ pub proof fn the_heap_gives_nothing_away(deal: Deal, other: Deal, place: Place) 
 pub proof fn a_drill_has_every_length(deal: Deal, place: Place, step: Step) {
   require deal.drilled == place
   claim deal.heap().has(Bone { shape: place.shape, step })
-
-  prove deal.heap()[foot(Int(place), place) + step + 6] == Bone { shape: place.shape, step }
 }
 
 // It's the same heap whether the drilled bone was long or short, and whichever lengths are true.

@@ -135,12 +135,7 @@ pub fn Sketchbook.add_drill(edit self, finished: Drill) -> Drill? {
   } by {
     other_bones_stay(@drills, finished.place, place)
     filter_join(others, latest, kept => kept.place == place)
-    if place == finished.place {
-      filter_none(others, kept => kept.place == place)
-      filter_all(latest, kept => kept.place == place)
-    } else {
-      filter_none(latest, kept => kept.place == place)
-    }
+    if place == finished.place { filter_all(latest, kept => kept.place == place) }
   }
 
   @drills = others + latest
