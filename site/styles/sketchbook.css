@@ -7,7 +7,7 @@ dialog.sketchbook { width: min(940px, 100vw - 16px); max-width: none; background
 .sketchbook .marks { grid-template-columns: repeat(auto-fit, minmax(200px, 1fr)); margin-top: 12px; }
 .sketchbook .gauge { margin-top: 8px; }
 
-.habits { display: grid; grid-template-columns: repeat(auto-fit, minmax(280px, 1fr)); gap: 20px; margin-block: 16px; }
+.habits { display: grid; grid-template-columns: repeat(auto-fit, minmax(min(280px, 100%), 1fr)); gap: 20px; margin-block: 16px; }
 .slips { display: grid; grid-template-columns: auto 1fr; align-items: center; gap: 0 14px; margin: 0; }
 .slips :is(dt, dd) { margin: 0; }
 .slips dt { font: 700 1rem/1.2 var(--font-heading); color: var(--foreground); }
@@ -40,4 +40,9 @@ dialog.sketchbook { width: min(940px, 100vw - 16px); max-width: none; background
 @media (max-width: 760px) {
   .drills { grid-template-columns: 1fr 1fr; gap: 8px; }
   .drills > li { padding: 8px; }
+}
+
+@media (max-width: 370px) {
+  dialog.sketchbook { padding-inline: 10px; }
+  .drills { grid-template-columns: 1fr; }
 }

@@ -89,3 +89,14 @@ test "a round keeps the drills of a damaged sketchbook, even one that the page h
   expect tab.count(css(".sketches li")) == 1 and drills_shown(tab, :tail) == ["15% off · Study"]
   expect notices(tab).is_empty()
 }
+
+test "the fullest sketchbook shows all of its rounds and drills, and fits a small phone" {
+  set_time_limit(120s)
+  rounds = entries_of(List.filled_by(50, at => exact_copy(1 + at)))
+  drills = Place.all.flat_map(place => List.filled(5, entry(place, :glance, -9)))
+  tab = open_sketchbook(saved_with_drills(rounds, drills))
+  expect tab.count(css(".sketches li")) == 50
+  expect tab.texts(css(".drills ol li")) == List<Text>.filled(40, "252% off · Glance")
+  tab.resize(each(320, 390), 800)
+  expect not tab.overflows_horizontally(css(".sketchbook"))
+}
