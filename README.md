@@ -4,6 +4,7 @@ A game of remembering proportions. An invented animal's skeleton dances in a toy
 seconds, and collapses into a heap of forty bones. You restring it from memory, and then both
 puppets do the same dance side by side. The score says how far off your size was, how far off your
 proportions were, and whether you made a caricature of the animal or made it ordinary.
+The sketchbook shows which bones you exaggerate, and lets you drill them.
 
 It's written in Stet, whose pages are experimental. It has only been tried in Chromium.
 
@@ -31,15 +32,16 @@ all, as when its text is cut short, it says "Your sketchbook couldn't be read." 
 already open then goes on showing the rounds that it had. Either notice stays until a round or a
 drill is added or you erase the sketchbook, and nothing is saved before then. An animal whose only
 entry was left out counts as not yet tried. A drill that can't be read is one page. If the list of
-drills isn't a list, that's one page too, and so is the list of rounds if there are drills beside it.
+drills isn't a list, that's one page too, and so is the list of rounds if there are drills beside
+it.
 
 ## Drills
 
 The sketchbook offers a drill for each of the eight bones. You choose one look, and restring six
 different animals, none of which is among the sketchbook's rounds.
 
-- In each, the drilled bone is unusual, and of the other two unusual bones one is long and one short.
-  The drilled bone's six unusual lengths are equally likely in every round.
+- In each, the drilled bone is unusual, and of the other two unusual bones one is long and one
+  short. The drilled bone's six unusual lengths are equally likely in every round.
 - The heap has all thirteen lengths of that bone in place of its five, which makes 48 bones. A drill
   gives no link to its animals, and leaves their numbers off the chart.
 - The summary draws each true bone beside yours, and counts those that you exaggerated and toned
@@ -50,8 +52,8 @@ different animals, none of which is among the sketchbook's rounds.
   and erasing it removes them. A drill never changes its rounds, averages or habits.
 - "Stop the drill" or a reload abandons an unfinished drill, and saves nothing. Starting a drill
   abandons any unfinished round or drill. Each asks first if a bone is on the chart, or if you've
-  finished some of the drill's puppets. Like the sketchbook, "Stop the drill" can't be pressed during
-  the dance that you have to remember, since its question would cover that.
+  finished some of the drill's puppets. Like the sketchbook, "Stop the drill" can't be pressed
+  during the dance that you have to remember, since its question would cover that.
 
 ## How it's scored
 
@@ -72,8 +74,9 @@ different animals, none of which is among the sketchbook's rounds.
   and the verdict over all the animals' unusual bones goes the same way. It's Faithful if no unusual
   bone ever moved, and otherwise "No clear habit". The gauge is the percentage over all those bones.
 - **A bone's habit** counts the kept rounds in which that bone was unusual and, with the size taken
-  out, you moved it away from ordinary, or the other way. It's named only if the lead squared is more
-  than six times the two counts together, since eight bones give eight chances of a false alarm.
+  out, you moved it away from ordinary, or the other way. It's named only if the lead squared is
+  more than six times the two counts together, since eight bones give eight chances of a false
+  alarm.
 
 ## Its limits
 
@@ -81,17 +84,25 @@ different animals, none of which is among the sketchbook's rounds.
   phone may not. With a link, a reload gives a second look, which still counts as a first try.
 - The heap shows which bones were unusual, since each place's five lengths lie round the truth.
   Taking the middle one everywhere averages 71 points without watching, and a long neck can't be
-  rebuilt nearer to ordinary than two steps.
+  rebuilt nearer to ordinary than two steps. A drill lifts that limit for its one bone.
+- A tab that's still running a version from before drills drops them when it adds a round.
 
 ## The rules that it keeps
 
 These are proved, in site/src/rules/.
 
-- Every original bone is in the heap, and no two places rely on the same one.
+- Every original bone is in the heap, in a drill too, and no two places rely on the same one.
 - Each place has a spare that's a step longer than the truth, and one that's a step shorter.
-- The middle bone isn't reliably right. Each place adds five lengths to the heap, and the heap's
-  list of bones is the same whichever of the inner three is true. (It does show which bones were
-  unusual.) How they're drawn, and that the three come up about equally often, is only tested.
+- The middle bone isn't reliably right. Each place that isn't drilled adds five lengths to the heap,
+  and the heap's list of bones is the same whichever of the inner three is true. (It does show which
+  bones were unusual.) How they're drawn, and that the three come up about equally often, is only
+  tested.
+- A drill's heap has 48 bones, with all thirteen lengths of the drilled one. Its list of bones is
+  the same whether that bone was long or short.
+- An animal that's drawn for a drill hasn't been in that drill, and isn't among the sketchbook's
+  rounds. Its drilled bone is unusual, and it has another that's long and another that's short.
+  That's checked on every draw, which goes on until it's so. That the six lengths are equally
+  likely, whatever came before, is only tested.
 - Each bone fills at most one place, and only a place of its own shape. A bone that fits is never
   refused, and hanging it moves no other bone but the one that it replaces.
 - The lengths that a full chart reports are those of the bones that hang on it.
@@ -116,49 +127,64 @@ These are proved, in site/src/rules/.
 - The sketchbook's percentage follows the same rule, over all of its animals' unusual bones
   together. Its two counts and its habit are just as "Your habit" says above. So a habit needs a lead
   of at least five rounds, and is never named with the percentage on the other side of 100.
+- A bone's two counts and its habit are just as "A bone's habit" says above. So it needs a lead of
+  at least seven rounds.
 - A second try at an animal that's in the sketchbook leaves it as it was. Any other round is added,
-  and the latest 50 are kept.
-- When a damaged list of entries is read one at a time, each that can be read is kept, and the rest
-  are counted. Adding a round clears that count. Finding the entries in the saved text, and keeping
-  their order, is only tested.
+  and the latest 50 are kept. Adding a round leaves the drills as they were.
+- Adding a drill leaves the rounds as they were, and every other bone's drills. Its own bone keeps
+  the latest five, in order, and it's given the latest of its bone and look to be compared with.
+  That the page adds a drill's puppets as a drill, and never as rounds, is only tested.
+- When damaged lists of rounds and drills are read one entry at a time, each that can be read is
+  kept, and the rest are counted. Adding a round or a drill clears that count. Finding the entries
+  in the saved text, and keeping their order, is only tested.
 
 These are proved in site/src/app.stet, and rest on Stet's experimental model of pages.
 
 - The function that erases the sketchbook is called only after you confirm, and nothing saves the
-  sketchbook but that function and the one that adds a round.
-- Nothing reads which lengths are true but the first dance, the comparison, and the scoring of a
-  finished puppet. So code that draws a true bone differently in the heap or on the chart is refused,
-  whichever attribute or color it uses. That doesn't cover a leak that's made on purpose without
-  reading them, such as one of those three leaving the answer in a var, or a list of one animal's
-  true bones in the code or in a style sheet.
+  sketchbook but that function and the two that add a round and a drill.
+- The function that starts or stops a drill is called only after the page has found no unsaved work,
+  or you've confirmed. What counts as unsaved work, and the question at a reload, are only tested.
+- Nothing reads which lengths are true but the draw of a drill's animal, the first dance, the
+  comparison, and the scoring of a finished puppet. So code that draws a true bone differently in
+  the heap or on the chart is refused, whichever attribute or color it uses. That doesn't cover a
+  leak that's made on purpose without reading them, such as one of those four leaving the answer in
+  a var, a list of one animal's true bones in the code or in a style sheet, or a look at the
+  ordinary heap that a drill's animal would have had.
 
 No proof covers what the page draws or says. These are only tested:
 
-- Inventing the animals, the sketchbook's averages, the percentages for size and length, and the
-  wording. A remark on a bone is true of its two lengths, or else says "for your puppet's size".
+- Inventing the animals, the sketchbook's averages, a drill's miss, the percentages for size and
+  length, and the wording. A remark on a bone is true of its two lengths, or else says "for your
+  puppet's size".
 - The restringing screen is the same whichever inner lengths are true. The tests show an animal with
   four different truths. For two animals, they compare the text, the order of the elements, the
   attributes that place and paint them, and the Tab order. For one, they also compare the fall, the
   layout in pixels and the filled chart, and check that a true bone is painted and styled like its
   spares, in the heap and on the chart. They read the markup, and not the colors on the screen.
+- So is a drill's, whether its bone was long or short. The tests compare the text and the
+  attributes, which include the scale, for a neck, a spine and a thigh, and the layout in pixels for
+  the spine.
 - Over many animals, a bone's place in the pile, or whether it's unusual, doesn't tell which length
   is true, and nor does another place's true length.
 - All eight places are drawn at their lengths in the dance, on the chart and in the comparison, and
-  so are all forty bones in the heap. A bone's main outline reaches up to about 3 mm past its length.
-  What's attached to it isn't measured, and reaches further: the pelvis by about 9 mm, and horns by
-  up to a fifth of the skull.
+  so are all the bones in the heap. A bone's main outline reaches up to about 3 mm past its length,
+  or 8 for an unusually short spine. What's attached to it isn't measured, and reaches further: the
+  pelvis by about 9 mm, and horns by up to a fifth of the skull.
 - The dance, the heap and the chart share one scale in pixels, to within 0.3%, in five windows from
   360 to 1920 wide. So does a dragged bone, in two of them. The two puppets in the comparison share
   a scale of their own. The tests' browser hides scrollbars, so they check that room is left for one.
+  A drill's scale is measured in two windows, and so is the one that its summary's bones share.
 - Both puppets do the same dance, and everything stays in the picture.
 - No bone, with its horns, tusks or tail tip, goes behind a side curtain in the first dance, in the
   fall that ends it, or in the comparison, whatever is built. That takes under a tenth of the size of
-  the puppets in the comparison.
+  the puppets in the comparison. Nor does a bone of a drill's heap.
 - Each stage is wholly in sight, in 63 windows from 320 by 280 to 1920 by 1080.
 - A bone that's dropped on a place or its tag goes there, and one that's put down on itself stays.
-- A simulated player with no lean is given a habit in no more than 6% of 400 books of 20 rounds.
-- None of eleven kinds of bad entry takes another with it, and opening a damaged sketchbook saves
-  nothing.
+- On a phone, a tap picks the bone that's under the finger, for all 48 of a spine drill's.
+- A simulated player with no lean is given a habit in no more than 6% of 400 books of 20 rounds. The
+  same goes for the eight bones' habits together.
+- None of eleven kinds of bad round, or six of bad drill, takes another entry with it, and opening a
+  damaged sketchbook saves nothing.
 - The page shows what the rules work out, by mouse, touch and keyboard.
 - The music runs without a fault. Nothing checks how it sounds.
 
@@ -166,7 +192,7 @@ No proof covers what the page draws or says. These are only tested:
 
 | In site/src/ | |
 |-|-|
-| rules/ | The deal, the chart, the score and the sketchbook, as plain values with their claims |
+| rules/ | The deal, chart, score, drills and sketchbook, as plain values with their claims |
 | motion/ | The dance, the poses, the fall, the pile and the camera |
 | art/ | The drawings of the bones and the theater |
 | screens/ | The views, and the page tests that go with them |
@@ -177,4 +203,5 @@ No proof covers what the page draws or says. These are only tested:
 The page uses Stet's look, icons, tabs, dialogs, toasts and data table. It leaves extra/sortable's
 lists, since bones are dropped on a drawing and not put in order, but uses that package's
 `dragging`. It leaves widgets/shortcuts and widgets/tooltips, since it has no keys of its own but
-Escape to cancel a drag, and its controls are labeled.
+Escape to cancel a drag, and its controls are labeled. The sketchbook's bones and a drill's summary
+are lists of bars and pictures with no columns to sort, so they leave the data table.
