@@ -21,6 +21,7 @@ It's written in Stet, whose pages are experimental. It has only been tried in Ch
    the next length in the heap. The dance, the heap and the chart are all drawn at one scale.
    A dragged leg bone goes to the leg, or the leg's tag, that's nearest to the pointer.
 3. Make them dance. You can pause, trace the original behind your puppet, and match their sizes.
+4. Correct it, if you like, and make them dance again.
 
 The sketchbook averages your latest 50 animals, and is kept only in your browser. A second try at
 an animal that's in it isn't counted. A link such as `?animal=7` gives a friend the same animal and
@@ -34,6 +35,23 @@ drill is added or you erase the sketchbook, and nothing is saved before then. An
 entry was left out counts as not yet tried. A drill that can't be read is one page. If the list of
 drills isn't a list, that's one page too, and so is the list of rounds if there are drills beside
 it.
+
+## Correcting a puppet
+
+Every comparison, in a drill too, offers "Correct it", unless all eight bones have their true
+lengths. A perfect copy at another size still offers it.
+
+- It goes straight back to the restringing screen, with the same place selected and at the same
+  scale. No bone moves, on the chart or in the heap.
+- "Make them dance" then brings a new comparison, whose marks are those of the puppet as it now
+  hangs. The dance starts from its beginning, with both switches off. The report adds "Your first
+  puppet scored 82.", which is always the first that you finished since this animal's curtain rose.
+- You can correct as often as you like, and the next animal starts with an empty chart.
+- A correction is never saved, since by then you've seen the answer. That holds even if you've
+  erased the sketchbook meanwhile. A drill counts each animal's first puppet, and its "2 of 6" stays
+  as it was while you correct one.
+- Leaving in the middle of a correction asks first if a bone is on the chart, as in any round. What
+  was already saved stays saved.
 
 ## Drills
 
