@@ -103,6 +103,8 @@ different animals, none of which is among the sketchbook's rounds.
 - The heap shows which bones were unusual, since each place's five lengths lie round the truth.
   Taking the middle one everywhere averages 71 points without watching, and a long neck can't be
   rebuilt nearer to ordinary than two steps. A drill lifts that limit for its one bone.
+- In an ordinary heap, a bone's tip may stay slightly behind a curtain, since links must keep their
+  heaps. That happens in about 1 heap in 100.
 - A tab that's still running a version from before drills drops them when it adds a round.
 
 ## The rules that it keeps
