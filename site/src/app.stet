@@ -83,6 +83,7 @@ fn heading() -> Text {
   match game.phase {
     :summing_up(_) => "{drill.place.label} drill"
     :comparing(_) => wording.drill_round(drill.place, drill.done.size)
+    :building if game.is_correcting() => wording.drill_round(drill.place, drill.done.size)
     else => wording.drill_round(drill.place, drill.done.size + 1)
   }
 }

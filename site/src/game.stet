@@ -22,6 +22,11 @@ pub var phase = Phase.waiting
 pub var look = Look.look
 pub var beast = menagerie.fetch(linked_number() else any_number())
 
+// The first puppet that was finished of this animal, once the player has gone back to correct it.
+pub var first_puppet: Figure? = none
+
+pub fn is_correcting() -> Bool { @first_puppet is not none }
+
 // This is none in an ordinary round.
 pub var drill: Practice? = none
 pub live finished_drill = @drill?.finished(@look)
@@ -63,12 +68,23 @@ pub fn raise_curtain() {
   if @phase == :waiting { enter(:watching) }
 }
 
+// A correction doesn't count, since by then the player has seen the answer.
 pub fn compare(rebuilt: Figure) {
   if @phase != :building { return }
+  if not is_correcting() { record(rebuilt) }
+  enter(:comparing(rebuilt))
+}
+
+fn record(rebuilt: Figure) {
   sketch = Sketch { number: @beast.number, original: @beast.deal.original(), rebuilt }
   if edit @drill is some(drill) { drill.done.push(sketch) } else { records.keep(sketch) }
   if @finished_drill is some(finished) { records.keep_drill(finished) }
-  enter(:comparing(rebuilt))
+}
+
+pub fn correct() {
+  :comparing(rebuilt) = @phase else return
+  if not is_correcting() { @first_puppet = rebuilt }
+  enter(:building)
 }
 
 pub fn sum_up() {
@@ -92,6 +108,7 @@ pub fn set_drill(drilled: Place?) {
 fn bring_animal() {
   // A reload shouldn't bring back an animal from a link once the player has moved on.
   if router.query("animal") is not none { router.replace("?") }
+  @first_puppet = none
   @beast = match @drill {
     some(drill) => menagerie.fetch_for(drill, records.book)
     none => menagerie.fetch(any_number())

@@ -60,6 +60,12 @@ pub fn play(bones: [Text]) -> BrowserTab {
   tab
 }
 
+pub fn marks(tab: BrowserTab) -> List<Text> { tab.texts(css(".report .mark")) }
+
+pub fn column(tab: BrowserTab, number: Int) -> List<Text> {
+  tab.texts(css(".report tbody tr > :nth-child({number})"))
+}
+
 // Plays the animal that the tab has been linked to, with whichever bones come first.
 pub fn play_anyhow(tab: BrowserTab) {
   watch_the_show(tab)
@@ -208,6 +214,13 @@ pub fn point_at_middle(tab: BrowserTab, picture: Str, box: BoundingBox) {
   (x, y) = (box.x + box.width / 2.0 - frame.x, box.y + box.height / 2.0 - frame.y)
   tab.point_at(css(picture), x * scale, y * scale)
 }
+
+pub fn lift(tab: BrowserTab, picture: Str, target: Str) {
+  point_at_middle(tab, picture, tab.bounding_box(target))
+  tab.pointer_down()
+}
+
+pub fn hung_grip(place: Str) -> Text { css("#chart [data-place={place}]:not(.far) + g .grip") }
 
 pub fn current_place(tab: BrowserTab) -> List<Text> {
   tab.texts(css("[role=tab][aria-selected=true]"))

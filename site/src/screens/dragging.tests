@@ -1,18 +1,13 @@
 import test_tabs { BoundingBox, BrowserTab, css, open_tab, role, wait }
 import ../helpers {
-  drawn_length, open_workshop, pick_all, point_at_middle, true_bones, watch_the_show,
+  drawn_length, hung_grip, lift, open_workshop, pick_all, point_at_middle, true_bones,
+  watch_the_show,
 }
 
 with test_tabs
 
 const long_leg = "Upper leg bone, 97 mm"
 
-fn lift(tab: BrowserTab, picture: Str, target: Str) {
-  point_at_middle(tab, picture, tab.bounding_box(target))
-  tab.pointer_down()
-}
-
-fn hung_grip(place: Str) -> Text { css("#chart [data-place={place}]:not(.far) + g .grip") }
 fn hung_count(tab: BrowserTab) -> Int { tab.count(css(".knot.tied")) }
 
 test "a dragged bone is tried in the nearest place that it fits, and hangs there when it's dropped" {

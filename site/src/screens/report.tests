@@ -1,16 +1,10 @@
-import test_tabs { BrowserTab, css, open_tab }
+import test_tabs { css, open_tab }
 import ../helpers {
-  caricature, large_copy, open_workshop, pick_all, play, point_at_middle, true_bones,
+  caricature, column, large_copy, marks, open_workshop, pick_all, play, point_at_middle, true_bones,
   watch_the_show,
 }
 
 with test_tabs
-
-fn marks(tab: BrowserTab) -> List<Text> { tab.texts(css(".report .mark")) }
-
-fn column(tab: BrowserTab, number: Int) -> List<Text> {
-  tab.texts(css(".report tbody tr > :nth-child({number})"))
-}
 
 test "the true bones get full marks" {
   tab = play(true_bones)

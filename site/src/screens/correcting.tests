@@ -1,0 +1,161 @@
+// Going back from a comparison to correct the puppet, and making them dance again.
+import test_tabs { BrowserTab, css, role, wait }
+import ../helpers {
+  caricature, column, current_place, drawn_length, drills_shown, entries_of, exact_copy,
+  hang_first_lit_bone, heading, hung_grip, large_copy, lift, marks, open_drill, open_sketchbook,
+  open_workshop, pick_all, play, rebuild, transform_of, true_bones, watch_the_show,
+  watch_to_the_end,
+}
+import ../rules/anatomy { Place }
+
+with test_tabs
+
+// Goes back, hangs these bones, and makes them dance again.
+fn correct(tab: BrowserTab, bones: [Text]) {
+  tab.click("Correct it")
+  pick_all(tab, bones)
+  tab.click("Make them dance")
+}
+
+test "going back shows the chart as it was left, and each correction gets its own marks" {
+  set_time_limit(120s)
+  tab = open_workshop()
+  pick_all(tab, caricature)
+  tab.click(role(:tab, "Tail"))
+  tab.click("Make them dance")
+  expect marks(tab) == ["82 out of 100", "Just right", "Caricature"]
+  expect tab.texts(css("button.big")) == ["Correct it", "Next animal"]
+  expect tab.texts(css("button.primary")) == ["Next animal"]
+
+  tab.click("Correct it")
+  expect tab.count(css(".knot.tied")) == 8 and tab.count(css(".piece")) == 32
+  expect current_place(tab) == ["Tail"] and tab.is_enabled("Make them dance")
+  tab.click(role(:tab, "Neck"))
+  tab.click("Longer")
+  tab.click("Longer")
+  tab.click("Make them dance")
+  expect marks(tab) == ["94 out of 100", "Just right", "Caricature"]
+  expect column(tab, 3)[1] == "42 mm" and drawn_length(tab, "#yours", "neck", "skull") == "42"
+  expect column(tab, 4) == List<Text>.filled(7, "In proportion") + ["15% too long"]
+  expect tab.count(css("#yours .short")) == 0 and tab.count(css("#yours .long")) == 2
+
+  tab.click("Correct it")
+  tab.click(role(:tab, "Shin"))
+  tab.click("Lower leg bone, 112 mm")
+  tab.click("Make them dance")
+  expect marks(tab) == ["100 out of 100", "Just right", "Faithful"]
+  expect tab.texts(css("button.big")) == ["Next animal"]
+}
+
+test "an exact first puppet has nothing to correct" {
+  expect play(true_bones).texts(css("button.big")) == ["Next animal"]
+}
+
+test "a large copy can be corrected, and dances again from the beginning with both switches off" {
+  set_time_limit(120s)
+  tab = play(large_copy)
+  opening = transform_of(tab, "#original", "shin").cut_text("rotate").1
+  expect marks(tab) == ["100 out of 100", "15% too large", "Faithful"]
+  wait(1250ms)
+  expect transform_of(tab, "#original", "shin").cut_text("rotate").1 != opening
+  for control in ["Trace the original", "Match the sizes", "Pause"] { tab.click(control) }
+
+  correct(tab, ["Skull, 66 mm"])
+  expect marks(tab)[..2] == ["94 out of 100", "15% too large"]
+  expect column(tab, 4)[0] == "13% too short"
+  expect not tab.is_checked("Trace the original") and not tab.is_checked("Match the sizes")
+  expect transform_of(tab, "#original", "shin").cut_text("rotate").1 == opening
+  wait(1250ms)
+  expect transform_of(tab, "#original", "shin").cut_text("rotate").1 != opening
+}
+
+test "a correction may change nothing, or be worse" {
+  set_time_limit(120s)
+  tab = play(caricature)
+  correct(tab, [])
+  expect marks(tab)[0] == "82 out of 100"
+  correct(tab, ["Tail, 119 mm"])
+  expect marks(tab)[0] == "70 out of 100" and column(tab, 4)[3] == "32% too long"
+}
+
+test "a correction can take a bone down, and drag two to each other's places" {
+  set_time_limit(120s)
+  tab = play(caricature)
+  tab.click("Correct it")
+  tab.click(role(:tab, "Skull"))
+  tab.click("Take down")
+  expect tab.is_disabled("1 bone to go")
+  tab.click("Skull, 66 mm")
+  lift(tab, "#chart", hung_grip("thigh"))
+  tab.point_at(css("#chart"), 520.0, 380.0)
+  tab.pointer_up()
+  tab.click("Make them dance")
+  expect marks(tab) == ["34 out of 100", "Just right", "Both ways"]
+  expect column(tab, 4)[4] == "75% too long" and column(tab, 4)[6] == "43% too short"
+}
+
+test "after a correction, the next animal dances, starts with an empty chart, and is kept" {
+  set_time_limit(120s)
+  tab = play(caricature)
+  correct(tab, ["Neck, 42 mm"])
+  tab.click("Next animal")
+  expect tab.is_visible(role(:timer))
+  _ = watch_to_the_end(tab)
+  expect tab.count(css(".piece")) == 40 and tab.count(css("#chart .gap")) == 8
+  for _ in Place.all { _ = hang_first_lit_bone(tab) }
+  tab.click("Make them dance")
+  tab.click("Sketchbook")
+  expect tab.count(css(".sketches li")) == 2
+  expect tab.texts(css(".sketches li > span"))[1] == "82 · Caricature"
+}
+
+const repeat_note = "You've restrung this animal before, so your sketchbook keeps your first try."
+
+test "a correction saves nothing, and is called a second try only if its first puppet was" {
+  set_time_limit(120s)
+  is_repeat = each(false, true)
+  earlier = entries_of([exact_copy(if is_repeat { 7 } else { 8 })])
+  tab = open_sketchbook(helpers.saved_text(earlier), address: "/?animal=7")
+  tab.click("Close")
+  watch_the_show(tab)
+  pick_all(tab, caricature)
+  tab.click("Make them dance")
+  saved = tab.stored(:local, "sketchbook")
+  correct(tab, ["Neck, 42 mm"])
+  expect tab.stored(:local, "sketchbook") == saved and tab.is_visible(repeat_note) == is_repeat
+}
+
+test "nor is a correction saved once the sketchbook has been erased" {
+  set_time_limit(120s)
+  tab = play(caricature)
+  for control in ["Sketchbook", "Tear out every page", "Erase it", "Close"] { tab.click(control) }
+  correct(tab, ["Neck, 42 mm"])
+  tab.click("Sketchbook")
+  expect tab.count(css(".sketches li")) == 0
+}
+
+// Each first puppet's neck is a step too far from ordinary, and each correction makes it true.
+test "a drill counts each animal's first puppet, once, however it's corrected" {
+  set_time_limit(5m)
+  tab = open_drill(:neck)
+  for round in 1..=6 {
+    original = rebuild(tab, :neck, 1)
+    onward = if round < 6 { "Next animal" } else { "See the summary" }
+    expect tab.texts(css("button.big")) == ["Correct it", onward]
+    saved = tab.stored(:local, "sketchbook")
+    correct(tab, [])
+    tab.click("Correct it")
+    expect heading(tab) == "Neck drill, {round} of 6" and tab.count(css(".piece")) == 40
+    tab.click(role(:tab, "Neck"))
+    tab.click(if original[1] > 0 { "Shorter" } else { "Longer" })
+    tab.click("Make them dance")
+    expect heading(tab) == "Neck drill, {round} of 6" and marks(tab)[0] == "100 out of 100"
+    expect tab.stored(:local, "sketchbook") == saved and (saved is none) == (round < 6)
+    tab.click(onward)
+  }
+
+  expect tab.texts(css(".summary .mark")) == ["15% off", "6 exaggerated, 0 toned down"]
+  expect tab.count(css(".progress")) == 0
+  tab.click("Sketchbook")
+  expect drills_shown(tab, :neck) == ["15% off · Glance"] and tab.count(css(".sketches li")) == 0
+}
