@@ -16,6 +16,7 @@
 .marks dt { font-size: 0.78rem; letter-spacing: 0.08em; text-transform: uppercase; color: var(--gold); }
 .marks dd { margin: 0; color: var(--muted-foreground); }
 .marks .mark { font: 700 1.7rem/1.3 var(--font-heading); color: var(--foreground); }
+.marks .first-score { margin-top: 4px; color: var(--foreground); }
 .mark small { font-size: 1rem; font-weight: 400; }
 
 .gauge { display: flex; flex-wrap: wrap; justify-content: space-between; gap: 6px; margin-top: 14px; font-size: 0.8rem; }

@@ -18,7 +18,7 @@ pub view Comparison(rebuilt: Figure) {
 
   <div class="comparison" tabindex="-1" autofocus>
     <Duet original={@original} rebuilt={rebuilt} marks={@marks}/>
-    <Report original={@original} rebuilt={rebuilt} marks={@marks}/>
+    <Report original={@original} rebuilt={rebuilt} marks={@marks} first={game.first_puppet}/>
     if game.drill is none { <Encore/> }
   </div>
 }

@@ -17,13 +17,16 @@ fn correct(tab: BrowserTab, bones: [Text]) {
   tab.click("Make them dance")
 }
 
+// Whatever the Proportion card says after its mark and its explanation.
+fn first_score(tab: BrowserTab) -> List<Text> { tab.texts(css(".marks > :first-child dd"))[2..] }
+
 test "going back shows the chart as it was left, and each correction gets its own marks" {
   set_time_limit(120s)
   tab = open_workshop()
   pick_all(tab, caricature)
   tab.click(role(:tab, "Tail"))
   tab.click("Make them dance")
-  expect marks(tab) == ["82 out of 100", "Just right", "Caricature"]
+  expect marks(tab) == ["82 out of 100", "Just right", "Caricature"] and first_score(tab).is_empty()
   expect tab.texts(css("button.big")) == ["Correct it", "Next animal"]
   expect tab.texts(css("button.primary")) == ["Next animal"]
 
@@ -35,6 +38,7 @@ test "going back shows the chart as it was left, and each correction gets its ow
   tab.click("Longer")
   tab.click("Make them dance")
   expect marks(tab) == ["94 out of 100", "Just right", "Caricature"]
+  expect first_score(tab) == ["Your first puppet scored 82."]
   expect column(tab, 3)[1] == "42 mm" and drawn_length(tab, "#yours", "neck", "skull") == "42"
   expect column(tab, 4) == List<Text>.filled(7, "In proportion") + ["15% too long"]
   expect tab.count(css("#yours .short")) == 0 and tab.count(css("#yours .long")) == 2
@@ -44,11 +48,13 @@ test "going back shows the chart as it was left, and each correction gets its ow
   tab.click("Lower leg bone, 112 mm")
   tab.click("Make them dance")
   expect marks(tab) == ["100 out of 100", "Just right", "Faithful"]
+  expect first_score(tab) == ["Your first puppet scored 82."]
   expect tab.texts(css("button.big")) == ["Next animal"]
 }
 
 test "an exact first puppet has nothing to correct" {
-  expect play(true_bones).texts(css("button.big")) == ["Next animal"]
+  tab = play(true_bones)
+  expect tab.texts(css("button.big")) == ["Next animal"] and first_score(tab).is_empty()
 }
 
 test "a large copy can be corrected, and dances again from the beginning with both switches off" {
@@ -63,6 +69,7 @@ test "a large copy can be corrected, and dances again from the beginning with bo
   correct(tab, ["Skull, 66 mm"])
   expect marks(tab)[..2] == ["94 out of 100", "15% too large"]
   expect column(tab, 4)[0] == "13% too short"
+  expect first_score(tab) == ["Your first puppet scored 100."]
   expect not tab.is_checked("Trace the original") and not tab.is_checked("Match the sizes")
   expect transform_of(tab, "#original", "shin").cut_text("rotate").1 == opening
   wait(1250ms)
@@ -74,8 +81,10 @@ test "a correction may change nothing, or be worse" {
   tab = play(caricature)
   correct(tab, [])
   expect marks(tab)[0] == "82 out of 100"
+  expect first_score(tab) == ["Your first puppet scored 82."]
   correct(tab, ["Tail, 119 mm"])
   expect marks(tab)[0] == "70 out of 100" and column(tab, 4)[3] == "32% too long"
+  expect first_score(tab) == ["Your first puppet scored 82."]
 }
 
 test "a correction can take a bone down, and drag two to each other's places" {
@@ -104,6 +113,7 @@ test "after a correction, the next animal dances, starts with an empty chart, an
   expect tab.count(css(".piece")) == 40 and tab.count(css("#chart .gap")) == 8
   for _ in Place.all { _ = hang_first_lit_bone(tab) }
   tab.click("Make them dance")
+  expect first_score(tab).is_empty()
   tab.click("Sketchbook")
   expect tab.count(css(".sketches li")) == 2
   expect tab.texts(css(".sketches li > span"))[1] == "82 · Caricature"
@@ -123,6 +133,9 @@ test "a correction saves nothing, and is called a second try only if its first p
   saved = tab.stored(:local, "sketchbook")
   correct(tab, ["Neck, 42 mm"])
   expect tab.stored(:local, "sketchbook") == saved and tab.is_visible(repeat_note) == is_repeat
+
+  // The sketchbook's own try at this animal, if it has one from before, scored 100.
+  expect first_score(tab) == ["Your first puppet scored 82."]
 }
 
 test "nor is a correction saved once the sketchbook has been erased" {
@@ -130,6 +143,7 @@ test "nor is a correction saved once the sketchbook has been erased" {
   tab = play(caricature)
   for control in ["Sketchbook", "Tear out every page", "Erase it", "Close"] { tab.click(control) }
   correct(tab, ["Neck, 42 mm"])
+  expect first_score(tab) == ["Your first puppet scored 82."]
   tab.click("Sketchbook")
   expect tab.count(css(".sketches li")) == 0
 }
@@ -141,7 +155,7 @@ test "a drill counts each animal's first puppet, once, however it's corrected" {
   for round in 1..=6 {
     original = rebuild(tab, :neck, 1)
     onward = if round < 6 { "Next animal" } else { "See the summary" }
-    expect tab.texts(css("button.big")) == ["Correct it", onward]
+    expect tab.texts(css("button.big")) == ["Correct it", onward] and first_score(tab).is_empty()
     saved = tab.stored(:local, "sketchbook")
     correct(tab, [])
     tab.click("Correct it")
@@ -150,6 +164,7 @@ test "a drill counts each animal's first puppet, once, however it's corrected" {
     tab.click(if original[1] > 0 { "Shorter" } else { "Longer" })
     tab.click("Make them dance")
     expect heading(tab) == "Neck drill, {round} of 6" and marks(tab)[0] == "100 out of 100"
+    expect first_score(tab) == ["Your first puppet scored 94."]
     expect tab.stored(:local, "sketchbook") == saved and (saved is none) == (round < 6)
     tab.click(onward)
   }

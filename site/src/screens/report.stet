@@ -8,7 +8,8 @@ import ../rules/score { Score }
 import ../rules/wording
 import ./gauges { LeanGauge, SlipBar }
 
-pub view Report(original: Figure, rebuilt: Figure, marks: Score) {
+// `first` is the player's first puppet of this animal, if this one is a correction.
+pub view Report(original: Figure, rebuilt: Figure, marks: Score, first: Figure?) {
   live leaning = lean.judge(lean.features(original, marks))
 
   <div class="report">
@@ -22,6 +23,11 @@ pub view Report(original: Figure, rebuilt: Figure, marks: Score) {
           <dt>"Proportion"</dt>
           <dd class="mark">"{marks.points()} "<small>"out of 100"</small></dd>
           <dd>"How the bones compare with each other, whatever the size."</dd>
+          if first is some(puppet) {
+            <dd class="first-score">
+              "Your first puppet scored {score.compare(original, puppet).points()}."
+            </dd>
+          }
         </div>
         <div>
           <dt>"Overall size"</dt>
