@@ -32,6 +32,7 @@ g.long, g.short { --bone: var(--tint); --bone-shade: color-mix(in srgb, var(--ti
   border-radius: 50%;
   background: var(--tint);
 }
+.onward { display: flex; gap: 10px; }
 .encore { --gap: 10px; margin-top: 20px; }
 
 /* On a small stage, a caption would cover the hooves. */
@@ -42,5 +43,7 @@ g.long, g.short { --bone: var(--tint); --bone-shade: color-mix(in srgb, var(--ti
 @media (max-width: 760px) {
   .duet-controls { justify-content: center; }
   .legend { margin: 0; }
-  .duet-controls .primary { flex-basis: 100%; }
+  .onward { flex-basis: 100%; }
+  .onward button.big { padding-inline: 14px; }
+  .onward .primary { flex: 1; }
 }

@@ -79,12 +79,14 @@ view Duet(original: Figure, rebuilt: Figure, marks: Score) {
       </label>
     }
     <p class="legend"><span class="long">"Too long"</span><span class="short">"Too short"</span></p>
-    if rebuilt != original { <button class="big" on.click={game.correct()}>"Correct it"</button> }
-    if game.finished_drill is none {
-      <button class="primary big" on.click={play_again()}>"Next animal"</button>
-    } else {
-      <button class="primary big" on.click={game.sum_up()}>"See the summary"</button>
-    }
+    <div class="onward">
+      if rebuilt != original { <button class="big" on.click={game.correct()}>"Correct it"</button> }
+      if game.finished_drill is none {
+        <button class="primary big" on.click={play_again()}>"Next animal"</button>
+      } else {
+        <button class="primary big" on.click={game.sum_up()}>"See the summary"</button>
+      }
+    </div>
   </div>
 }
 

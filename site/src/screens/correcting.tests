@@ -174,3 +174,38 @@ test "a drill counts each animal's first puppet, once, however it's corrected" {
   tab.click("Sketchbook")
   expect drills_shown(tab, :neck) == ["15% off · Glance"] and tab.count(css(".sketches li")) == 0
 }
+
+fn tab_to(tab: BrowserTab, target: Str) {
+  for _ in 0..20 {
+    if tab.is_focused(target) { return }
+    tab.press("tab")
+  }
+
+  panic("the Tab key doesn't reach it")
+}
+
+fn press_by_keys(tab: BrowserTab, control: Str) {
+  tab_to(tab, control)
+  tab.press("enter")
+}
+
+test "a puppet can be corrected twice by the keyboard alone" {
+  set_time_limit(120s)
+  tab = open_workshop()
+  pick_all(tab, caricature)
+  tab.click(role(:tab, "Tail"))
+  tab.click("Make them dance")
+  press_by_keys(tab, "Correct it")
+  expect tab.is_focused(css("#heap"))
+  tab_to(tab, role(:tab, "Tail"))
+  for _ in 0..2 { tab.press("left") }
+  for control in ["Longer", "Longer", "Make them dance"] { press_by_keys(tab, control) }
+  expect marks(tab) == ["94 out of 100", "Just right", "Caricature"]
+
+  press_by_keys(tab, "Correct it")
+  tab_to(tab, role(:tab, "Neck"))
+  tab.press("end")
+  for control in ["Shorter", "Make them dance"] { press_by_keys(tab, control) }
+  expect marks(tab) == ["100 out of 100", "Just right", "Faithful"]
+  expect first_score(tab) == ["Your first puppet scored 82."]
+}

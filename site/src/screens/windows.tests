@@ -1,6 +1,9 @@
 // The dance doesn't wait for the player to scroll, so all of it has to be in the window.
-import test_tabs { BrowserTab, css, open_tab, wait }
-import ../helpers { hang_all, pick_all, start_drill, true_bones, watch_to_the_end }
+import test_tabs { BrowserTab, css, open_blank_tab, open_tab, wait }
+import ../helpers {
+  caricature, hang_all, large_copy, pick_all, play, start_drill, true_bones, watch_the_show,
+  watch_to_the_end,
+}
 
 with test_tabs
 
@@ -72,4 +75,44 @@ test "so is each stage of a drill, with its heading and its buttons" {
   hang_all(tab, original)
   tab.click("Make them dance")
   _ = widths_in_sight(tab, ".theater")
+}
+
+fn is_on_phone_screen(tab: BrowserTab, target: Str) -> Bool {
+  box = tab.bounding_box(target)
+  0.0 <= box.x and box.x + box.width <= 390.0 and 0.0 <= box.y and box.y + box.height <= 800.0
+}
+
+test "a phone shows both stages and both buttons, and then the heap and the chart" {
+  set_time_limit(120s)
+  tab = open_blank_tab()
+  tab.add_touch_screen()
+  tab.resize(390, 800)
+  tab.visit("/?animal=7")
+  watch_the_show(tab)
+  for bone in caricature { tab.tap(bone) }
+  tab.tap("Make them dance")
+  for target in [css("#original"), css("#yours"), "Correct it", "Next animal"] {
+    expect is_on_phone_screen(tab, target)
+  }
+
+  // The player has scrolled a little, to read the report.
+  tab.scroll_by(css("html"), 0.0, 200.0)
+  expect not is_on_phone_screen(tab, css("#original"))
+  tab.tap("Correct it")
+  expect is_on_phone_screen(tab, css("#heap")) and is_on_phone_screen(tab, css("#chart"))
+  tab.tap("Neck, 42 mm")
+  tab.tap("Make them dance")
+  expect helpers.marks(tab)[0] == "94 out of 100"
+}
+
+// A large copy has one more switch, so its controls are the first to need another row.
+test "at any width, Correct it is just before the button that goes on, and is smaller" {
+  set_time_limit(120s)
+  tab = play(large_copy)
+  for width in widths {
+    tab.resize(width, 667)
+    (back, onward) = (tab.bounding_box("Correct it"), tab.bounding_box("Next animal"))
+    expect back.y == onward.y and 0.0 < onward.x - (back.x + back.width) < 20.0
+    expect back.width < onward.width and not tab.overflows_horizontally(css("html"))
+  }
 }
