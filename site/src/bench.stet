@@ -177,6 +177,14 @@ pub fn finish() {
   if @strung.figure() is some(figure) { game.compare(figure) }
 }
 
+// Returns from the comparison to the chart as it was left, with no bone being tried on it.
+pub fn go_back() {
+  game.correct()
+  @drag.stop()
+  let_go()
+  @news = ""
+}
+
 // Makes the bench ready for the game's current animal.
 pub fn clear() {
   @strung = Chart(game.beast.deal.heap())

@@ -51,10 +51,10 @@
 .tools button { min-height: 46px; padding-inline: 16px; font-size: 1rem; }
 .bench .primary { min-width: 200px; }
 
-/* The stage slides aside to make room for the chart. */
+/* The stage slides aside to make room for the chart, but not on the way back to correct a puppet. */
 @media (min-width: 761px) and (prefers-reduced-motion: no-preference) {
-  #heap { position: relative; animation: make-room 0.6s ease-in-out; }
-  .chart, .bench { animation: fade 0.6s reverse; }
+  .arriving #heap { position: relative; animation: make-room 0.6s ease-in-out; }
+  .arriving :is(.chart, .bench) { animation: fade 0.6s reverse; }
 }
 @keyframes make-room { from { translate: calc(50% + var(--panel-gap) / 2); } }
 

@@ -17,7 +17,8 @@ pub view HeapPanel() {
   </Theater>
 }
 
-// Any bone can be clicked, but the Tab key stops only at those that fit the current place.
+// Any bone can be clicked, but the Tab key stops only at those that fit the current place. A bone
+// is tried when the pointer moves over it, and not when it appears under one that's resting.
 view HeapPiece(piece: Piece) {
   live bone = bench.strung.bones[piece.id]
   live fits = bench.strung.fits(piece.id, bench.current)
@@ -34,7 +35,7 @@ view HeapPiece(piece: Piece) {
     on.click={bench.click(piece.id)}
     on.keydown.enter.prevent={bench.pick(piece.id)}
     on.keydown.space.prevent={bench.pick(piece.id)}
-    on.pointerenter={if not event.touch { bench.point_at(piece.id) }}
+    on.pointermove={if not event.touch { bench.point_at(piece.id) }}
     on.pointerleave={bench.point_at(none)}
     on.focus={bench.point_at(piece.id)}
     on.blur={bench.point_at(none)}

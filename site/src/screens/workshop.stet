@@ -10,7 +10,11 @@ import ./chart_panel { ChartPanel }
 import ./heap_panel { HeapPanel }
 
 pub view Workshop() {
-  <div class="workshop" on.touchmove={if bench.drag.is_lifted { event.prevent_default() }}>
+  <div
+    class="workshop"
+    class.arriving={not game.is_correcting()}
+    on.touchmove={if bench.drag.is_lifted { event.prevent_default() }}
+  >
     <div class="panels"><HeapPanel/><ChartPanel/></div>
     <div class="bench">
       <tabs.Tabs
