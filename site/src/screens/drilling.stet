@@ -9,10 +9,16 @@ import ../rules/anatomy { Place }
 // would rather keep what they're in the middle of.
 pub fn switch_to(drilled: Place?) -> Bool {
   if bench.has_unsaved_work() {
-    abandoned = if game.drill is none { "round" } else { "drill" }
+    // A correction comes after its round was saved, or its drill if that was the sixth puppet.
+    (abandoned, detail) = if game.is_correcting() and not game.is_drilling {
+      ("correction", "Your sketchbook stays as it is.")
+    } else {
+      (if game.drill is none { "round" } else { "drill" }, "Nothing from it will be saved.")
+    }
+
     is_sure = await dialog.confirm(
       "Abandon this {abandoned}?",
-      detail: "Nothing from it will be saved.",
+      detail: detail,
       accept: "Abandon it",
       is_destructive: true,
     )

@@ -1,8 +1,8 @@
 // Abandoning a drill, and abandoning something else to start one.
 import test_tabs { BrowserTab, css }
 import ../helpers {
-  drills_shown, hang_first_lit_bone, heading, open_drill, open_workshop, play, rebuild_each,
-  true_bones, watch_to_the_end,
+  caricature, drills_shown, hang_first_lit_bone, heading, open_drill, open_workshop, play, rebuild,
+  rebuild_each, true_bones, watch_to_the_end,
 }
 
 with test_tabs
@@ -123,4 +123,44 @@ test "it doesn't ask at an ordinary round's empty chart, or at its comparison" {
   tab.click("Sketchbook")
   tab.click("Drill the neck")
   expect questions(tab).is_empty() and heading(tab) == "Neck drill, 1 of 6"
+}
+
+test "leaving a correction asks, and keeps the round that was saved before it" {
+  set_time_limit(120s)
+  tab = play(caricature)
+  tab.click("Correct it")
+  tab.click("Neck, 42 mm")
+  if each(false, true) {
+    tab.reload()
+    expect tab.browser_messages() == ["Leave site?"]
+  } else {
+    tab.click("Sketchbook")
+    tab.click("Drill the neck")
+    expect questions(tab) == ["Abandon this correction?"]
+    expect tab.is_visible("Your sketchbook stays as it is.")
+    tab.click("Abandon it")
+    tab.click("Raise the curtain")
+    _ = rebuild(tab, :neck, 1)
+    expect heading(tab) == "Neck drill, 1 of 6" and tab.count(css(".first-score")) == 0
+  }
+
+  tab.click("Sketchbook")
+  expect tab.texts(css(".sketches li > span")) == ["82 · Caricature"]
+}
+
+test "leaving a drill's correction abandons the drill, unless its sixth puppet had saved it" {
+  set_time_limit(5m)
+  is_sixth = each(false, true)
+  tab = open_drill(:neck)
+  _ = rebuild_each(tab, :neck, List.filled(if is_sixth { 6 } else { 1 }, 1))
+  tab.click("Correct it")
+  expect tab.is_visible("Stop the drill") == not is_sixth
+  tab.click("Sketchbook")
+  tab.click("Drill the tail")
+  expect questions(tab)
+    == [if is_sixth { "Abandon this correction?" } else { "Abandon this drill?" }]
+  expect tab.is_visible("Nothing from it will be saved.") == not is_sixth
+  tab.click("Abandon it")
+  tab.click("Sketchbook")
+  expect drills_shown(tab, :neck).size == if is_sixth { 1 } else { 0 }
 }

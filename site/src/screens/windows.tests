@@ -1,5 +1,5 @@
 // The dance doesn't wait for the player to scroll, so all of it has to be in the window.
-import test_tabs { BrowserTab, css, open_blank_tab, open_tab, wait }
+import test_tabs { BoundingBox, BrowserTab, css, open_blank_tab, open_tab, wait }
 import ../helpers {
   caricature, hang_all, large_copy, pick_all, play, start_drill, true_bones, watch_the_show,
   watch_to_the_end,
@@ -75,6 +75,28 @@ test "so is each stage of a drill, with its heading and its buttons" {
   hang_all(tab, original)
   tab.click("Make them dance")
   _ = widths_in_sight(tab, ".theater")
+}
+
+// By then the drill is saved, so the header has lost its button for stopping.
+test "the heap is where it was when a drill's sixth puppet is corrected" {
+  set_time_limit(5m)
+  tab = helpers.open_drill(:upper_arm)
+  _ = helpers.rebuild_each(tab, :upper_arm, [0; 5])
+  tab.click("Next animal")
+  var rebuilt = watch_to_the_end(tab)
+  rebuilt[4] = 0
+  hang_all(tab, rebuilt)
+  before = heap_at_each_width(tab)
+  tab.click("Make them dance")
+  tab.click("Correct it")
+  expect heap_at_each_width(tab) == before
+}
+
+fn heap_at_each_width(tab: BrowserTab) -> List<BoundingBox> {
+  widths.map(width => {
+    tab.resize(width, 760)
+    tab.bounding_box(css("#heap"))
+  })
 }
 
 fn is_on_phone_screen(tab: BrowserTab, target: Str) -> Bool {
