@@ -30,6 +30,10 @@ with Menagerie = Invented {}
 claim before records.erase() { dialog.confirm returned true }
 claim never uses Storage.set except [records.keep, records.keep_drill, records.erase]
 
+// A correction is never saved.
+claim before records.keep(_) { game.is_correcting() returned false }
+claim before records.keep_drill(_) { game.is_correcting() returned false }
+
 // Starting or stopping a drill throws no work away unless the player has confirmed.
 claim before game.set_drill(_) {
   bench.has_unsaved_work() returned false or dialog.confirm returned true

@@ -174,11 +174,18 @@ task guard_unsaved_work {
 }
 
 pub fn finish() {
+  // What dances is what hangs on the chart, however many corrections came before it.
+  claim if old game.phase == :building and (old @strung).figure() is some(figure) {
+    game.phase == :comparing(figure)
+  }
+
   if @strung.figure() is some(figure) { game.compare(figure) }
 }
 
 // Returns from the comparison to the chart as it was left, with no bone being tried on it.
 pub fn go_back() {
+  claim identical(@strung, old @strung) and @current == old @current
+
   game.correct()
   @drag.stop()
   let_go()

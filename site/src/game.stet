@@ -70,6 +70,11 @@ pub fn raise_curtain() {
 
 // A correction doesn't count, since by then the player has seen the answer.
 pub fn compare(rebuilt: Figure) {
+  claim if old @phase == :building { @phase == :comparing(rebuilt) }
+  claim if old @first_puppet is not none {
+    @first_puppet == old @first_puppet and @drill == old @drill
+  }
+
   if @phase != :building { return }
   if not is_correcting() { record(rebuilt) }
   enter(:comparing(rebuilt))
@@ -82,6 +87,13 @@ fn record(rebuilt: Figure) {
 }
 
 pub fn correct() {
+  claim if old @phase is :comparing(danced) {
+    @phase == :building and @first_puppet == ((old @first_puppet) else danced)
+  }
+
+  // The heap and the scale follow from the animal.
+  claim identical(@beast, old @beast) and @drill == old @drill
+
   :comparing(rebuilt) = @phase else return
   if not is_correcting() { @first_puppet = rebuilt }
   enter(:building)
@@ -106,13 +118,16 @@ pub fn set_drill(drilled: Place?) {
 }
 
 fn bring_animal() {
+  claim @first_puppet is none
+
   // A reload shouldn't bring back an animal from a link once the player has moved on.
   if router.query("animal") is not none { router.replace("?") }
-  @first_puppet = none
   @beast = match @drill {
     some(drill) => menagerie.fetch_for(drill, records.book)
     none => menagerie.fetch(any_number())
   }
+
+  @first_puppet = none
 }
 
 task keep_time {

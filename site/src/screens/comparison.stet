@@ -80,7 +80,9 @@ view Duet(original: Figure, rebuilt: Figure, marks: Score) {
     }
     <p class="legend"><span class="long">"Too long"</span><span class="short">"Too short"</span></p>
     <div class="onward">
-      if rebuilt != original { <button class="big" on.click={bench.go_back()}>"Correct it"</button> }
+      if rebuilt != original {
+        <button class="big" on.click={bench.go_back()}>"Correct it"</button>
+      }
       if game.finished_drill is none {
         <button class="primary big" on.click={play_again()}>"Next animal"</button>
       } else {
