@@ -104,7 +104,7 @@ different animals, none of which is among the sketchbook's rounds.
   Taking the middle one everywhere averages 71 points without watching, and a long neck can't be
   rebuilt nearer to ordinary than two steps. A drill lifts that limit for its one bone.
 - In an ordinary heap, a bone's tip may stay slightly behind a curtain, since links must keep their
-  heaps. That happens in about 1 heap in 100.
+  heaps. That happens in 7 of the first 600 animals' heaps, by at most 10 of the stage's 640 units.
 - A tab that's still running a version from before drills drops them when it adds a round.
 
 ## The rules that it keeps
@@ -158,12 +158,21 @@ These are proved, in site/src/rules/.
   kept, and the rest are counted. Adding a round or a drill clears that count. Finding the entries
   in the saved text, and keeping their order, is only tested.
 
-These are proved in site/src/app.stet, and rest on Stet's experimental model of pages.
+These are proved in app.stet, game.stet and bench.stet, and rest on Stet's experimental model of
+pages.
 
 - The function that erases the sketchbook is called only after you confirm, and nothing saves the
   sketchbook but that function and the two that add a round and a drill.
 - The function that starts or stops a drill is called only after the page has found no unsaved work,
   or you've confirmed. What counts as unsaved work, and the question at a reload, are only tested.
+- No round or drill is saved while you're correcting a puppet, and finishing a correction adds
+  nothing to a drill that's under way. That a first puppet is saved is only tested.
+- Going back leaves every bone in its place on the chart, or off it, with the same place selected.
+  That they're drawn where they were, and at the same scale, is only tested.
+- "Make them dance" hands the comparison the lengths that hang on the chart, however many
+  corrections came before. That the marks on the screen are worked out from those is only tested.
+- The puppet that you first went back from is remembered through every correction, and is forgotten
+  when another animal is brought. The line that gives its score is only tested.
 - Nothing reads which lengths are true but the draw of a drill's animal, the first dance, the
   comparison, and the scoring of a finished puppet. So code that draws a true bone differently in
   the heap or on the chart is refused, whichever attribute or color it uses. That doesn't cover a
@@ -199,6 +208,10 @@ No proof covers what the page draws or says. These are only tested:
   fall that ends it, or in the comparison, whatever is built. That takes under a tenth of the size of
   the puppets in the comparison. Nor does a bone of a drill's heap.
 - Each stage is wholly in sight, in 63 windows from 320 by 280 to 1920 by 1080.
+- After going back, every bone is on the same pixels as before, in a round and a drill, in two
+  windows. The tests' browser skips the heap's slide, so they check only that it isn't asked for.
+- "Correct it" is offered unless the puppet is exact, and is beside the button that goes on in nine
+  widths of window.
 - A bone that's dropped on a place or its tag goes there, and one that's put down on itself stays.
 - On a phone, a tap picks the bone that's under the finger, for all 48 of a spine drill's.
 - A simulated player with no lean is given a habit in no more than 6% of 400 books of 20 rounds. The
