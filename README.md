@@ -105,18 +105,19 @@ different animals, none of which is among the sketchbook's rounds.
   rebuilt nearer to ordinary than two steps. A drill lifts that limit for its one bone.
 - In an ordinary heap, a bone's tip may stay slightly behind a curtain, since links must keep their
   heaps. That happens in 7 of the first 600 animals' heaps, by at most 10 of the stage's 640 units.
+  The worst of the first 20,000 is animal 9918's, where 25 units of a skull's horns are hidden.
 - A tab that's still running a version from before drills drops them when it adds a round.
 
 ## The rules that it keeps
 
-These are proved, in site/src/rules/.
+These are proved, in site/src/rules/. The proofs are about the rules themselves. That the page gives
+them the right animal, bone and sketchbook, and shows and stores their answers, is only tested.
 
 - Every original bone is in the heap, in a drill too, and no two places rely on the same one.
 - Each place has a spare that's a step longer than the truth, and one that's a step shorter.
-- The middle bone isn't reliably right. Each place that isn't drilled adds five lengths to the heap,
-  and the heap's list of bones is the same whichever of the inner three is true. (It does show which
-  bones were unusual.) How they're drawn, and that the three come up about equally often, is only
-  tested.
+- The middle bone isn't reliably right. A place that isn't drilled has five lengths, and the heap
+  has the same bones whichever of the inner three is true. That the three come up about equally
+  often, and that a true bone looks like its spares, is only tested.
 - A drill's heap has 48 bones, with all thirteen lengths of the drilled one. Its list of bones is
   the same whether that bone was long or short.
 - An animal that's drawn for a drill hasn't been in that drill, and isn't among the sketchbook's
@@ -125,25 +126,25 @@ These are proved, in site/src/rules/.
   likely, whatever came before, is only tested.
 - Each bone fills at most one place, and only a place of its own shape. A bone that fits is never
   refused, and hanging it moves no other bone but the one that it replaces.
-- The lengths that a full chart reports are those of the bones that hang on it.
 - If Longer or Shorter offers a bone, it's from the heap, and is longer or shorter as asked. That
   it's the next length, and is offered whenever there's one, is only tested.
-- Bones of equal shape and length are interchangeable: either one gives the same set of lengths,
-  which is all that the score is given.
+- The score is given just the lengths of the eight hung bones, so bones of equal shape and length
+  are interchangeable.
 - Making every bone larger or smaller alike changes the size by that much, and changes no
   proportion. Full marks go to the original at any size, and to nothing else. If five or more bones
   are right, so is the size, and none of those bones is blamed.
 - Each step of error that's left costs 6 points, down to 0. No more than four bones are too long
   once the size is taken out, and no more than four too short. The size favors neither direction:
   swapping the two skeletons only changes its sign.
-- The bones that count for Character are just those that the animal was given as long or short.
-  With the size taken out, a bone's oddness is how far it is from ordinary, or nothing if it was
-  pulled past ordinary. The verdict is Caricature just when the oddness adds up to more than the
-  original's, and Toned down just when it's less. It's Faithful if none of those bones moved, and
-  otherwise Both ways, in which case you did move one each way. The percentage is the one sum over
-  the other, to the nearest whole number.
-- So you're never told of a lean in which you moved no unusual bone, and if you moved them only one
-  way, that's what you're told. A copy at another size is always Faithful.
+- Character goes by the animal's unusual bones alone, with the size taken out. So even a true bone
+  counts as moved if most of the others have grown or shrunk.
+- A bone's oddness is how far it is from ordinary, or nothing if you pulled it past ordinary. More
+  oddness in all than the original had is Caricature, and less is Toned down. The same amount is
+  Faithful if no unusual bone moved, and otherwise Both ways. The percentage is your puppet's
+  oddness over the original's, to the nearest whole number.
+- You're never given a lean in which you moved no unusual bone. If you moved them only one way,
+  that's your verdict, and Both ways means that you moved one each way. A copy at another size is
+  always Faithful.
 - The sketchbook's percentage follows the same rule, over all of its animals' unusual bones
   together. Its two counts and its habit are just as "Your habit" says above. So a habit needs a lead
   of at least five rounds, and is never named with the percentage on the other side of 100.
@@ -152,33 +153,33 @@ These are proved, in site/src/rules/.
 - A second try at an animal that's in the sketchbook leaves it as it was. Any other round is added,
   and the latest 50 are kept. Adding a round leaves the drills as they were.
 - Adding a drill leaves the rounds as they were, and every other bone's drills. Its own bone keeps
-  the latest five, in order, and it's given the latest of its bone and look to be compared with.
+  the latest five, in order. It's compared with the latest earlier drill of its bone and look.
   That the page adds a drill's puppets as a drill, and never as rounds, is only tested.
-- When damaged lists of rounds and drills are read one entry at a time, each that can be read is
-  kept, and the rest are counted. Adding a round or a drill clears that count. Finding the entries
-  in the saved text, and keeping their order, is only tested.
+- In a damaged sketchbook, every round and drill that's found readable is kept, and the rest are
+  counted. Adding a round or a drill clears that count. Finding the entries, telling which are
+  readable, and keeping their order, are only tested.
 
 These are proved in app.stet, game.stet and bench.stet, and rest on Stet's experimental model of
 pages.
 
-- The function that erases the sketchbook is called only after you confirm, and nothing saves the
-  sketchbook but that function and the two that add a round and a drill.
-- The function that starts or stops a drill is called only after the page has found no unsaved work,
-  or you've confirmed. What counts as unsaved work, and the question at a reload, are only tested.
+- "Tear out every page" erases nothing until you confirm. Otherwise the sketchbook is saved only
+  when a round or a drill is added. That such a save keeps what was there is only tested.
+- Starting or stopping a drill asks first if the page finds unsaved work. Finding it, and the
+  question at a reload, are only tested.
 - No round or drill is saved while you're correcting a puppet, and finishing a correction adds
   nothing to a drill that's under way. That a first puppet is saved is only tested.
 - Going back leaves every bone in its place on the chart, or off it, with the same place selected.
   That they're drawn where they were, and at the same scale, is only tested.
-- "Make them dance" hands the comparison the lengths that hang on the chart, however many
-  corrections came before. That the marks on the screen are worked out from those is only tested.
-- The puppet that you first went back from is remembered through every correction, and is forgotten
-  when another animal is brought. The line that gives its score is only tested.
-- Nothing reads which lengths are true but the draw of a drill's animal, the first dance, the
-  comparison, and the scoring of a finished puppet. So code that draws a true bone differently in
-  the heap or on the chart is refused, whichever attribute or color it uses. That doesn't cover a
-  leak that's made on purpose without reading them, such as one of those four leaving the answer in
-  a var, a list of one animal's true bones in the code or in a style sheet, or a look at the
-  ordinary heap that a drill's animal would have had.
+- "Make them dance" compares the bones that are hung, however many corrections came before. The
+  chart can also show a bone that's only being tried, and a slow tap wrongly leaves one there (see
+  REVIEWS.md).
+- Your first puppet is remembered through every correction, and forgotten at the next animal. That
+  the next animal's chart starts empty is only tested.
+- The restringing screen never asks the animal which lengths are true, so it can't mark a true bone
+  that way. Only the draw of a drill's animal, the first dance with its fall, the scoring and the
+  comparison may ask. That the falling heap gives nothing away is only tested. Nor does the proof
+  stop the screen from getting the answer another way, as from the sketchbook during a correction
+  or a second try, or from the heap that a drill's animal would have had in an ordinary round.
 
 No proof covers what the page draws or says. These are only tested:
 
