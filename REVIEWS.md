@@ -60,3 +60,71 @@ as README.md says. It was all tried in Chromium, with emulated touch and no real
   saved, finding no round readable in a damaged one, keeping the old chart for the next animal,
   marking a true bone as the heap falls, and marking one in the heap from the saved sketchbook. The
   tests weren't run on them. Marking one in the heap from the animal itself was refused.
+
+## 2027-01-09, a second review, of 97853b0
+
+Two more bugs. The code is the same as above, so that review's two are still open. This one drove
+the built site in headless Chromium, with scrollbars and animations on. Touch was emulated.
+
+### Bugs
+
+**3. A click or a tap on the middle of a long tail hangs another bone.**
+
+- Input: in a window of 1280 by 800 that has a scrollbar, open `?animal=64`. Hang 76, 149, 117, 157,
+  37, 56, 74 and 64 mm, which is exact but for the tail, and scores 94. Press "Correct it", and
+  select the tail. Click the heap's 181 mm tail halfway along it, at (373, 270) in the window. On a
+  touch screen of 390 by 800, tap it at (221, 175).
+- Right answer: that tail is hung, which makes the puppet exact, for 100. It's lit, and nothing is
+  drawn over it or touches it there. README.md says "Click a bone" and "tap a bone".
+- What it did: it hung the unlit 155 mm spine that lies above the tail, in place of the true 117 mm
+  one, and selected the spine. The tail stayed at 157 mm. The report said 82, with a spine that's
+  "32% too long". The mouse and the finger did the same.
+- In `?animal=10`, the same tail's middle, at (468, 251), hangs an 85 mm neck: 88, and not 100.
+- Of the first 200 animals, 45 have a long tail. In 34 of those heaps, some point on a tail's center
+  line belongs to another bone, and for animals 10, 64, 100, 118 and 135 it's on the true tail. All
+  those points were on tails of 157 mm or more, from 30% to 75% of the way along.
+
+**4. After a visit to another tab, the chart shows a bone that isn't hung.**
+
+- Input: with a mouse, open `?animal=7` and hang the usual puppet. Make them dance, press "Correct
+  it", and select the neck. Drag the heap's 42 mm neck a little way, drop it back in the heap, and
+  move the pointer off the heap. The chart rightly shows the 32 mm neck. Go to another of the
+  browser's tabs, come back, and press "Make them dance".
+- Right answer: the chart still shows the 32 mm neck, since nothing was done to it, and the pointer
+  isn't on a bone.
+- What it did: the chart drew the 42 mm neck, a little paler than a hung one, and nothing in the
+  heap was marked as pointed at. It still did five seconds later, with the pointer on "Make them
+  dance". The report then said 82, for the 32 mm neck, where the puppet on the chart would get 94.
+- It also happens after a drag that's canceled by Escape, after a right click on the bone, and
+  before a first comparison, whose score is saved. It looks like bug 1, but needs no touch screen,
+  so check it separately once that's mended.
+
+### For the owner to decide
+
+- **Should the heap and the chart both fit in a narrow, upright window?** At 720 by 800, which is
+  half of a laptop's screen, the chart runs from 597 to 1,132 pixels down. So the puppet is out of
+  sight while you choose a bone, and holding a dragged bone at the window's edge doesn't scroll. The
+  ticket asks for both only at 390 by 800.
+- **Should a tab from before drills be able to drop them?** README.md allows it. One round in a
+  build of 3049b77 removed a finished drill, and the newer tab said "Not drilled yet", with no
+  notice. It matters only if such a version was ever published.
+- **Should a second look count as a first try?** README.md allows that too. Reloading `?animal=7`
+  with two bones hung showed the dance again, and the 100 that followed was saved.
+
+### What else was tried, and held up
+
+- Sixty random sketchbooks of 1 to 50 rounds, in the format from before drills, against a separate
+  model. Every average, count, habit and card agreed.
+- Leaving the page, adding a round in another tab, and coming back by Back to the page as the
+  browser had kept it. No round was lost.
+- Serving it from a folder and as index.html, copying a link there, and starting a drill from a link
+  with bones hung.
+- Where the next screen's buttons fall under "Make them dance", "See the summary" and "Tear out
+  every page", in 28 windows. "Next animal" is under the first in some, but double clicks and taps
+  in six windows didn't skip the comparison.
+- A second finger or Enter during a drag, a swipe that starts on a bone, sorting the report's table,
+  and the restringing screen in forced colors.
+- A Glance in real time with the music on, which lasted 5 s with its curtain. With the processor six
+  times slower, a drill's next animal took at most 1.1 s.
+- Charts of extreme bones and empty places, worked out for 1,900 heaps. A bone's rough shape passed
+  the chart's edge in three, by at most 10 of its 640 units.
