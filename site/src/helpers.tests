@@ -1,6 +1,7 @@
 // Steps that the page's tests share. They play animal 7, whose lengths are worked out here by hand.
 import json
 import test_tabs { BoundingBox, BrowserTab, css, open_tab, wait }
+import ./measuring { Spot, transformed }
 import ./rules/anatomy { Bone, Figure, Place, Step }
 import ./rules/animal { Number }
 import ./rules/deal { Build, Deal }
@@ -77,9 +78,12 @@ pub fn hang_all(tab: BrowserTab, figure: Figure) {
   for at, place in Place.all {
     length = Bone { shape: place.shape, step: figure[at] }.length()
     name = "{place.shape.label}, {length.to_fixed(0)} mm"
-    tab.press_in(css(".piece:nth-child(1 of [aria-label='{name}'])"), "enter")
+    tab.press_in(first_piece(name), "enter")
   }
 }
+
+// The heap may have two leg bones of one name.
+pub fn first_piece(name: Str) -> Text { css(".piece:nth-child(1 of [aria-label='{name}'])") }
 
 // Reads the dancing animal's lengths, as someone who can't see it is told them.
 pub fn dancing_figure(tab: BrowserTab) -> Figure {
@@ -213,6 +217,16 @@ pub fn point_at_middle(tab: BrowserTab, picture: Str, box: BoundingBox) {
   scale = 640.0 / frame.width
   (x, y) = (box.x + box.width / 2.0 - frame.x, box.y + box.height / 2.0 - frame.y)
   tab.point_at(css(picture), x * scale, y * scale)
+}
+
+// Where a point of a bone's own drawing is in the heap's picture.
+pub fn spot_on(tab: BrowserTab, name: Str, along: F64, across: F64) -> Spot {
+  placed = tab.attribute(name, "transform") else panic("it isn't placed")
+  transformed([Spot { x: along, y: across }], "{heap_camera(tab)} {placed}")[0]
+}
+
+pub fn heap_camera(tab: BrowserTab) -> Text {
+  tab.attribute(css("#heap > g[transform]"), "transform") else panic("the heap has no camera")
 }
 
 pub fn lift(tab: BrowserTab, picture: Str, target: Str) {
