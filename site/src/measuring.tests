@@ -129,3 +129,36 @@ fn turned(spot: Spot, degrees: F64, pivot: Spot) -> Spot {
 }
 
 expect transformed([Spot { x: 3.0 }], "translate(1 2) scale(2) rotate(90 1 0)")[0].y == 6.0
+
+// The same spots, as one line for each closed shape or rib, leaving out a bone's unseen grip.
+pub fn lines_drawn(tab: BrowserTab, selector: Str) -> List<List<Spot>> {
+  if tab.attribute(css(selector), "class") == "grip" { return [] }
+  drawing = tab.attribute(css(selector), "d") else ""
+  var lines = drawing.split('M').list()[1..].map(line => follow("M {line}"))
+  for child in 1..=tab.count(css("{selector} > *")) {
+    lines.append(lines_drawn(tab, "{selector} > :nth-child({child})"))
+  }
+
+  transform = tab.attribute(css(selector), "transform") else ""
+  lines.map(line => transformed(line, transform))
+}
+
+// Whether a spot is inside a line, taken as closed, or is within `margin` of it.
+pub fn reaches(line: [Spot], spot: Spot, margin: F64) -> Bool {
+  var is_inside = false
+  for at, from in line {
+    (side, arm) = (line[(at + 1) % line.size] - from, spot - from)
+    if side == Spot {} { continue }
+    along = (arm.x * side.x + arm.y * side.y) / (side.x * side.x + side.y * side.y)
+    gap = arm - side * along.clamp(0.0, 1.0)
+    if gap.x.hypot(gap.y) < margin { return true }
+    if (arm.y < 0.0) != (arm.y < side.y) and arm.x < side.x * arm.y / side.y {
+      is_inside = not is_inside
+    }
+  }
+
+  is_inside
+}
+
+expect [5.0, 9.5, 10.5].map(x => reaches(follow("M 0 0 h 9 v 9 h -9 Z"), Spot { x, y: 4.0 }, 1.0))
+  == [true, true, false]
