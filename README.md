@@ -19,6 +19,7 @@ It's written in Stet, whose pages are experimental. It has only been tried in Ch
 2. Fill the chart's eight places. Click a bone or drag it over, or use Tab and Enter. On a touch
    screen, tap a bone, or rest a finger on it to drag. Shorter and Longer exchange a hung bone for
    the next length in the heap. The dance, the heap and the chart are all drawn at one scale.
+   Any part of a bone that's drawn takes that bone, or the top one where two overlap.
    A dragged leg bone goes to the leg, or the leg's tag, that's nearest to the pointer.
 3. Make them dance. You can pause, trace the original behind your puppet, and match their sizes.
 4. Correct it, if you like, and make them dance again.
@@ -214,6 +215,8 @@ No proof covers what the page draws or says. These are only tested:
 - "Correct it" is offered unless the puppet is exact, and is beside the button that goes on in nine
   widths of window.
 - A bone that's dropped on a place or its tag goes there, and one that's put down on itself stays.
+- Pointing, clicking, tapping and dragging take the top bone that's drawn there. That's tried in two
+  ordinary heaps and two drills, at spots where a bone meets another or leaves its rough shape.
 - On a phone, a tap picks the bone that's under the finger, for all 48 of a spine drill's.
 - A simulated player with no lean is given a habit in no more than 6% of 400 books of 20 rounds. The
   same goes for the eight bones' habits together.
@@ -231,6 +234,7 @@ No proof covers what the page draws or says. These are only tested:
 | art/ | The drawings of the bones and the theater |
 | screens/ | The views, and the page tests that go with them |
 | game.stet, bench.stet, records.stet, sound.stet | The page's state |
+| pointing.stet | Finding the bone of the heap that a pointer is on |
 | menagerie.stet | Where the page gets an animal, whose true lengths a test can replace |
 | helpers.tests, measuring.tests | The page tests' shared steps, and their ruler |
 

@@ -9,6 +9,7 @@ import ./rules/anatomy { Bone, Place, place_count }
 import ./rules/chart { Chart, Direction }
 import ./rules/deal { BoneId }
 import ./game
+import ./pointing
 
 pub var strung = Chart(game.beast.deal.heap())
 pub var current = Place.skull
@@ -24,9 +25,13 @@ var target: Place? = none
 // A drag that ends on the bone where it began also sends it a click, which mustn't hang it.
 var last_dragged: BoneId? = none
 
-// A browser may send a touch to a large bone that's merely near the finger. This is the bone that
-// the latest touch was sent to, and the one that it was really on.
-var misdirected: (BoneId, BoneId)? = none
+// If the browser sent the latest press to the wrong bone, or to none, this is where it went and the
+// bone that it was really on. Its click will go to the same place.
+var misdirected: (BoneId?, BoneId)? = none
+
+// The bone that the latest click was wrongly sent to. Stet drops the second half of a double click
+// if it goes to another control, but this bone is still there to get it.
+var bystander: BoneId? = none
 
 // How many pixels wide the pictures are, which a dragged bone needs so as to keep its size.
 pub var picture_pixels = staging.width
@@ -59,15 +64,23 @@ pub fn select(place: Place) {
 
 pub fn point_at(id: BoneId?) { @pointed_at = id }
 
+pub fn move_over_heap(event: PointerEvent) {
+  if not event.touch { point_at(pointing.bone_at(spot_of(event))) }
+}
+
+fn spot_of(event: PointerEvent) -> Point { Point { x: event.client_x, y: event.client_y } }
+
 pub fn pick(id: BoneId) { hang(id, @strung.place_for(id, @current)) }
 
-pub fn click(sent_to: BoneId) {
+pub fn click(sent_to: BoneId?, event: PointerEvent) {
   id = if @misdirected.take() is some((wrong, meant)) and wrong == sent_to {
     meant
   } else {
-    sent_to
+    sent_to else return
   }
 
+  if event.click_count > 1 and sent_to is not none and sent_to == @bystander { return }
+  @bystander = if id == sent_to { none } else { sent_to }
   if @last_dragged.take() != id { pick(id) }
 }
 
@@ -96,15 +109,13 @@ pub fn press(id: BoneId, event: PointerEvent) {
   @drag.begin(id, event.handle)
 }
 
-pub fn press_in_heap(sent_to: BoneId, event: PointerEvent) {
-  touched = if event.touch { point_in("#heap", event.client_x, event.client_y) } else { none }
-  id = if touched is some(at) {
-    layout.bone_in_heap(@strung, game.staged, at) else sent_to
-  } else {
-    sent_to
-  }
+pub fn press_in_heap(sent_to: BoneId?, event: PointerEvent) {
+  @misdirected = none
 
-  @misdirected = if id == sent_to { none } else { (sent_to, id) }
+  // A pointer lands on one of a bone's parts. A screen reader presses the whole, and means it.
+  found = if event.target_is_self { none } else { pointing.bone_at(spot_of(event)) }
+  id = found else sent_to else return
+  if id != sent_to { @misdirected = (sent_to, id) }
   press(id, event)
 }
 
@@ -151,12 +162,10 @@ fn let_go() {
   @pointed_at = none
 }
 
-fn pointer_over(selector: Str) -> Point? { point_in(selector, @drag.pointer.x, @drag.pointer.y) }
-
-// Where a point of the window is in a picture's own coordinates, if it's over that picture.
-fn point_in(selector: Str, x: F64, y: F64) -> Point? {
+// Where the dragging pointer is in a picture's own coordinates, if it's over that picture.
+fn pointer_over(selector: Str) -> Point? {
   box = try page.rect(selector)
-  offset = Point { x: x - box.x, y: y - box.y }
+  offset = Point { x: @drag.pointer.x - box.x, y: @drag.pointer.y - box.y }
   if not (0.0 <= offset.x <= box.width and 0.0 <= offset.y <= box.height) { return none }
   offset * (staging.width / box.width)
 }

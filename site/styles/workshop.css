@@ -3,11 +3,8 @@
 .piece { --bone: #94846a; --bone-shade: #6c5d49; cursor: grab; outline: none; }
 .piece :is(.bone, .rib) { transition: fill 0.2s, stroke 0.2s; }
 .piece.fits { --bone: #fff6df; --bone-shade: #c4b596; }
-.piece:focus-visible { --bone: #ffd57c; }
+.piece:is(.tried, :focus-visible) { --bone: #ffd57c; }
 .piece:focus-visible .grip { stroke: var(--gold); stroke-dasharray: 4 3; }
-@media (hover: hover) {
-  .piece:hover { --bone: #ffd57c; }
-}
 .piece.lifted { opacity: 0.2; }
 .held {
   --bone: #ffd57c;

@@ -5,8 +5,7 @@ import ../rules/deal { BoneId }
 import ./dance { Posture }
 import ./point { Point }
 import ./pose { Part, Pose }
-import ./silhouette
-import ./staging { Camera, Staging }
+import ./staging { Camera }
 
 // Every empty place is drawn this long, so that the chart suggests no proportions of its own.
 const gap_length = 84.0
@@ -73,20 +72,4 @@ fn distance_to_tag(dropped: Point, place: Place) -> Int {
 fn distance_to_box(offset: Point, size: Point) -> Int {
   (x, y) = (offset.x.abs() - size.x / 2.0, offset.y.abs() - size.y / 2.0)
   max(x, 0.0).hypot(max(y, 0.0)).ceil().to_int_clamped()
-}
-
-// The topmost bone at this point of the heap's picture.
-pub fn bone_in_heap(strung: Chart, staged: Staging, touched: Point) -> BoneId? {
-  camera = staged.floor_camera()
-  found = staged.pile.pieces.last_where(piece => {
-    offset = (touched - camera.project(piece.rod.start)).turned(-piece.rod.degrees)
-    strung.place_of(piece.id) is none
-      and silhouette.covers(
-        strung.bones[piece.id].shape,
-        piece.rod.length,
-        offset * (1.0 / camera.zoom),
-      )
-  })
-
-  found?.id
 }

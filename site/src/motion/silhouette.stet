@@ -57,23 +57,3 @@ pub fn edge(shape: Shape, length: F64, spacing: F64) -> List<Point> {
 
   points
 }
-
-// Whether a point is inside that polygon, which it is if a ray from it crosses an odd number of
-// sides.
-pub fn covers(shape: Shape, length: F64, point: Point) -> Bool {
-  polygon = corners(shape, length)
-  var is_inside = false
-  for at, from in polygon {
-    to = polygon[(at + 1) % polygon.size]
-    if (from.y > point.y) == (to.y > point.y) { continue }
-    if point.x < from.x + (to.x - from.x) * (point.y - from.y) / (to.y - from.y) {
-      is_inside = not is_inside
-    }
-  }
-
-  is_inside
-}
-
-// A spine's ribs hang below its front half only.
-expect covers(:spine, 200.0, Point { x: 150.0, y: 30.0 })
-expect not covers(:spine, 200.0, Point { x: 60.0, y: 30.0 })

@@ -58,6 +58,15 @@ test "a click or a tap on the middle of a long tail hangs that tail" {
   expect tab.has_text(css(".report"), "Your first puppet scored 94.")
 }
 
+test "a double click there doesn't go on to hang the spine whose grip lies over that tail" {
+  tab = open_screen(false, "/?animal=64")
+  watch_the_show(tab)
+  middle = spot_on(tab, "Tail, 181 mm", 90.5, -10.9)
+  tab.point_at(css("#heap"), middle.x, middle.y)
+  tab.double_click(css("#heap"))
+  expect tab.is_disabled("7 bones to go") and not tab.is_visible("Tail, 181 mm")
+}
+
 // A bone of the heap as the markup has it, in the picture's coordinates.
 data Drawn { placed: Text, grip_path: Text, grip: List<Spot>, lines: List<List<Spot>> }
 
