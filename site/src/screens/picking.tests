@@ -116,12 +116,15 @@ fn expect_mouse_takes(tab: BrowserTab, bone: Drawn, spot: Spot) {
   tab.pointer_up()
 }
 
-fn expect_finger_takes(tab: BrowserTab, bone: Drawn, spot: Spot) {
+fn expect_finger_takes(tab: BrowserTab, bone: Drawn, spot: Spot, slides: Bool) {
   tab.finger_down(css("#heap"), spot.x, spot.y)
   wait(500ms)
   expect tab.attribute(css(".lifted"), "transform") == bone.placed
   tab.cancel_touch()
   tab.finger_down(css("#heap"), spot.x, spot.y)
+
+  // That's 9 pixels, which is still a tap.
+  if slides { tab.finger_move(css("#heap"), spot.x, spot.y + 16.0) }
   tab.finger_up()
 }
 
@@ -149,7 +152,7 @@ test "pointing, clicking, tapping and dragging all take the top bone that's draw
   for at, bone in heap {
     for spot in contested_spots(heap, at) {
       if is_phone {
-        expect_finger_takes(tab, bone, spot)
+        expect_finger_takes(tab, bone, spot, tried % 2 == 1)
       } else {
         expect_mouse_takes(tab, bone, spot)
       }

@@ -1,7 +1,8 @@
 // When the chart shows a bone that isn't hung, and what a finger that rests on a bone does.
-import test_tabs { BrowserTab, css, open_blank_tab, role, wait }
+import test_tabs { BrowserTab, css, open_blank_tab, open_tab, role, wait }
 import ../helpers {
-  caricature, column, drawn_length, marks, open_workshop, pick_all, spot_on, watch_the_show,
+  caricature, column, current_place, drawn_length, marks, open_workshop, pick_all, spot_on,
+  watch_the_show,
 }
 import ../measuring { Spot }
 
@@ -126,4 +127,141 @@ test "a bone that's reached by the Tab key is marked and tried, after such a vis
     expect shown_neck(tab) == "42" and tab.name_of(css(".tried:focus-visible")) == neck
     visit_another_tab(tab)
   }
+}
+
+test "a finger that has rested is a tap just if it never strays over 10 pixels" {
+  set_time_limit(5m)
+  tab = open_phone()
+  correct_the_neck(tab)
+  paths: List<List<F64>> = [[], [5.0], [-9.9, 9.9], [10.5], [12.0, 0.0], [-40.0, 3.0]]
+  for time in [300ms, 700ms, 5s] {
+    for offsets in paths {
+      touch(tab, time, offsets: offsets)
+      tab.finger_up()
+      is_tap = offsets.all(pixels => pixels.abs() <= 10.0)
+      expect tab.is_visible(neck) != is_tap and tab.is_visible("Neck, 32 mm") == is_tap
+      expect shown_neck(tab) == if is_tap { "42" } else { "32" }
+      if is_tap { tab.press_in("Neck, 32 mm", "enter") }
+      wait(1s)
+    }
+  }
+}
+
+table Gesture       | is_touch: Bool | hangs: Bool {
+  point             | false          | false
+  point_and_scroll  | false          | false
+  drag_and_put_back | false          | false
+  drag_and_escape   | false          | false
+  right_click       | false          | false
+  double_click      | false          | true
+  tab_key           | false          | false
+  another_tab       | false          | false
+  double_tap        | true           | true
+  slow_tap          | true           | true
+  stray_a_little    | true           | false
+  interrupted_touch | true           | false
+}
+
+// What the player has done, as they'd tell it.
+data Player { hung: Text, pointing_at: Text? = none, tabbed_to: Text? = none }
+
+// Each gesture is made on the first neck in the heap.
+fn make(tab: BrowserTab, gesture: Gesture, edit player: Player) {
+  name = tab.name_of(css(".piece:nth-child(1 of .fits)"))
+  length = name.words().list()[1]
+  spot = spot_on(tab, name, 0.58 * (length.to_float() else panic("it has a length")), 2.0)
+  if gesture.is_touch {
+    tab.finger_down(css("#heap"), spot.x, spot.y)
+    if gesture != :double_tap { wait(500ms) }
+  } else if gesture is not :tab_key | :another_tab {
+    tab.point_at(css("#heap"), spot.x, spot.y)
+    player.pointing_at = if gesture == :point { name } else { none }
+  }
+
+  match gesture {
+    :point => {}
+    :point_and_scroll => tab.scroll_by(css("#heap"), 0.0, 300.0)
+    :drag_and_put_back => {
+      tab.pointer_down()
+      tab.point_at(css("#heap"), spot.x + 20.0, spot.y)
+      tab.pointer_up()
+    }
+    :drag_and_escape => {
+      tab.pointer_down()
+      tab.point_at(css("#chart"), 400.0, 200.0)
+      tab.press("escape")
+      tab.point_at(css("#chart"), 410.0, 200.0)
+      expect tab.count(css(".trial")) == 0
+      tab.pointer_up()
+    }
+    :right_click => tab.right_click(css("#heap"))
+    :double_click => tab.double_click(css("#heap"))
+    :tab_key => {
+      tab.focus(css("#heap"))
+      tab.press("tab")
+    }
+    :another_tab => visit_another_tab(tab)
+    :double_tap => {
+      tab.finger_up()
+      tab.finger_down(css("#heap"), spot.x, spot.y)
+      tab.finger_up()
+    }
+    :slow_tap => tab.finger_up()
+    :stray_a_little => {
+      tab.finger_move(css("#heap"), spot.x + 24.0, spot.y)
+      tab.finger_up()
+    }
+    :interrupted_touch => tab.cancel_touch()
+  }
+
+  if gesture is :drag_and_put_back | :right_click | :double_click { point_away(tab) }
+  if gesture.hangs { player.hung = length }
+  if gesture is not :point | :point_and_scroll | :another_tab {
+    player.tabbed_to = if gesture == :tab_key { name } else { none }
+  }
+}
+
+// A list in which each gesture is somewhere followed by each.
+fn every_pair() -> List<Gesture> {
+  var gestures = List<Gesture>()
+  for at, first in Gesture.all {
+    gestures.push(first)
+    for second in Gesture.all[at + 1..] { gestures.extend([first, second]) }
+  }
+
+  gestures + [gestures[0]]
+}
+
+test "after any two gestures, the chart shows what's hung, or the one bone that the player is on" {
+  set_time_limit(10m)
+  tab = open_workshop()
+  tab.resize(390, 640)
+  correct_the_neck(tab)
+  var player = Player { hung: "32" }
+  for gesture in every_pair() {
+    make(tab, gesture, edit player)
+    wait(1s)
+    expect current_place(tab) == ["Neck"]
+    if tab.count(css(".trial")) == 0 {
+      expect gesture is not :point | :tab_key and shown_neck(tab) == player.hung
+      expect tab.count(css(".tried")) == 0
+    } else {
+      marked = tab.name_of(css(".tried"))
+      expect marked == player.pointing_at or marked == player.tabbed_to
+      expect marked == "Neck, {shown_neck(tab)} mm"
+    }
+  }
+}
+
+// The spine's grip gets the pointer at both sizes of window, so it hears of no leaving.
+test "a bone that moves from under a resting pointer is no longer tried" {
+  tab = open_tab("/?animal=64")
+  watch_the_show(tab)
+  middle = spot_on(tab, "Tail, 181 mm", 90.5, -10.9)
+  tab.point_at(css("#heap"), middle.x, middle.y)
+  wait(1s)
+  expect tab.name_of(css(".tried")) == "Tail, 181 mm"
+  tab.resize(1400, 800)
+  wait(1s)
+  expect tab.name_of(css(".piece:hover")) == "Spine, 155 mm" and tab.count(css(".trial")) == 0
 }
