@@ -19,7 +19,10 @@ It's written in Stet, whose pages are experimental. It has only been tried in Ch
 2. Fill the chart's eight places. Click a bone or drag it over, or use Tab and Enter. On a touch
    screen, tap a bone, or rest a finger on it to drag. Shorter and Longer exchange a hung bone for
    the next length in the heap. The dance, the heap and the chart are all drawn at one scale.
-   Any part of a bone that's drawn takes that bone, or the top one where two overlap.
+   Any part of a bone that's drawn takes that bone, or the top one where two overlap. A touch that
+   never strays over 10 pixels is a tap, however long it rests. Any other drag that's put back or
+   canceled hangs nothing. A bone that you point at, hold, or reach by Tab is marked in the heap and
+   tried on the chart, and otherwise the chart shows just what's hung.
    A dragged leg bone goes to the leg, or the leg's tag, that's nearest to the pointer.
 3. Make them dance. You can pause, trace the original behind your puppet, and match their sizes.
 4. Correct it, if you like, and make them dance again.
@@ -171,9 +174,8 @@ pages.
   nothing to a drill that's under way. That a first puppet is saved is only tested.
 - Going back leaves every bone in its place on the chart, or off it, with the same place selected.
   That they're drawn where they were, and at the same scale, is only tested.
-- "Make them dance" compares the bones that are hung, however many corrections came before. The
-  chart can also show a bone that's only being tried, and a slow tap wrongly leaves one there (see
-  REVIEWS.md).
+- "Make them dance" compares the bones that are hung, however many corrections came before. That
+  the chart shows those bones, unless you're trying another, is only tested.
 - Your first puppet is remembered through every correction, and forgotten at the next animal. That
   the next animal's chart starts empty is only tested.
 - The restringing screen never asks the animal which lengths are true, so it can't mark a true bone
@@ -217,6 +219,9 @@ No proof covers what the page draws or says. These are only tested:
 - A bone that's dropped on a place or its tag goes there, and one that's put down on itself stays.
 - Pointing, clicking, tapping and dragging take the top bone that's drawn there. That's tried in two
   ordinary heaps and two drills, at spots where a bone meets another or leaves its rough shape.
+- After every pair of twelve gestures, by mouse, finger and keyboard, the chart shows what's hung or
+  else the one marked bone that the player is on. A rested finger taps just if it stays within 10
+  pixels. Touch is emulated, and a return from another tab is played by sending its events.
 - On a phone, a tap picks the bone that's under the finger, for all 48 of a spine drill's.
 - A simulated player with no lean is given a habit in no more than 6% of 400 books of 20 rounds. The
   same goes for the eight bones' habits together.

@@ -18,6 +18,9 @@ pub var news = ""
 // A bone that's pointed at in the heap is shown on the chart, where a click would hang it.
 var pointed_at: BoneId? = none
 
+// Where the pointer is in the window, if that's what is on the bone, and not the keyboard.
+var hovering: Point? = none
+
 // A bone that's being dragged, and the place that it would go to if it were let go now.
 pub var held: BoneId? = none
 var target: Place? = none
@@ -25,13 +28,20 @@ var target: Place? = none
 // A drag that ends on the bone where it began also sends it a click, which mustn't hang it.
 var last_dragged: BoneId? = none
 
-// If the browser sent the latest press to the wrong bone, or to none, this is where it went and the
-// bone that it was really on. Its click will go to the same place.
-var misdirected: (BoneId?, BoneId)? = none
+// The bone, if any, that the browser sent the latest press to, and the one that it was really on.
+var pressed: (BoneId?, BoneId)? = none
 
-// The bone that the latest click was wrongly sent to. Stet drops the second half of a double click
-// if it goes to another control, but this bone is still there to get it.
-var bystander: BoneId? = none
+// The latest click, if it was sent to the wrong bone. Stet drops the second half of a double press
+// that goes to another control, but here both halves go to the same one.
+var misdirected: PointerEvent? = none
+
+// A finger that rests on a bone of the heap lifts it, but is still tapping until it strays further
+// than this. The thousandth allows for how a browser rounds its position.
+const tap_pixels = 10.001
+
+// Where such a finger landed, until it strays, and the bone that it has let go of without straying.
+var landed: Point? = none
+var slow_tap: BoneId? = none
 
 // How many pixels wide the pictures are, which a dragged bone needs so as to keep its size.
 pub var picture_pixels = staging.width
@@ -62,10 +72,27 @@ pub fn select(place: Place) {
   @news = ""
 }
 
-pub fn point_at(id: BoneId?) { @pointed_at = id }
+pub fn point_at(id: BoneId?) {
+  @pointed_at = id
+  @hovering = none
+}
 
 pub fn move_over_heap(event: PointerEvent) {
-  if not event.touch { point_at(pointing.bone_at(spot_of(event))) }
+  if event.touch { return }
+  @pointed_at = pointing.bone_at(spot_of(event))
+  @hovering = spot_of(event)
+}
+
+// A bone that scrolls or slides out from under the pointer gets no event if another's grip is
+// there.
+task watch_resting_pointer {
+  run while @hovering is not none
+
+  while @hovering is some(spot) and pointing.bone_at(spot) == @pointed_at {
+    _ = await Window.next_frame()
+  }
+
+  if @hovering is not none { point_at(none) }
 }
 
 fn spot_of(event: PointerEvent) -> Point { Point { x: event.client_x, y: event.client_y } }
@@ -73,15 +100,24 @@ fn spot_of(event: PointerEvent) -> Point { Point { x: event.client_x, y: event.c
 pub fn pick(id: BoneId) { hang(id, @strung.place_for(id, @current)) }
 
 pub fn click(sent_to: BoneId?, event: PointerEvent) {
-  id = if @misdirected.take() is some((wrong, meant)) and wrong == sent_to {
+  // A mouse's click goes where its press did, but that of a finger that has slid may go anywhere.
+  id = if @pressed.take() is some((press_sent_to, meant))
+      and (event.touch or press_sent_to == sent_to) {
     meant
   } else {
     sent_to else return
   }
 
-  if event.click_count > 1 and sent_to is not none and sent_to == @bystander { return }
-  @bystander = if id == sent_to { none } else { sent_to }
+  if @misdirected is some(first) and is_double_press(first, event) { return }
+  @misdirected = if id == sent_to { none } else { event }
   if @last_dragged.take() != id { pick(id) }
+}
+
+// Not every browser counts taps.
+fn is_double_press(first: PointerEvent, second: PointerEvent) -> Bool {
+  is_soon = second.time_stamp - first.time_stamp < 500.0
+  is_near = (spot_of(second) - spot_of(first)).length() <= tap_pixels
+  second.click_count > 1 or second.touch and is_soon and is_near
 }
 
 // Filling an empty place moves on to the next one, but changing a bone stays where it is.
@@ -106,16 +142,21 @@ pub fn take_down(place: Place) {
 
 pub fn press(id: BoneId, event: PointerEvent) {
   @last_dragged = none
-  @drag.begin(id, event.handle)
+  if @drag.begin(id, event.handle) {
+    @landed = if event.touch and @strung.place_of(id) is none { spot_of(event) } else { none }
+  }
 }
 
 pub fn press_in_heap(sent_to: BoneId?, event: PointerEvent) {
-  @misdirected = none
+  // A bone is tried while it has the focus, so a pointer mustn't give it that.
+  event.prevent_default()
+  pointing.focus_heap()
+  @pressed = none
 
   // A pointer lands on one of a bone's parts. A screen reader presses the whole, and means it.
   found = if event.target_is_self { none } else { pointing.bone_at(spot_of(event)) }
   id = found else sent_to else return
-  if id != sent_to { @misdirected = (sent_to, id) }
+  @pressed = (sent_to, id)
   press(id, event)
 }
 
@@ -128,6 +169,7 @@ fn lift(id: BoneId) {
 
 fn aim() {
   id = @held else return
+  if @landed is some(spot) and (drag_spot() - spot).length() > tap_pixels { @landed = none }
   @target = if pointer_over("#chart") is some(at) {
     layout.nearest_place(@strung, id, game.staged.camera, at)
   } else {
@@ -139,13 +181,22 @@ fn aim() {
 fn drop() {
   id = @held else return
   aim()
-  if @target is some(place) {
+  if @landed is not none {
+    @slow_tap = id
+  } else if @target is some(place) {
     hang(id, place)
   } else if pointer_over("#heap") is not none and @strung.place_of(id) is some(place) {
     take_down(place)
   }
 
   let_go()
+}
+
+// A phone may send no click after a slow tap, so this hangs its bone, and returns whether it did.
+pub fn end_touch() -> Bool {
+  id = @slow_tap.take() else return false
+  pick(id)
+  true
 }
 
 task cancel_on_escape {
@@ -162,10 +213,12 @@ fn let_go() {
   @pointed_at = none
 }
 
+fn drag_spot() -> Point { Point { x: @drag.pointer.x, y: @drag.pointer.y } }
+
 // Where the dragging pointer is in a picture's own coordinates, if it's over that picture.
 fn pointer_over(selector: Str) -> Point? {
   box = try page.rect(selector)
-  offset = Point { x: @drag.pointer.x - box.x, y: @drag.pointer.y - box.y }
+  offset = drag_spot() - Point { x: box.x, y: box.y }
   if not (0.0 <= offset.x <= box.width and 0.0 <= offset.y <= box.height) { return none }
   offset * (staging.width / box.width)
 }
@@ -204,7 +257,7 @@ pub fn go_back() {
 // Makes the bench ready for the game's current animal.
 pub fn clear() {
   @strung = Chart(game.beast.deal.heap())
-  @misdirected = none
+  @pressed = none
   let_go()
   select(:skull)
 }

@@ -17,3 +17,10 @@ pub fn bone_at(spot: Point) -> BoneId? {
 pub fn was_sent_to_a_bone(handle: EventHandle) -> Bool {
   browser.event_of(handle)?.target?.as<Element>()?.closest(".piece") is not none
 }
+
+// Scrolling to it would move the bones from under the pointer.
+pub fn focus_heap() {
+  if document.query_selector("#heap")?.as<SVGElement>() is some(heap) {
+    heap.focus(prevent_scroll: true)
+  }
+}

@@ -3,7 +3,7 @@
 .piece { --bone: #94846a; --bone-shade: #6c5d49; cursor: grab; outline: none; }
 .piece :is(.bone, .rib) { transition: fill 0.2s, stroke 0.2s; }
 .piece.fits { --bone: #fff6df; --bone-shade: #c4b596; }
-.piece:is(.tried, :focus-visible) { --bone: #ffd57c; }
+.piece.tried { --bone: #ffd57c; }
 .piece:focus-visible .grip { stroke: var(--gold); stroke-dasharray: 4 3; }
 .piece.lifted { opacity: 0.2; }
 .held {

@@ -15,6 +15,10 @@ pub view HeapPanel() {
       if not pointing.was_sent_to_a_bone(event.handle) { bench.press_in_heap(none, event) }
     }
     on.click={bench.click(none, event)}
+    on.touchend={
+      // If a click did follow, it would hang the bone that was beneath.
+      if bench.end_touch() { event.prevent_default() }
+    }
   >
     <Theater id="heap" role="group" aria-label="The heap" tabindex="-1" autofocus>
       <Sawdust staged={game.staged}/>
