@@ -138,3 +138,44 @@ test "at any width, Correct it is just before the button that goes on, and is sm
     expect back.width < onward.width and not tab.overflows_horizontally(css("html"))
   }
 }
+
+fn expect_bench_in_sight(tab: BrowserTab, width: Int, height: Int, dancing: F64) {
+  for box in tab.bounding_boxes(css("#heap, #chart")) {
+    expect 0.0 <= box.x and box.x + box.width <= F64(width) and box.width.is_near(dancing, 0.1)
+    expect 0.0 <= box.y and box.y + box.height <= F64(height)
+  }
+}
+
+test "a narrow, upright window shows the heap and the chart together, after Correct it too" {
+  set_time_limit(120s)
+  (width, height) = each((720, 800), (640, 720), (744, 1080), (320, 420))
+  tab = open_tab("/?animal=7")
+  tab.resize(width, height)
+  if each(false, true) {
+    tab.click("Sketchbook")
+    start_drill(tab, :neck, :glance)
+  } else {
+    tab.set_frame_rate(4)
+    tab.click("Raise the curtain")
+  }
+
+  dancing = tab.bounding_box(css(".theater")).width
+  expect width != 720 or dancing >= 330.0
+  var rebuilt = watch_to_the_end(tab)
+  expect_bench_in_sight(tab, width, height, dancing)
+  rebuilt[1] += 1
+  hang_all(tab, rebuilt)
+  tab.click("Make them dance")
+  tab.click("Correct it")
+  expect_bench_in_sight(tab, width, height, dancing)
+}
+
+// These leave 15 pixels for a scrollbar.
+test "where both have room, they're as wide as the page allows" {
+  tab = helpers.open_workshop()
+  expect tab.bounding_boxes(css("#heap, #chart")).map(box => (box.x, box.y, box.width))
+    == [(24.0, 68.0, 598.5), (642.5, 68.0, 598.5)]
+  tab.resize(390, 800)
+  expect tab.bounding_boxes(css("#heap, #chart")).map(box => (box.x, box.y.round(), box.width))
+    == [(10.0, 52.0, 355.0), (10.0, 339.0, 355.0)]
+}
