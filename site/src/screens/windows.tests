@@ -42,7 +42,13 @@ fn widths_in_sight(tab: BrowserTab, selector: Str) -> List<F64> {
   seen
 }
 
-test "in a window of any shape, each stage is wholly in sight, and the heap's is the dance's size" {
+fn expect_bench_in_every_window(tab: BrowserTab, dancing: [F64]) {
+  for picture in ["#heap", "#chart"] {
+    for at, width in widths_in_sight(tab, picture) { expect width.is_near(dancing[at], 0.1) }
+  }
+}
+
+test "in a window of any shape, each stage and the chart are wholly in sight, at the dance's size" {
   set_time_limit(120s)
   tab = open_tab("/?animal=7")
 
@@ -52,7 +58,7 @@ test "in a window of any shape, each stage is wholly in sight, and the heap's is
   tab.click("Raise the curtain")
   dancing = widths_in_sight(tab, ".theater, .fuse")
   wait(13s)
-  for at, width in widths_in_sight(tab, "#heap") { expect width.is_near(dancing[at], 0.1) }
+  expect_bench_in_every_window(tab, dancing)
   pick_all(tab, true_bones)
   tab.click("Make them dance")
   _ = widths_in_sight(tab, ".theater")
@@ -66,7 +72,7 @@ test "so is each stage of a drill, with its heading and its buttons" {
   start_drill(tab, :upper_arm, :glance)
   dancing = widths_in_sight(tab, ".theater, .fuse")
   original = watch_to_the_end(tab)
-  for at, width in widths_in_sight(tab, "#heap") { expect width.is_near(dancing[at], 0.1) }
+  expect_bench_in_every_window(tab, dancing)
   for width in widths {
     tab.resize(width, 568)
     expect not tab.overflows_horizontally(css("#masthead")) and tab.is_visible("Stop the drill")
@@ -175,7 +181,9 @@ test "where both have room, they're as wide as the page allows" {
   tab = helpers.open_workshop()
   expect tab.bounding_boxes(css("#heap, #chart")).map(box => (box.x, box.y, box.width))
     == [(24.0, 68.0, 598.5), (642.5, 68.0, 598.5)]
-  tab.resize(390, 800)
+
+  // In the lower of these windows, they only just fit.
+  tab.resize(390, each(800, 617))
   expect tab.bounding_boxes(css("#heap, #chart")).map(box => (box.x, box.y.round(), box.width))
     == [(10.0, 52.0, 355.0), (10.0, 339.0, 355.0)]
 }
