@@ -211,7 +211,8 @@ No proof covers what the page draws or says. These are only tested:
 - No bone, with its horns, tusks or tail tip, goes behind a side curtain in the first dance, in the
   fall that ends it, or in the comparison, whatever is built. That takes under a tenth of the size of
   the puppets in the comparison. Nor does a bone of a drill's heap.
-- Each stage is wholly in sight, in 63 windows from 320 by 280 to 1920 by 1080.
+- Each stage is wholly in sight, and the heap and the chart are together, in 63 windows from 320 by
+  280 to 1920 by 1080. The buttons below them may need scrolling.
 - After going back, every bone is on the same pixels as before, in a round and a drill, in two
   windows. The tests' browser skips the heap's slide, so they check only that it isn't asked for.
 - "Correct it" is offered unless the puppet is exact, and is beside the button that goes on in nine

@@ -93,6 +93,10 @@ button.big { min-height: 46px; padding-inline: 26px; font-size: 1.05rem; font-we
 
 @media (max-width: 760px) and (orientation: portrait) {
   .panels, .panels.solo, .panels.foyer { grid-template-columns: 1fr; }
+
+  /* The heap and the chart both fit below the header, and the dance is at their scale. Each is 1.28
+     times as wide as it's high. */
+  .panels:not(.foyer, .duet) { max-width: calc((100svh - 52px - var(--panel-gap)) / 2 * 1.28); margin-inline: auto; }
 }
 
 /* However low the window is, a stage and its timer fit below the header. */

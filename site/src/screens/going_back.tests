@@ -62,7 +62,7 @@ test "a bone that was being tried or dragged when the dance began isn't on the c
 test "in a narrow window, a bone that turns up under the pointer isn't tried until that moves" {
   set_time_limit(120s)
   tab = play(large_copy)
-  tab.resize(520, 800)
+  tab.resize(520, 900)
   tab.click("Correct it")
   wait(1s)
   expect tab.name_of(css(".piece:hover")) == "Lower leg bone, 148 mm"
@@ -74,7 +74,7 @@ test "in a narrow window, a bone that turns up under the pointer isn't tried unt
 test "nor is it hung by a double click on Correct it" {
   set_time_limit(120s)
   tab = play(large_copy)
-  tab.resize(520, 800)
+  tab.resize(520, 900)
   tab.double_click("Correct it")
   expect tab.name_of(css(".piece:hover")) == "Lower leg bone, 148 mm"
   tab.click("Make them dance")
