@@ -1,13 +1,16 @@
 // What's left in the browser once the sketchbook has been erased.
 import json
-import test_tabs { BrowserTab, TabStorageArea, css }
-import ../helpers { exact_copy, open_sketchbook, play_anyhow, saved_text }
+import test_tabs { BrowserTab, TabStorageArea, css, open_tab }
+import ../helpers {
+  drill_with, exact_copy, open_sketchbook, play_anyhow, saved_text, saved_with_drills,
+}
 
 with test_tabs
 
-// Every text that the site has stored, each after its key.
+// Every text that the site has stored, each after its key. With no accounts, there are no other
+// areas.
 fn everything_stored(tab: BrowserTab) -> List<Text> {
-  TabStorageArea.all.flat_map(area => {
+  [TabStorageArea.local, :session, :unsent].flat_map(area => {
     tab.stored_keys(area).map(key => "{key}: {tab.stored(area, key) else panic("it has a key")}")
   })
 }
@@ -32,4 +35,72 @@ test "a sketchbook that was damaged leaves no round in the browser once it's era
   expect not has_stored_a_round(tab)
   tab.reload()
   expect not has_stored_a_round(tab)
+}
+
+type Damage = undamaged | bad_round | bad_drill | drills_not_a_list | unknown_field | cut_off
+
+fn text_with(damage: Damage) -> Text {
+  (round, drill) = (json.encode(exact_copy(1)), json.encode(drill_with(:neck, :look, [1; 6])))
+  whole = saved_with_drills([round], [drill])
+  match damage {
+    :undamaged => whole
+    :bad_round => saved_with_drills([round, round.replace("original", "origin")], [drill])
+    :bad_drill => saved_with_drills([round], [drill, drill.replace("neck", "wing")])
+    :drills_not_a_list => "\{\"sketches\": [{round}], \"drills\": {drill}\}"
+    :unknown_field => whole.replace("drills", "exercises")
+    :cut_off => cut_short(whole)
+  }
+}
+
+// Another page of the same site may keep something here too.
+fn expect_erased_only_once_confirmed(tab: BrowserTab) {
+  tab.store(:local, "sketchbooks", "another page's")
+  before = everything_stored(tab)
+  for control in ["Tear out every page", "Cancel", "Tear out every page"] { tab.click(control) }
+  expect everything_stored(tab) == before and has_stored_a_round(tab)
+  tab.click("Erase it")
+  for _ in 0..2 {
+    expect not tab.is_visible("Tear out every page")
+    expect everything_stored(tab).filter(text => text != `sketchbook: {"sketches":[],"drills":[]}`)
+      == ["sketchbooks: another page's"]
+    tab.reload()
+    tab.click("Sketchbook")
+  }
+}
+
+test "whatever the damage, and whether or not the page has heard of it, erasing leaves nothing" {
+  (at_first, later, is_heard) =
+    (each(Damage.undamaged, :cut_off), each(Damage.all), each(true, false))
+  tab = open_sketchbook(text_with(at_first))
+  tab.store(:local, "sketchbook", text_with(later), is_heard: is_heard)
+  expect_erased_only_once_confirmed(tab)
+}
+
+test "nor does it once a round has been saved over the damage, even if the storage is then full" {
+  set_time_limit(120s)
+  tab = open_sketchbook(text_with(each(Damage.all)), address: "/?animal=7")
+  tab.click("Close")
+  play_anyhow(tab)
+  tab.click("Sketchbook")
+  tab.set_storage_full(true)
+  expect_erased_only_once_confirmed(tab)
+}
+
+test "copies that an earlier erasing left behind can be erased, though the sketchbook is blank" {
+  tab = open_tab("/")
+  tab.store(:local, each("sketchbook.replaced", "sketchbook.unread"), text_with(:bad_round))
+  tab.reload()
+  tab.click("Sketchbook")
+  expect_erased_only_once_confirmed(tab)
+}
+
+test "a tab that was open during the erasing brings no round back" {
+  set_time_limit(120s)
+  first = open_sketchbook(text_with(:undamaged), address: "/?animal=7")
+  first.click("Close")
+  first.store(:local, "sketchbook", text_with(each(Damage.bad_round, :cut_off)))
+  second = open_tab("/")
+  for control in ["Sketchbook", "Tear out every page", "Erase it"] { second.click(control) }
+  play_anyhow(first)
+  expect everything_stored(first).join(" ").split_text("rebuilt").list().size == 2
 }
