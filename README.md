@@ -40,6 +40,10 @@ entry was left out counts as not yet tried. A drill that can't be read is one pa
 drills isn't a list, that's one page too, and so is the list of rounds if there are drills beside
 it.
 
+The browser may keep a copy of a damaged sketchbook's old text, which the page never shows. "Tear
+out every page" removes that too, so once you confirm, no round or drill is left in the browser.
+It's offered for a blank sketchbook if an earlier version left such a copy behind.
+
 ## Correcting a puppet
 
 Every comparison, in a drill too, offers "Correct it", unless all eight bones have their true
@@ -228,6 +232,7 @@ No proof covers what the page draws or says. These are only tested:
   same goes for the eight bones' habits together.
 - None of eleven kinds of bad round, or six of bad drill, takes another entry with it, and opening a
   damaged sketchbook saves nothing.
+- Erasing leaves no round or drill in the browser's storage, after five kinds of damage or none.
 - The page shows what the rules work out, by mouse, touch and keyboard.
 - The music runs without a fault. Nothing checks how it sounds.
 

@@ -10,6 +10,14 @@ live saved = storage.slot(storage_key, Sketchbook {}, from_text: sketchbook.read
 pub live book = @saved.value
 pub live is_unreadable = @saved.is_unreadable
 
+// When a save would lose any of the old text, the slot keeps a copy of it under a key of its own.
+fn keys_of_copies() -> List<Text> {
+  Storage.keys(:local).filter(key => key.starts_with("{storage_key}."))
+}
+
+// An earlier version left those behind when it erased the sketchbook.
+pub var had_copies = not keys_of_copies().is_empty()
+
 // Whether the latest attempt was left out, for being a second try at its animal.
 pub var was_repeat = false
 
@@ -24,4 +32,8 @@ pub fn erase() {
   // A slot saves only a change, and to it a sketchbook with nothing readable is blank already.
   _ = Storage.set(:local, storage_key, none)
   @saved.set(Sketchbook {})
+
+  // These go last, since that save may make one.
+  for key in keys_of_copies() { _ = Storage.set(:local, key, none) }
+  @had_copies = false
 }

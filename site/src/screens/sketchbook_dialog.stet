@@ -53,7 +53,7 @@ pub view SketchbookDialog(on.close) {
         for at, sketch in records.book.sketches key at { <SketchCard sketch={sketch}/> }
       </ul>
     }
-    if not @is_blank {
+    if not @is_blank or records.had_copies {
       <footer>
         <small>
           "Your latest {sketchbook.capacity} first tries are kept, in this browser only."
