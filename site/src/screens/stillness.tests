@@ -1,0 +1,38 @@
+// What moves by itself for a player who has asked for reduced motion.
+import test_tabs { BrowserTab, css, open_blank_tab, wait }
+import ../helpers { rebuild_each, transform_of }
+
+with test_tabs
+
+fn open_page(is_reduced: Bool) -> BrowserTab {
+  tab = open_blank_tab()
+  tab.set_reduced_motion(is_reduced)
+  tab.visit("/")
+  tab.set_frame_rate(4)
+  tab
+}
+
+fn is_dancing(tab: BrowserTab) -> Bool {
+  before = transform_of(tab, ".theater", "shin")
+  wait(750ms)
+  transform_of(tab, ".theater", "shin") != before
+}
+
+test "the first screen's puppet dances before and after a drill only if motion is wanted" {
+  set_time_limit(5m)
+  is_reduced = each(true, false)
+  tab = open_page(is_reduced)
+  for control in ["Sketchbook", "Drill the neck"] { tab.click(control) }
+  expect is_dancing(tab) != is_reduced
+  tab.click("Stop the drill")
+  expect is_dancing(tab) != is_reduced
+
+  for control in ["Sketchbook", "Drill the neck", "Glance · 4 s", "Raise the curtain"] {
+    tab.click(control)
+  }
+
+  for _ in 0..6 { expect is_dancing(tab) }
+  _ = rebuild_each(tab, :neck, [0; 6])
+  for control in ["See the summary", "Back to ordinary rounds"] { tab.click(control) }
+  expect is_dancing(tab) != is_reduced
+}
