@@ -50,6 +50,14 @@ pub fn linked_number() -> Number? { Number.of(try (try router.query("animal")).t
 fn any_number() -> Number { 1 + Random.below(animal_count) }
 
 fn enter(next: Phase) {
+  // The dance that has to be remembered always plays. The bench and the summary have no dance, and
+  // any other screen's starts by itself just if motion is wanted.
+  claim match next {
+    :watching | :collapsing => not @is_paused
+    :building | :summing_up(_) => true
+    else => last prefers_stillness() returned is_still and @is_paused == is_still
+  }
+
   @phase = next
   @seconds = 0.0
 
