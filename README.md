@@ -27,6 +27,9 @@ It's written in Stet, whose pages are experimental. It has only been tried in Ch
 3. Make them dance. You can pause, trace the original behind your puppet, and match their sizes.
 4. Correct it, if you like, and make them dance again.
 
+With reduced motion, the first screen's puppet stands still, beside a drill's briefing too, and the
+comparison waits until you press Play. The dance that you have to remember always plays.
+
 The sketchbook averages your latest 50 animals, and is kept only in your browser. A second try at
 an animal that's in it isn't counted. A link such as `?animal=7` gives a friend the same animal and
 the same heap.
@@ -182,6 +185,9 @@ pages.
   the chart shows those bones, unless you're trying another, is only tested.
 - Your first puppet is remembered through every correction, and forgotten at the next animal. That
   the next animal's chart starts empty is only tested.
+- The dance that you have to remember never starts paused. When the first screen or a comparison
+  comes up, it's paused just if you want reduced motion. That the page opens that way, and that a
+  paused puppet stands still, are only tested.
 - The restringing screen never asks the animal which lengths are true, so it can't mark a true bone
   that way. Only the draw of a drill's animal, the first dance with its fall, the scoring and the
   comparison may ask. That the falling heap gives nothing away is only tested. Nor does the proof

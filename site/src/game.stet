@@ -60,9 +60,7 @@ fn enter(next: Phase) {
 
   @phase = next
   @seconds = 0.0
-
-  // The dance that has to be remembered always plays. The others wait if motion isn't wanted.
-  @is_paused = next is :comparing(_) and prefers_stillness()
+  @is_paused = next is :waiting | :comparing(_) and prefers_stillness()
 }
 
 fn prefers_stillness() -> Bool { Window.matches_media("(prefers-reduced-motion: reduce)") }
