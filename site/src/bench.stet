@@ -148,8 +148,9 @@ pub fn press(id: BoneId, event: PointerEvent) {
 }
 
 pub fn press_in_heap(sent_to: BoneId?, event: PointerEvent) {
-  // A bone is tried while it has the focus, so a pointer mustn't give it that.
-  event.prevent_default()
+  // A bone is tried while it has the focus, so a pointer mustn't give it that. The heap prevents a
+  // mouse's at each mousedown, since a second button sends no pointerdown.
+  if event.touch { event.prevent_default() }
   pointing.focus_heap()
   @pressed = none
 

@@ -14,6 +14,7 @@ pub view HeapPanel() {
     on.pointerdown={
       if not pointing.was_sent_to_a_bone(event.handle) { bench.press_in_heap(none, event) }
     }
+    on.mousedown={event.prevent_default()}
     on.click={bench.click(none, event)}
     on.touchend={
       // If a click did follow, it would hang the bone that was beneath.
