@@ -185,9 +185,9 @@ pages.
   the chart shows those bones, unless you're trying another, is only tested.
 - Your first puppet is remembered through every correction, and forgotten at the next animal. That
   the next animal's chart starts empty is only tested.
-- The dance that you have to remember never starts paused. When the first screen or a comparison
-  comes up, it's paused just if you want reduced motion. That the page opens that way, and that a
-  paused puppet stands still, are only tested.
+- At a change of screen, the dance that you have to remember never starts paused. The first screen's
+  and the comparison's start paused just if the page finds that you want reduced motion. Finding
+  that, and that a paused puppet stands still, are only tested.
 - The restringing screen never asks the animal which lengths are true, so it can't mark a true bone
   that way. Only the draw of a drill's animal, the first dance with its fall, the scoring and the
   comparison may ask. That the falling heap gives nothing away is only tested. Nor does the proof

@@ -83,8 +83,7 @@ pub fn move_over_heap(event: PointerEvent) {
   @hovering = spot_of(event)
 }
 
-// A bone that scrolls or slides out from under the pointer gets no event if another's grip is
-// there.
+// A bone that scrolls or slides from under the pointer gets no event if another's grip is there.
 task watch_resting_pointer {
   run while @hovering is not none
 

@@ -46,7 +46,7 @@ const attribute_names = geometry_names + appearance_names
 // These follow from a bone's length and from where it lies.
 const geometry_names: List<Text> = [
   "aria-label", "viewBox", "transform", "d", "points", "x", "y", "width", "height", "cx", "cy", "r",
-  "rx", "ry", "stroke-width",
+  "rx", "ry", "stroke-width", "data-order",
 ]
 
 // From "clip-path" on, these are the other attributes by which SVG paints a shape.

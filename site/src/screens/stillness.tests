@@ -22,6 +22,7 @@ test "the first screen's puppet dances before and after a drill only if motion i
   set_time_limit(5m)
   is_reduced = each(true, false)
   tab = open_page(is_reduced)
+  expect is_dancing(tab) != is_reduced
   for control in ["Sketchbook", "Drill the neck"] { tab.click(control) }
   expect is_dancing(tab) != is_reduced
   tab.click("Stop the drill")
