@@ -19,7 +19,9 @@ It's written in Stet, whose pages are experimental. It has only been tried in Ch
 2. Fill the chart's eight places. Click a bone or drag it over, or use Tab and Enter. On a touch
    screen, tap a bone, or rest a finger on it to drag. Shorter and Longer exchange a hung bone for
    the next length in the heap. The dance, the heap and the chart are all drawn at one scale.
-   Any part of a bone that's drawn takes that bone, or the top one where two overlap. A touch that
+   Any part of a bone that's drawn takes that bone, or the top one where two overlap. A press just
+   beside a bone, where nothing is drawn, goes to the top unseen grip, so a near miss on a long tail
+   may take its neighbor. A touch that
    never strays over 10 pixels is a tap, however long it rests. Any other drag that's put back or
    canceled hangs nothing. A bone that you point at, hold, or reach by Tab is marked in the heap and
    tried on the chart, and otherwise the chart shows just what's hung.
