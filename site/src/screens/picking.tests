@@ -67,6 +67,18 @@ test "a double click there doesn't go on to hang the spine whose grip lies over 
   expect tab.is_disabled("7 bones to go") and not tab.is_visible("Tail, 181 mm")
 }
 
+test "a click just below a long tail, where nothing is drawn, goes to the grip that's there" {
+  set_time_limit(120s)
+  tab = open_screen(false, "/?animal=64")
+  watch_the_show(tab)
+  expect not is_drawn_by(read_heap(tab), Spot { x: 373.0, y: 225.0 }, 1.0)
+  tab.point_at(css("#heap"), 373.0, 225.0)
+  tab.pointer_down()
+  tab.pointer_up()
+  expect tab.is_disabled("7 bones to go") and not tab.is_visible("Tail, 181 mm")
+  expect current_place(tab) == ["Upper arm"]
+}
+
 // A bone of the heap as the markup has it, in the picture's coordinates.
 data Drawn { placed: Text, grip_path: Text, grip: List<Spot>, lines: List<List<Spot>> }
 

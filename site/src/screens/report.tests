@@ -50,6 +50,19 @@ test "a shorter neck and a longer shin are a caricature" {
   expect tab.attribute(css(".slip.short .track span"), "style") == "width: 25%;"
 }
 
+test "the table sorts by the errors, then the other way, and then goes back to its first order" {
+  set_time_limit(120s)
+  tab = play(caricature)
+  for order in [
+    "Neck, Skull, Spine, Tail, Upper arm, Forearm, Thigh, Shin",
+    "Shin, Skull, Spine, Tail, Upper arm, Forearm, Thigh, Neck",
+    "Skull, Neck, Spine, Tail, Upper arm, Forearm, Thigh, Shin",
+  ] {
+    tab.click("With size set aside")
+    expect column(tab, 1).map(cell => cell.cut_text(" unusually").0).join(", ") == order
+  }
+}
+
 // The neck and the thigh are the original's own, but the rest have shrunk by a step.
 const true_among_small: List<Text> = [
   "Skull, 57 mm", "Neck, 42 mm", "Spine, 102 mm", "Tail, 78 mm", "Upper leg bone, 48 mm",

@@ -2,10 +2,10 @@
 // animal several times, with only that changed, and compare the screens.
 import test_tabs { BrowserTab, css, open_tab, role, wait }
 import ../helpers {
-  hang_first_lit_bone, open_drill, pick_all, start_drill, true_bones, watch_the_show,
-  watch_to_the_end,
+  caricature, hang_first_lit_bone, open_drill, pick_all, play, start_drill, true_bones,
+  watch_the_show, watch_to_the_end,
 }
-import ../menagerie { Menagerie, Truth }
+import ../menagerie { Invented, Menagerie, Truth }
 import ../rules/anatomy { Place, place_count }
 import ../rules/animal { Number }
 import ../rules/deal { Build }
@@ -157,6 +157,18 @@ test "everything falls in the same order and on the same pixels, whichever lengt
   })
 }
 
+test "every bone that rains down is painted the same, whichever lengths are true" {
+  set_time_limit(5m)
+  expect_same_for_every_truth(7, tab => {
+    tab.set_frame_rate(4)
+    tab.click("Glance · 4 s")
+    tab.click("Raise the curtain")
+    wait(7s)
+    expect tab.count(css(".raining")) == 40
+    markup(tab, ".theater > g:has(> .raining)", attribute_names)
+  })
+}
+
 fn boxes(tab: BrowserTab, selector: Str) -> List<Text> {
   tab.bounding_boxes(css(selector)).map(box => "{box.width} by {box.height} at {box.x}, {box.y}")
 }
@@ -166,6 +178,16 @@ fn appearance(tab: BrowserTab, path: Str) -> List<Text> {
   markup(tab, path, appearance_names + ["style"]).map(line => line.replace(path, ""))
 }
 
+// Expects the heap's lit bones to differ only in their geometry, and returns how many there are.
+fn expect_lit_bones_alike(tab: BrowserTab) -> Int {
+  lit = List.filled_by(
+    tab.count(css(".fits")),
+    at => appearance(tab, ".piece:nth-child({at + 1} of .fits)"),
+  )
+  expect lit.all(bone => bone == lit[0])
+  lit.size
+}
+
 test "in the heap, bones of one shape differ only in their geometry" {
   set_time_limit(5m)
   tab = open_tab("/?animal=7")
@@ -173,12 +195,28 @@ test "in the heap, bones of one shape differ only in their geometry" {
   for place in Place.all[..6] {
     // The bones that don't fit the current place are dimmed.
     tab.click(role(:tab, place.label))
-    lit = List.filled_by(
-      tab.count(css(".fits")),
-      at => appearance(tab, ".piece:nth-child({at + 1} of .fits)"),
-    )
-    expect lit.size >= 5 and lit.all(bone => bone == lit[0])
+    expect expect_lit_bones_alike(tab) >= 5
   }
+}
+
+// By then the sketchbook has the answer, so this plays animal 7 with its own true lengths.
+test "the true neck looks like the other necks in a correction, and in a second try"
+    with Menagerie = Invented {} {
+  set_time_limit(5m)
+  tab = play(caricature)
+  tab.click("Correct it")
+  tab.click(role(:tab, "Neck"))
+  expect tab.count(css(".fits[aria-label='Neck, 42 mm']")) == 1
+  expect expect_lit_bones_alike(tab) == 4
+
+  tab.reload()
+  tab.click("Sketchbook")
+  expect tab.texts(css(".sketches li > span")) == ["82 · Caricature"]
+  tab.click("Close")
+  watch_the_show(tab)
+  tab.click(role(:tab, "Neck"))
+  expect tab.count(css(".fits[aria-label='Neck, 42 mm']")) == 1
+  expect expect_lit_bones_alike(tab) == 5
 }
 
 test "on the chart, so do all the bones that can hang in one place" {

@@ -1,8 +1,8 @@
 // When the chart shows a bone that isn't hung, and what a finger that rests on a bone does.
 import test_tabs { BrowserTab, css, open_blank_tab, open_tab, role, wait }
 import ../helpers {
-  caricature, column, current_place, drawn_length, marks, open_workshop, pick_all, spot_on,
-  watch_the_show,
+  caricature, column, current_place, drawn_length, hung_grip, lift, marks, open_workshop, pick_all,
+  spot_on, watch_the_show,
 }
 import ../measuring { Spot }
 
@@ -90,6 +90,43 @@ test "a finger that drags a bone and brings it back, or is interrupted, hangs no
   correct_the_neck(tab)
   touch(tab, 500ms, offsets: [40.0, 0.0])
   if each(false, true) { tab.cancel_touch() } else { tab.finger_up() }
+  expect_neck_unchanged(tab)
+}
+
+test "a finger that swipes from a bone at once scrolls the page, and hangs and tries nothing" {
+  set_time_limit(120s)
+  tab = open_phone()
+  tab.resize(390, 640)
+  correct_the_neck(tab)
+  tab.scroll_by(css("html"), 0.0, -1000.0)
+  expect tab.bounding_box(css("body")).y == 0.0
+  (spot, pixel) = (by_the_neck(tab), 640.0 / tab.bounding_box(css("#heap")).width)
+  tab.finger_down(css("#heap"), spot.x, spot.y)
+  tab.finger_move(css("#heap"), spot.x, spot.y - 80.0 * pixel)
+  tab.finger_up()
+  wait(1s)
+  expect tab.bounding_box(css("body")).y < 0.0
+  expect tab.is_visible(neck) and tab.count(css(".held, .tried, .trial")) == 0
+  expect_neck_unchanged(tab)
+}
+
+test "a click on the sky, a click on a hung bone and a drag off both pictures move no bone" {
+  set_time_limit(120s)
+  tab = open_workshop()
+  correct_the_neck(tab)
+  tab.point_at(css("#heap"), 320.0, 60.0)
+  tab.pointer_down()
+  tab.pointer_up()
+  expect shown_neck(tab) == "32" and current_place(tab) == ["Neck"]
+
+  tab.click(hung_grip("spine"))
+  expect current_place(tab) == ["Spine"]
+
+  lift(tab, "#chart", hung_grip("skull"))
+  point_away(tab)
+  expect tab.count(css(".held")) == 1
+  tab.pointer_up()
+  expect tab.count(css(".knot.tied")) == 8 and current_place(tab) == ["Spine"]
   expect_neck_unchanged(tab)
 }
 

@@ -1,4 +1,4 @@
-import test_tabs { css, role }
+import test_tabs { css, role, wait }
 import ../helpers { current_place, drawn_length, open_workshop, pick_all, true_bones }
 
 with test_tabs
@@ -65,6 +65,26 @@ test "the whole chart can be filled from the keyboard" {
   }
 
   expect tab.count(css(".knot.tied")) == 8
+}
+
+test "Space hangs a bone without scrolling, and a screen reader hears of hanging and taking down" {
+  set_time_limit(120s)
+  tab = open_workshop()
+  tab.resize(720, 800)
+  page = tab.bounding_box(css("body"))
+  expect page.height > 800.0
+  while not tab.is_focused("Skull, 66 mm") { tab.press("tab") }
+  tab.press("space")
+  wait(1s)
+  expect not tab.is_visible("Skull, 66 mm") and tab.is_disabled("7 bones to go")
+  expect tab.bounding_box(css("body")).y == page.y
+  expect tab.texts(css(".bench [role=status]"))
+    == ["Skull hung. Which neck was it? Pick a lit bone, or drag one to the chart."]
+
+  tab.click(role(:tab, "Skull"))
+  tab.click("Take down")
+  expect tab.texts(css(".bench [role=status]"))
+    == ["Skull taken down. Which skull was it? Pick a lit bone, or drag one to the chart."]
 }
 
 test "the browser asks before a reload throws away a half-strung puppet" {
