@@ -4,6 +4,7 @@ import ../art/bones { Hoof, PartArt, Pins, placement }
 import ../art/loose { Grip }
 import ../bench
 import ../game
+import ../gestures
 import ../motion/layout { tag_size }
 import ../motion/point { Rod }
 import ../motion/pose { Part, Pose }
@@ -11,7 +12,7 @@ import ../motion/staging { floor, height, width }
 import ../rules/anatomy { Place }
 
 pub view ChartPanel() {
-  live laid = layout.lay_out(bench.shown)
+  live laid = layout.lay_out(gestures.shown)
 
   <svg
     id="chart"
@@ -36,15 +37,17 @@ pub view ChartPanel() {
 }
 
 view ChartPart(part: Part, laid: Pose) {
-  live is_hung = bench.shown.id_at(part.place) is not none
-  live is_trial = bench.trial is some((_, place)) and place == part.place
+  live is_hung = gestures.shown.id_at(part.place) is not none
+  live is_trial = gestures.trial is some((_, place)) and place == part.place
 
   <g
     class="slot"
     role="presentation"
     class.current={part.place == bench.current}
     class.trial={@is_trial}
-    on.pointerdown={if bench.strung.id_at(part.place) is some(id) { bench.press(id, event) }}
+    on.pointerdown={
+      if bench.strung.id_at(part.place) is some(id) { gestures.press_hung_bone(id, event) }
+    }
     on.click={bench.select(part.place)}
   >
     if @is_hung {

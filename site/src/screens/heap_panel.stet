@@ -4,22 +4,16 @@ import ../art/loose { Grip, LooseBone, Sawdust }
 import ../art/theater { Theater }
 import ../bench
 import ../game
+import ../gestures
 import ../motion/pile { Piece }
-import ../pointing
 
-// The whole picture hears a press, since a touch on a thin bone may be sent to the backdrop.
 pub view HeapPanel() {
   <div
     role="presentation"
-    on.pointerdown={
-      if not pointing.was_sent_to_a_bone(event.handle) { bench.press_in_heap(none, event) }
-    }
-    on.mousedown={event.prevent_default()}
-    on.click={bench.click(none, event)}
-    on.touchend={
-      // If a click did follow, it would hang the bone that was beneath.
-      if bench.end_touch() { event.prevent_default() }
-    }
+    on.pointerdown={gestures.press_backdrop(event)}
+    on.mousedown={gestures.press_mouse_button(event)}
+    on.click={gestures.click(none, event)}
+    on.touchend={gestures.end_touch(event)}
   >
     <Theater id="heap" role="group" aria-label="The heap" tabindex="-1" autofocus>
       <Sawdust staged={game.staged}/>
@@ -41,21 +35,21 @@ view HeapPiece(piece: Piece, order: Int) {
   <g
     class="piece"
     class.fits={@fits}
-    class.tried={bench.trial is some((id, _)) and id == piece.id}
-    class.lifted={bench.held == piece.id}
+    class.tried={gestures.trial is some((id, _)) and id == piece.id}
+    class.lifted={gestures.held == piece.id}
     role="button"
     tabindex={if @fits { 0 } else { -1 }}
     aria-label={bench.name_of(@bone)}
     data-order={order}
     transform={placement(piece.rod)}
-    on.pointerdown={bench.press_in_heap(piece.id, event)}
-    on.click={bench.click(piece.id, event)}
-    on.keydown.enter.prevent={bench.pick(piece.id)}
-    on.keydown.space.prevent={bench.pick(piece.id)}
-    on.pointermove={bench.move_over_heap(event)}
-    on.pointerleave={bench.point_at(none)}
-    on.focus={bench.point_at(piece.id)}
-    on.blur={bench.point_at(none)}
+    on.pointerdown={gestures.press_bone(piece.id, event)}
+    on.click={gestures.click(piece.id, event)}
+    on.keydown.enter.prevent={gestures.pick(piece.id)}
+    on.keydown.space.prevent={gestures.pick(piece.id)}
+    on.pointermove={gestures.hover(event)}
+    on.pointerleave={gestures.look_away()}
+    on.focus={gestures.focus(piece.id)}
+    on.blur={gestures.look_away()}
   >
     <Grip shape={@bone.shape} length={piece.rod.length}/>
     <LooseBone bone={@bone} looks={game.beast.looks}/>

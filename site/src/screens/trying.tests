@@ -166,6 +166,16 @@ test "a bone that's reached by the Tab key is marked and tried, after such a vis
   }
 }
 
+test "Longer shows the bone that it hung, even if the mouse is resting on another" {
+  set_time_limit(120s)
+  tab = open_workshop()
+  correct_the_neck(tab)
+  tab.hover("Neck, 56 mm")
+  expect shown_neck(tab) == "56"
+  tab.press_in("Longer", "enter")
+  expect shown_neck(tab) == "37" and tab.count(css(".trial")) == 0
+}
+
 test "a finger that has rested is a tap just if it never strays over 10 pixels" {
   set_time_limit(5m)
   tab = open_phone()

@@ -4,6 +4,7 @@ import widgets/tabs
 import ../art/loose { LooseBone }
 import ../bench
 import ../game
+import ../gestures
 import ../motion/staging
 import ../rules/anatomy { Bone, Place }
 import ./chart_panel { ChartPanel }
@@ -13,7 +14,7 @@ pub view Workshop() {
   <div
     class="workshop"
     class.arriving={not game.is_correcting()}
-    on.touchmove={if bench.drag.is_lifted { event.prevent_default() }}
+    on.touchmove={gestures.move_finger(event)}
   >
     <div class="panels"><HeapPanel/><ChartPanel/></div>
     <div class="bench">
@@ -31,18 +32,18 @@ pub view Workshop() {
       </tabs.Tabs>
       <tabs.Panel id="places"><Tools/></tabs.Panel>
     </div>
-    if bench.held is some(id) { <HeldBone bone={bench.strung.bones[id]}/> }
+    if gestures.held is some(id) { <HeldBone bone={bench.strung.bones[id]}/> }
   </div>
 }
 
 view HeldBone(bone: Bone) {
-  live scale = game.staged.camera.zoom * bench.picture_pixels / staging.width
+  live scale = game.staged.camera.zoom * gestures.picture_pixels / staging.width
 
   <svg
     class="held"
     aria-hidden="true"
-    style.left="{bench.drag.pointer.x}px"
-    style.top="{bench.drag.pointer.y}px"
+    style.left="{gestures.drag.pointer.x}px"
+    style.top="{gestures.drag.pointer.y}px"
   >
     <g transform="scale({@scale}) rotate(-12) translate({-bone.length() / 2.0} 0)">
       <LooseBone bone={bone} looks={game.beast.looks}/>
@@ -57,13 +58,13 @@ view Tools() {
   <div class="row tools">
     <button
       disabled={bench.strung.next_bone(bench.current, :shorter) is none}
-      on.click={bench.exchange(:shorter)}
+      on.click={gestures.exchange(:shorter)}
     >
       <Icon name={icons.minus}/>"Shorter"
     </button>
     <button
       disabled={bench.strung.next_bone(bench.current, :longer) is none}
-      on.click={bench.exchange(:longer)}
+      on.click={gestures.exchange(:longer)}
     >
       <Icon name={icons.plus}/>"Longer"
     </button>
