@@ -4,7 +4,6 @@ import site
 import widgets/dialog
 import widgets/toasts
 import ./art/theater { Paints }
-import ./bench
 import ./game
 import ./menagerie { Invented, Menagerie }
 import ./records
@@ -36,7 +35,7 @@ claim before records.keep_drill(_) { game.is_correcting() returned false }
 
 // Starting or stopping a drill throws no work away unless the player has confirmed.
 claim before game.set_drill(_) {
-  bench.has_unsaved_work() returned false or dialog.confirm returned true
+  game.unsaved_work() returned none or dialog.confirm returned true
 }
 
 // Which lengths are true is read only to draw a drill's animal, for the two dances, and to score a
@@ -65,14 +64,14 @@ view Page() {
       <button class="ghost" disabled={game.is_performing} on.click={@shows_sketchbook = true}>
         <Icon name={icons.notebook_pen}/><span class="label">"Sketchbook"</span>
       </button>
-      if game.is_drilling { <StopButton/> }
+      if game.course is :mid_drill(_) { <StopButton/> }
     </header>
     <main>
       match game.phase {
         :waiting => <Playbill/>
         :watching | :collapsing => <Show/>
-        :building => <Workshop/>
-        :comparing(rebuilt) => <Comparison rebuilt={rebuilt}/>
+        :building(_) => <Workshop/>
+        :comparing(rebuilt, first) => <Comparison rebuilt={rebuilt} first={first}/>
         :summing_up(finished) => <Summary finished={finished}/>
       }
     </main>
@@ -83,11 +82,7 @@ view Page() {
 }
 
 fn heading() -> Text {
-  drill = game.drill else return "Put the Bones Back"
-  match game.phase {
-    :summing_up(_) => "{drill.place.label} drill"
-    :comparing(_) => wording.drill_round(drill.place, drill.done.size)
-    :building if game.is_correcting() => wording.drill_round(drill.place, drill.done.size)
-    else => wording.drill_round(drill.place, drill.done.size + 1)
-  }
+  place = game.course.drilled_place() else return "Put the Bones Back"
+  if game.phase is :summing_up(_) { return "{place.label} drill" }
+  wording.drill_round(place, game.drill_round)
 }

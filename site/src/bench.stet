@@ -1,12 +1,11 @@
 // The state of the workbench: what hangs on the chart, and which place is selected. How the player
 // asks for each change is in gestures.stet.
-import router
-import ./rules/anatomy { Bone, Place, place_count }
+import ./rules/anatomy { Bone, Place }
 import ./rules/chart { Chart, Direction }
-import ./rules/deal { BoneId }
-import ./game
+import ./rules/deal { BoneId, Heap }
 
-pub var strung = Chart(game.beast.deal.heap())
+// It has no bones until the first curtain rises.
+pub var strung = Chart([])
 pub var current = Place.skull
 
 // What a screen reader is told of the latest change.
@@ -14,10 +13,17 @@ pub var news = ""
 
 pub fn name_of(bone: Bone) -> Text { "{bone.shape.label}, {bone.length().to_fixed(0)} mm" }
 
+pub fn start(heap: Heap) {
+  @strung = Chart(heap)
+  select(:skull)
+}
+
 pub fn select(place: Place) {
   @current = place
-  @news = ""
+  forget_news()
 }
+
+pub fn forget_news() { @news = "" }
 
 // Where a bone goes if the player doesn't say.
 pub fn place_for(id: BoneId) -> Place { @strung.place_for(id, @current) }
@@ -41,39 +47,4 @@ pub fn take_down(place: Place) {
   @strung.take_down(place)
   @current = place
   @news = "{place.label} taken down."
-}
-
-// Neither the chart nor an unfinished drill is saved, so they would be lost with the page.
-pub fn has_unsaved_work() -> Bool {
-  game.phase == :building and @strung.empty_count() < place_count
-    or game.is_drilling and game.drill is some(drill) and not drill.done.is_empty()
-}
-
-task guard_unsaved_work {
-  run while has_unsaved_work()
-
-  await router.ask_before_leaving("Leave your puppet half strung?")
-}
-
-pub fn finish() {
-  // What dances is what hangs on the chart, however many corrections came before it.
-  claim if old game.phase == :building and (old @strung).figure() is some(figure) {
-    game.phase == :comparing(figure)
-  }
-
-  if @strung.figure() is some(figure) { game.compare(figure) }
-}
-
-// Returns from the comparison to the chart as it was left.
-pub fn go_back() {
-  claim identical(@strung, old @strung) and @current == old @current
-
-  game.correct()
-  @news = ""
-}
-
-// Makes the bench ready for the game's current animal.
-pub fn clear() {
-  @strung = Chart(game.beast.deal.heap())
-  select(:skull)
 }

@@ -228,7 +228,7 @@ task cancel_on_escape {
 
 // The player always comes to the bench empty-handed, even if they left it in the middle of a drag.
 task let_go_on_leaving {
-  run while game.phase != :building
+  run while not game.is_at_bench
 
   let_go()
 }

@@ -26,7 +26,7 @@ pub fn toggle() {
 }
 
 task accompany {
-  run while @is_on and not game.is_paused and game.phase != :building
+  run while @is_on and not game.is_paused and not game.is_at_bench
   restart on @half_beat
 
   if game.phase == :collapsing {

@@ -25,7 +25,11 @@ pub view ChartPanel() {
     <text class="title" x="30" y="46">"The {game.beast.name}"</text>
     // An animal's number is as good as a link to it, which a drill doesn't offer.
     <text class="note" x={width - 30.0} y="44">
-      if game.drill is none { "Stringing chart no. {game.beast.number}" } else { "Stringing chart" }
+      if game.course is :single_rounds {
+        "Stringing chart no. {game.beast.number}"
+      } else {
+        "Stringing chart"
+      }
     </text>
     <path class="ground" d="M 30 {floor} H {width - 30.0}"/>
     for place in Place.all { <Tag place={place} rod={@laid.rod(place)}/> }

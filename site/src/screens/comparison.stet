@@ -2,7 +2,6 @@
 import icons { Icon }
 import ../art/bones { Puppet }
 import ../art/theater { Marionette, Theater }
-import ../bench
 import ../game
 import ../motion/pose { Lengths }
 import ../motion/staging
@@ -12,14 +11,14 @@ import ./encore { Encore }
 import ./report { Report }
 import ./show { describe }
 
-pub view Comparison(rebuilt: Figure) {
+pub view Comparison(rebuilt: Figure, first: Figure?) {
   live original = game.beast.deal.original()
   live marks = score.compare(@original, rebuilt)
 
   <div class="comparison" tabindex="-1" autofocus>
     <Duet original={@original} rebuilt={rebuilt} marks={@marks}/>
-    <Report original={@original} rebuilt={rebuilt} marks={@marks} first={game.first_puppet}/>
-    if game.drill is none { <Encore/> }
+    <Report original={@original} rebuilt={rebuilt} marks={@marks} first={first}/>
+    if game.course is :single_rounds { <Encore/> }
   </div>
 }
 
@@ -81,12 +80,12 @@ view Duet(original: Figure, rebuilt: Figure, marks: Score) {
     <p class="legend"><span class="long">"Too long"</span><span class="short">"Too short"</span></p>
     <div class="onward">
       if rebuilt != original {
-        <button class="big" on.click={bench.go_back()}>"Correct it"</button>
+        <button class="big" on.click={game.correct()}>"Correct it"</button>
       }
-      if game.finished_drill is none {
-        <button class="primary big" on.click={play_again()}>"Next animal"</button>
-      } else {
+      if game.course is :after_drill(_) {
         <button class="primary big" on.click={game.sum_up()}>"See the summary"</button>
+      } else {
+        <button class="primary big" on.click={game.next_animal()}>"Next animal"</button>
       }
     </div>
   </div>
@@ -95,9 +94,4 @@ view Duet(original: Figure, rebuilt: Figure, marks: Score) {
 fn shrunk(take lengths: Lengths, factor: F64) -> Lengths {
   for edit length in lengths { length /= factor }
   lengths
-}
-
-fn play_again() {
-  game.next_animal()
-  bench.clear()
 }

@@ -23,7 +23,11 @@ pub view Playbill() {
       />
     </Theater>
     <section class="playbill paper">
-      if game.drill is some(drill) { <Briefing place={drill.place}/> } else { <Welcome/> }
+      if game.course.drilled_place() is some(place) {
+        <Briefing place={place}/>
+      } else {
+        <Welcome/>
+      }
       <LookChooser/>
       <button class="primary big" on.click={game.raise_curtain()}>"Raise the curtain"</button>
       if game.linked_number() is some(number) {

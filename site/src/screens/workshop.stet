@@ -75,7 +75,7 @@ view Tools() {
       "Take down"
     </button>
   </div>
-  <button class="primary big" disabled={@missing > 0} on.click={bench.finish()}>
+  <button class="primary big" disabled={@missing > 0} on.click={game.compare()}>
     if @missing > 0 { "{@missing.with_noun("bone", "bones")} to go" } else { "Make them dance" }
   </button>
 }
