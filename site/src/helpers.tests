@@ -167,8 +167,6 @@ pub fn deal_of(original: Figure, drilled: Place?) -> Deal {
   dealt
 }
 
-pub const unusual_steps: List<Int> = [-5, -4, -3, 3, 4, 5]
-
 // A drill's deal, with the other bones of this animal. That may leave it more long bones than a
 // real drill has, which only makes it harder to stage.
 pub fn drill_deal(number: Number, place: Place, step: Int) -> Deal {

@@ -14,7 +14,7 @@ dialog.sketchbook { width: min(940px, 100vw - 16px); max-width: none; background
 .slips .moves { grid-column: 2; display: flex; flex-wrap: wrap; align-items: center; gap: 0 10px; margin-bottom: 8px; font-size: 0.85rem; color: var(--muted-foreground); }
 .moves strong { padding-inline: 8px; border-radius: 10px; color: #17100f; }
 .habit-caricature { background: #f07fae; }
-.habit-ordinary { background: #b4c3c5; }
+.habit-toned_down { background: #b4c3c5; }
 .sketchbook .paper { margin: 0; padding: 12px; text-align: center; box-shadow: none; }
 .minds-eye { display: grid; align-content: center; gap: 8px; }
 .minds-eye figcaption { color: inherit; font: italic 1rem var(--font-heading); }

@@ -50,10 +50,10 @@ pub fn Moves.habit(self) -> Habit? {
   // Nobody is given a habit for a few stray rounds, or one that goes against the counts.
   claim if result is some(named) {
     named == :caricature and @exaggerated >= @toned_down + 7
-      or named == :ordinary and @toned_down >= @exaggerated + 7
+      or named == :toned_down and @toned_down >= @exaggerated + 7
   }
 
   lead = @exaggerated - @toned_down
   if lead * lead <= 6 * (@exaggerated + @toned_down) { return none }
-  if lead > 0 { Habit.caricature } else { Habit.ordinary }
+  if lead > 0 { Habit.caricature } else { Habit.toned_down }
 }

@@ -6,9 +6,11 @@ import ./deal { Deal }
 import ./score { Score }
 
 // A bone is unusual if it's at least this many steps from the ordinary length.
-const unusual_steps = 3
+const unusual_threshold = 3
 
-pub fn is_unusual(step: Step) -> Bool { step.abs() >= unusual_steps }
+pub fn is_long(step: Step) -> Bool { step >= unusual_threshold }
+pub fn is_short(step: Step) -> Bool { step <= -unusual_threshold }
+pub fn is_unusual(step: Step) -> Bool { is_long(step) or is_short(step) }
 
 // The bones that count are just those that the animal was given as long or short.
 pub proof fn unusual_bones_are_the_dealt_ones(dealt: Deal, place: Place) {
@@ -76,10 +78,10 @@ pub fn Feature.treatment(self) -> Treatment {
 
   if @push() == 0 { return :kept }
   if @push() > 0 { return :exaggerated }
-  if @oddness() + @push() <= -2 * unusual_steps { :reversed } else { :toned_down }
+  if @oddness() + @push() <= -2 * unusual_threshold { :reversed } else { :toned_down }
 }
 
-pub type Verdict = faithful | caricature | ordinary | mixed
+pub type Verdict = faithful | caricature | toned_down | mixed
 
 // `percent` is how much of the animal's oddness is in the player's puppet. So 100 is true to life,
 // and 0 is an ordinary animal.
@@ -90,7 +92,7 @@ pub fn judge(all: [Feature]) -> Lean {
   spec left = all.sum(oddness_after)
   claim (result.verdict == :faithful) == all.all(feature => feature.slip == 0)
   claim (result.verdict == :caricature) == (left > had)
-  claim (result.verdict == :ordinary) == (left < had)
+  claim (result.verdict == :toned_down) == (left < had)
 
   // The percentage is the nearest whole one, and a half goes up.
   claim if all.is_empty() {
@@ -101,13 +103,13 @@ pub fn judge(all: [Feature]) -> Lean {
 
   // Nobody is told that they lean a way in which they moved nothing.
   claim if result.verdict == :caricature { all.any(is_odder) }
-  claim if result.verdict == :ordinary { all.any(is_plainer) }
+  claim if result.verdict == :toned_down { all.any(is_plainer) }
   claim if result.verdict == :mixed { all.any(is_odder) and all.any(is_plainer) }
 
   // And someone who moved features only one way is told so.
   claim if result.verdict != :faithful and not all.any(is_plainer) { result.verdict == :caricature }
 
-  claim if result.verdict != :faithful and not all.any(is_odder) { result.verdict == :ordinary }
+  claim if result.verdict != :faithful and not all.any(is_odder) { result.verdict == :toned_down }
 
   // A feature can't become more ordinary than ordinary, so a pull counts only that far.
   remaining = all.sum(feature => max(0, feature.oddness() + feature.push()))
@@ -116,7 +118,7 @@ pub fn judge(all: [Feature]) -> Lean {
   if remaining == oddness { return Lean { verdict: :mixed, percent: 100 } }
 
   percent = (200 * remaining + oddness) / (2 * oddness)
-  Lean { verdict: if remaining > oddness { :caricature } else { :ordinary }, percent }
+  Lean { verdict: if remaining > oddness { :caricature } else { :toned_down }, percent }
 }
 
 // These two follow a round from its lengths to its verdict, so they also cover how the score and
@@ -141,7 +143,7 @@ pub proof fn a_lean_shows_in_the_lengths(original: Figure, rebuilt: Figure) {
     }
   }
 
-  claim if verdict_on(original, rebuilt) == :ordinary {
+  claim if verdict_on(original, rebuilt) == :toned_down {
     any at in 0..place_count {
       original[at] >= 3 and rebuilt[at] < original[at]
         or original[at] <= -3 and rebuilt[at] > original[at]

@@ -18,7 +18,7 @@ test "a smaller skull and a longer neck are both caricature" {
 test "a larger skull and a shorter neck both make it ordinary" {
   rebuilt: Figure = [-2, 3, 0, 1, 3, 0, 0, -1]
   expect treatments(rebuilt) == [:toned_down, :toned_down, :kept]
-  expect judge(features_of(rebuilt)) == Lean { verdict: :ordinary, percent: 80 }
+  expect judge(features_of(rebuilt)) == Lean { verdict: :toned_down, percent: 80 }
 }
 
 test "a larger copy is no caricature, and nor is a slip in an ordinary bone" {
@@ -34,7 +34,7 @@ test "a long bone that's made unusually short is reversed, and counts as wholly 
   rebuilt: Figure = [-3, 4, 0, 1, -3, 0, 0, -1]
   expect treatments(rebuilt) == [:kept, :kept, :reversed]
   expect treatments([-3, 4, 0, 1, -2, 0, 0, -1]) == [:kept, :kept, :toned_down]
-  expect judge(features_of(rebuilt)) == Lean { verdict: :ordinary, percent: 70 }
+  expect judge(features_of(rebuilt)) == Lean { verdict: :toned_down, percent: 70 }
 }
 
 // This is animal 300. Its tail gains 3 steps and its forearm 1. Its thigh is pulled back by 5, but
@@ -49,7 +49,8 @@ test "a pull counts only as far as ordinary, so smaller pushes can outweigh it" 
 test "one large move outweighs two small ones the other way" {
   expect judge(features_of([-2, 3, 0, 1, 6, 0, 0, -1]))
     == Lean { verdict: :caricature, percent: 110 }
-  expect judge(features_of([-4, 1, 0, 1, 4, 0, 0, -1])) == Lean { verdict: :ordinary, percent: 90 }
+  expect judge(features_of([-4, 1, 0, 1, 4, 0, 0, -1]))
+    == Lean { verdict: :toned_down, percent: 90 }
 }
 
 test "a percentage that falls halfway goes up" {

@@ -7,7 +7,8 @@ import ./lean
 import ./look { Look }
 import ./sketchbook { Sketch, Sketchbook }
 
-const unusual_steps: List<Step> = [-5, -4, -3, 3, 4, 5]
+// The lengths that a drilled bone may have.
+const drilled_steps: List<Step> = [-5, -4, -3, 3, 4, 5]
 
 // `done` has the puppets that have been finished, in order.
 pub data Practice { place: Place, done: List<Sketch> = [] }
@@ -32,7 +33,7 @@ pub fn Practice.draw(self, book: Sketchbook, edit rng: Rng) -> Animal {
   claim any other: Place { other != @place and result.deal.original()[Int(other)] >= 3 }
   claim any other: Place { other != @place and result.deal.original()[Int(other)] <= -3 }
 
-  step = unusual_steps[rng.below(unusual_steps.size)]
+  step = drilled_steps[rng.below(drilled_steps.size)]
   loop {
     var beast = animal.invent(rng.between(1, animal_count))
     beast.deal.drilled = @place
@@ -43,8 +44,8 @@ pub fn Practice.draw(self, book: Sketchbook, edit rng: Rng) -> Animal {
 
 fn Practice.may_bring(self, number: Number, original: Figure, book: Sketchbook) -> Bool {
   lean.is_unusual(original[Int(@place)])
-    and Place.all.any(other => other != @place and original[Int(other)] >= 3)
-    and Place.all.any(other => other != @place and original[Int(other)] <= -3)
+    and Place.all.any(other => other != @place and lean.is_long(original[Int(other)]))
+    and Place.all.any(other => other != @place and lean.is_short(original[Int(other)]))
     and not book.has(number)
     and not @done.any(seen => seen.number == number)
 }

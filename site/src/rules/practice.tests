@@ -64,8 +64,8 @@ test "over 600 rounds, each of the six unusual necks comes about 100 times" {
 // answered without watching. The standard deviation of each count is about 9 here too.
 test "one round's length says nothing of the next one's" {
   drills = neck_drills(576)
-  for before in unusual_steps {
-    for after in unusual_steps {
+  for before in drilled_steps {
+    for after in drilled_steps {
       pairs = drills.sum(steps => {
         List.filled_by(5, at => at).count(at => steps[at] == before and steps[at + 1] == after)
       })

@@ -153,7 +153,7 @@ proof fn other_bones_stay(drills: [Drill], dropped: Place, other: Place) {
   if drills.size > 0 { other_bones_stay(drills[..drills.size - 1], dropped, other) }
 }
 
-pub type Habit = faithful | caricature | ordinary | unclear
+pub type Habit = faithful | caricature | toned_down | unclear
 
 // How many rounds had each of these as their own verdict.
 pub data Tally { caricatures: Int, toned_down: Int }
@@ -166,7 +166,7 @@ fn habit_shown(tally: Tally, overall: Verdict) -> Habit {
   match overall {
     :faithful => :faithful
     :caricature if is_clear and lead > 0 => :caricature
-    :ordinary if is_clear and lead < 0 => :ordinary
+    :toned_down if is_clear and lead < 0 => :toned_down
     else => :unclear
   }
 }
@@ -199,7 +199,7 @@ pub fn Sketchbook.habits(self) -> Habits? {
   }
 
   spec pushed = rounds_judged(@sketches, :caricature)
-  spec pulled = rounds_judged(@sketches, :ordinary)
+  spec pulled = rounds_judged(@sketches, :toned_down)
   claim if result is some(found) {
     found.tally.caricatures == pushed and found.tally.toned_down == pulled
   }
@@ -207,8 +207,8 @@ pub fn Sketchbook.habits(self) -> Habits? {
   claim if result is some(found) {
     (found.habit == :caricature)
         == (clearly_leads(pushed, pulled) and found.leaning.verdict == :caricature)
-      and (found.habit == :ordinary)
-        == (clearly_leads(pulled, pushed) and found.leaning.verdict == :ordinary)
+      and (found.habit == :toned_down)
+        == (clearly_leads(pulled, pushed) and found.leaning.verdict == :toned_down)
       and (found.habit == :faithful) == (found.leaning.verdict == :faithful)
   }
 
@@ -217,7 +217,7 @@ pub fn Sketchbook.habits(self) -> Habits? {
     pushed >= pulled + 5 and found.leaning.percent >= 100
   }
 
-  claim if result is some(found) and found.habit == :ordinary {
+  claim if result is some(found) and found.habit == :toned_down {
     pulled >= pushed + 5 and found.leaning.percent <= 100
   }
 
@@ -228,7 +228,7 @@ pub fn Sketchbook.habits(self) -> Habits? {
   leaning = lean.judge(@sketches.flat_map(sketch => sketch.features()))
   tally = Tally {
     caricatures: @sketches.count(sketch => sketch.verdict() == :caricature),
-    toned_down: @sketches.count(sketch => sketch.verdict() == :ordinary),
+    toned_down: @sketches.count(sketch => sketch.verdict() == :toned_down),
   }
 
   Habits {

@@ -78,13 +78,13 @@ test "habits agree with a plain model" (first: Sketch, rest: List<Sketch>) {
   expect found.points == points / count and found.size == 2.0 * sizes / count
   expect found.slips == slips.map(slip => 2.0 * slip / count)
   expect (found.leaning.verdict == :caricature) == (left > had)
-  expect (found.leaning.verdict == :ordinary) == (left < had)
+  expect (found.leaning.verdict == :toned_down) == (left < had)
   expect F64(found.leaning.percent) == if had == 0.0 { 100.0 } else { (100.0 * left / had).round() }
   expect found.tally == Tally { caricatures: odder, toned_down: plainer }
 
   has_lead = (odder - plainer).pow(2) > 4 * (odder + plainer)
   expect (found.habit == :caricature) == (has_lead and odder > plainer and left > had)
-  expect (found.habit == :ordinary) == (has_lead and plainer > odder and left < had)
+  expect (found.habit == :toned_down) == (has_lead and plainer > odder and left < had)
   expect (found.habit == :faithful) == not has_moved
   for at, place in Place.all {
     moves = bone_habit.moves(sketches, place)

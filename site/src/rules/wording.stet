@@ -42,7 +42,7 @@ pub fn oddity(step: Step) -> Text? {
 pub fn headline(marks: Score, leaning: Lean) -> Text {
   match leaning.verdict {
     :caricature => "You made a caricature of it."
-    :ordinary => "You made it more ordinary."
+    :toned_down => "You made it more ordinary."
     :mixed => "You played one oddity up and another down."
     :faithful if marks.points() < 100 => "You caught its character."
     :faithful if marks.size != 0 => "The very same animal, at another size."
@@ -52,14 +52,14 @@ pub fn headline(marks: Score, leaning: Lean) -> Text {
 
 pub table verdict(judged: Verdict) -> Str {
   :caricature => "Caricature"
-  :ordinary   => "Toned down"
+  :toned_down => "Toned down"
   :mixed      => "Both ways"
   :faithful   => "Faithful"
 }
 
 pub table habit(shown: Habit) -> Str {
   :caricature => "Caricature"
-  :ordinary   => "Toned down"
+  :toned_down => "Toned down"
   :unclear    => "No clear habit"
   :faithful   => "Faithful"
 }
@@ -92,7 +92,7 @@ pub fn progress(finished: Drill, earlier: Drill) -> Text {
 pub fn oddness(leaning: Lean) -> Text {
   match leaning.verdict {
     :caricature => "Its odd features came out {leaning.percent - 100}% odder."
-    :ordinary => "Its odd features kept {leaning.percent}% of their oddness."
+    :toned_down => "Its odd features kept {leaning.percent}% of their oddness."
     :mixed => "Your exaggerations and understatements cancel out."
     :faithful => "Its odd features are just as odd as they were."
   }
