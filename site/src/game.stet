@@ -12,7 +12,7 @@ import ./rules/course { Course }
 import ./rules/drill { Drill }
 import ./rules/look { Look }
 import ./rules/practice { Practice }
-import ./rules/sketchbook { Sketch }
+import ./rules/sketch { Sketch }
 
 // `first` is the first puppet that was finished of this animal, once the player has gone back to
 // correct it.

@@ -8,7 +8,7 @@ import ./rules/deal { Build, Deal }
 import ./rules/drill { Drill }
 import ./rules/look { Look }
 import ./rules/picks { Pick, Picks }
-import ./rules/sketchbook { Sketch }
+import ./rules/sketch { Sketch }
 
 // Its steps are 0, -4, -1, 0, -1, -1, 3 and 4, so it has a short neck and long hind legs.
 pub const true_bones: List<Text> = [

@@ -1,11 +1,13 @@
 // The sketchbook, which is kept in the browser.
 import storage
 import ./rules/drill { Drill }
-import ./rules/sketchbook { Sketch, Sketchbook }
+import ./rules/salvage
+import ./rules/sketch { Sketch }
+import ./rules/sketchbook { Sketchbook }
 
 const storage_key = "sketchbook"
 
-live saved = storage.slot(storage_key, Sketchbook {}, from_text: sketchbook.read_saved)
+live saved = storage.slot(storage_key, Sketchbook {}, from_text: salvage.read_saved)
 
 pub live book = @saved.value
 pub live is_unreadable = @saved.is_unreadable

@@ -1,9 +1,10 @@
 // What the player does to one bone when it's unusual. An average can't show that, since a long neck
 // that's made longer cancels a short one that's made shorter.
 import ./anatomy { Place }
+import ./habit { Habit, clear_leader }
 import ./lean { Treatment }
 import ./score
-import ./sketchbook { Habit, Sketch }
+import ./sketch { Sketch }
 
 // How many rounds moved the bone away from ordinary, and how many moved it the other way.
 pub data Moves { exaggerated: Size, toned_down: Size }
@@ -53,7 +54,5 @@ pub fn Moves.habit(self) -> Habit? {
       or named == :toned_down and @toned_down >= @exaggerated + 7
   }
 
-  lead = @exaggerated - @toned_down
-  if lead * lead <= 6 * (@exaggerated + @toned_down) { return none }
-  if lead > 0 { Habit.caricature } else { Habit.toned_down }
+  clear_leader(@exaggerated, @toned_down, 6)
 }

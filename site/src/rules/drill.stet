@@ -2,7 +2,7 @@
 import json { Json }
 import ./anatomy { Place }
 import ./look { Look }
-import ./sketchbook { Sketch }
+import ./sketch { Sketch }
 
 pub const round_count = 6
 

@@ -1,5 +1,6 @@
 import json
 import ../helpers { drill_with }
+import ./salvage
 import ./sketchbook { Sketchbook }
 import ./wording
 
@@ -48,7 +49,7 @@ test "a drill is compared with one that it pushes out, but not with one that had
   expect finish(edit book, drill_with(:neck, :look, [1; 6])) == ["15% off"]
 }
 
-// The model is the ticket's account of the miss, in whole steps and with none of the rules' code.
+// The model is the README's account of the miss, in whole steps and with none of the rules' code.
 test "the miss agrees with a plain model" (place: Place, rounds: [Sketch; 6]) {
   var total = 0.0
   for round in rounds {
@@ -63,5 +64,5 @@ test "the miss agrees with a plain model" (place: Place, rounds: [Sketch; 6]) {
 
 test "rounds and drills are read back as they were saved" (sketches: List<Sketch>, place: Place) {
   book = Sketchbook { sketches, drills: Look.all.map(look => drill_with(place, look, [1; 6])) }
-  expect sketchbook.read_saved(json.encode(book)) == book
+  expect salvage.read_saved(json.encode(book)) == book
 }

@@ -5,7 +5,8 @@ import ./animal { Animal, Number, animal_count }
 import ./drill { Drill, Rounds }
 import ./lean
 import ./look { Look }
-import ./sketchbook { Sketch, Sketchbook }
+import ./sketch { Sketch }
+import ./sketchbook { Sketchbook }
 
 // The lengths that a drilled bone may have.
 const drilled_steps: List<Step> = [-5, -4, -3, 3, 4, 5]

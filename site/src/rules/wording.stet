@@ -2,9 +2,10 @@
 import ./anatomy { Figure, Place, Step, growth }
 import ./bone_habit { Moves }
 import ./drill { Drill }
+import ./habit { Habit }
 import ./lean { Feature, Lean, Verdict }
+import ./overall_habit { Tally }
 import ./score { Score }
-import ./sketchbook { Habit, Tally }
 
 // How many percent longer something is for this many half steps. It's negative if it's shorter.
 pub fn percent(half_steps: F64) -> Int {

@@ -3,7 +3,7 @@ import json
 import test_tabs { BrowserTab, css, open_tab }
 import ../helpers { entries_of, exact_copy, open_sketchbook, play_anyhow, saved_text }
 import ../rules/animal { Number }
-import ../rules/sketchbook { Sketch }
+import ../rules/sketch { Sketch }
 
 with test_tabs
 

@@ -3,7 +3,7 @@ import test_tabs { BrowserTab, css }
 import ../helpers { entries_of, exact_copy, open_sketchbook, saved_text }
 import ../rules/anatomy { Place }
 import ../rules/animal { Number }
-import ../rules/sketchbook { Sketch }
+import ../rules/sketch { Sketch }
 
 with test_tabs
 

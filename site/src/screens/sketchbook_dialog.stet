@@ -9,7 +9,9 @@ import ../records
 import ../rules/anatomy { Place, growth }
 import ../rules/animal { Looks }
 import ../rules/bone_habit
-import ../rules/sketchbook { Habits, Sketch }
+import ../rules/overall_habit { Habits, habits_in }
+import ../rules/sketch { Sketch }
+import ../rules/sketchbook
 import ../rules/wording
 import ./drill_shelf { DrillShelf }
 import ./drilling
@@ -34,7 +36,7 @@ pub view SketchbookDialog(on.close) {
       </button>
     </header>
     if @damage is some(notice) { <p class="damage" role="status">{notice}</p> }
-    if records.book.habits() is some(habits) {
+    if habits_in(records.book.sketches) is some(habits) {
       <HabitsView habits={habits} sketches={records.book.sketches}/>
     } else if @damage is none {
       <p class="empty">

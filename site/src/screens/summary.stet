@@ -6,7 +6,7 @@ import ../rules/anatomy { Bone, Place, Shape }
 import ../rules/animal { Looks }
 import ../rules/bone_habit
 import ../rules/drill { Drill }
-import ../rules/sketchbook { Sketch }
+import ../rules/sketch { Sketch }
 import ../rules/wording
 import ./drilling
 
