@@ -1,6 +1,6 @@
 // Fits an animal's show onto the stage. The dance, the heap and the chart all share one camera, so
 // that a bone is the same size wherever it's seen. The camera is set from the heap alone.
-import ../rules/anatomy { Figure, Place, place_count }
+import ../rules/anatomy { Figure, Place, Shape, place_count }
 import ../rules/deal { Heap }
 import ./collapse
 import ./dance { Posture, Routine }
@@ -43,32 +43,50 @@ pub fn Camera.svg(self) -> Text {
 
 pub data Staging { camera: Camera, dance_shift: F64, routine: Routine, pile: Pile }
 
+// A tall pile reaches the top corners, where a curtain could hide a bone, so a drill's is kept
+// clear of them. An ordinary heap is spared that, and may have a bone's tip behind one, because a
+// link has to keep the heap that it has always had. A drill has no links.
+table PileRule | floor_width: F64                | avoids_curtains: Bool {
+  linked       | clear_width                     | false
+  drilled      | clear_width - 2.0 * pile_margin | true
+}
+
 // There has to be room for the largest animal that this heap could have come from to dance, and for
-// the largest that could be built from it to stand on the chart.
+// the largest that could be built from it to stand on the chart. The camera then draws back, if it
+// has to, for the pile, and again to keep the dance and its fall clear of the curtains.
 pub fn stage(heap: Heap, seed: Int, drilled: Place? = none) -> Staging {
   routine = dance.routine(seed)
   dancing = reach(pose.lengths_of(deal.longest_original(heap, drilled)), routine)
-  standing = largest_figures(heap)
+  standing = extremes_on_chart(heap)
     .flat_map(figure => corners(pose.strike(pose.lengths_of(figure), Posture {})))
-  on_stage = largest_originals(heap, drilled).map(pose.lengths_of).flat_map(lengths => {
+  framed = framing(dancing + standing)
+
+  rule = if drilled is none { PileRule.linked } else { PileRule.drilled }
+  (piled, zoom) = fit_pile(heap, seed, rule, framed.zoom)
+
+  on_stage = extremes_in_dance(heap, drilled).map(pose.lengths_of).flat_map(lengths => {
     dance_poses(lengths, routine, 8) + fall_poses(lengths, routine)
   })
 
-  floor_width = if drilled is none { clear_width } else { clear_width - 2.0 * pile_margin }
-  var camera = framing(dancing + standing)
+  cleared = clear_of_curtains(Camera { ..framed, zoom }, on_stage)
+  camera = Camera { ..framed, zoom: cleared.zoom }
+  Staging { camera, dance_shift: cleared.shift, routine, pile: piled }
+}
+
+// Piles the heap up afresh, from further back each time, and returns the first pile and zoom to
+// fit.
+fn fit_pile(heap: Heap, seed: Int, rule: PileRule, closest: F64) -> (Pile, F64) {
+  var zoom = closest
   loop {
-    piled = pile.pile_up(heap, floor_width / camera.zoom, seed)
-
-    // A drill's pile is tall enough to reach the top corners, where a curtain could hide a bone.
-    is_hidden = drilled is not none and reaches_curtains(heap, piled, camera.zoom)
-    if piled.height * camera.zoom <= clear_height and not is_hidden {
-      cleared = clear_of_curtains(camera, on_stage)
-      camera.zoom = cleared.zoom
-      return Staging { camera, dance_shift: cleared.shift, routine, pile: piled }
-    }
-
-    camera.zoom *= 0.96
+    piled = pile.pile_up(heap, rule.floor_width / zoom, seed)
+    if rule.allows(heap, piled, zoom) { return (piled, zoom) }
+    zoom *= 0.96
   }
+}
+
+fn PileRule.allows(self, heap: Heap, piled: Pile, zoom: F64) -> Bool {
+  piled.height * zoom <= clear_height
+    and not (@avoids_curtains and reaches_curtains(heap, piled, zoom))
 }
 
 fn reaches_curtains(heap: Heap, piled: Pile, zoom: F64) -> Bool {
@@ -94,7 +112,7 @@ pub fn camera_for(puppets: [Lengths], routine: Routine) -> Camera {
 
 // Slides the camera sideways, and draws it back if that isn't enough, to clear the side curtains.
 fn clear_of_curtains(take camera: Camera, poses: [Pose]) -> Camera {
-  points = poses.flat_map(struck => corners(struck) + outliers(struck))
+  points = poses.flat_map(struck => corners(struck) + placed(struck, silhouette.outliers))
   loop {
     var room_left = width, room_right = width
     for point in points {
@@ -133,8 +151,8 @@ fn extent(points: [Point]) -> (F64, F64, F64) {
   (left, right, top)
 }
 
-// The longest bones that the heap offers, on legs of either extreme.
-fn largest_figures(heap: Heap) -> List<Figure> {
+// The puppets that take the most room on the chart, where any bone of the heap may hang.
+fn extremes_on_chart(heap: Heap) -> List<Figure> {
   var longest: Figure = [-6; place_count], shortest: Figure = [6; place_count]
   for at, place in Place.all {
     for bone in heap.filter(bone => bone.shape == place.shape) {
@@ -146,8 +164,8 @@ fn largest_figures(heap: Heap) -> List<Figure> {
   tilted(longest, shortest)
 }
 
-// The same for the originals that could have left this heap.
-fn largest_originals(heap: Heap, drilled: Place?) -> List<Figure> {
+// The puppets that take the most room in the first dance, of those that could have left this heap.
+fn extremes_in_dance(heap: Heap, drilled: Place?) -> List<Figure> {
   tilted(deal.longest_original(heap, drilled), deal.shortest_original(heap, drilled))
 }
 
@@ -181,16 +199,11 @@ fn reach(lengths: Lengths, routine: Routine) -> List<Point> {
   dance_poses(lengths, routine, 4).flat_map(corners)
 }
 
-fn corners(struck: Pose) -> List<Point> {
-  struck.parts.flat_map(part => {
-    silhouette.corners(part.place.shape, part.rod.length)
-      .map(point => part.rod.at(point.x, point.y))
-  })
-}
+fn corners(struck: Pose) -> List<Point> { placed(struck, silhouette.corners) }
 
-fn outliers(struck: Pose) -> List<Point> {
+// Takes some points of each bone's own drawing to where they are in this pose.
+fn placed(struck: Pose, points_of: fn(Shape, F64) -> List<Point>) -> List<Point> {
   struck.parts.flat_map(part => {
-    silhouette.outliers(part.place.shape, part.rod.length)
-      .map(point => part.rod.at(point.x, point.y))
+    points_of(part.place.shape, part.rod.length).map(point => part.rod.at(point.x, point.y))
   })
 }
