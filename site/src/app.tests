@@ -1,5 +1,6 @@
 import test_tabs { BrowserTab, css, open_tab, role, wait }
-import ./helpers
+import ./testing/animal_7 { caricature, open_comparison, open_workshop }
+import ./testing/playing { click_bones, watch_the_show }
 
 with test_tabs
 
@@ -59,7 +60,7 @@ test "the music is off until it's asked for, and plays through a show without a 
   tab = open_tab("/")
   expect tab.attribute("Music", "aria-pressed") == "false"
   tab.click("Music")
-  helpers.watch_the_show(tab)
+  watch_the_show(tab)
   expect tab.attribute("Music", "aria-pressed") == "true" and tab.is_visible("8 bones to go")
 }
 
@@ -73,9 +74,9 @@ test "every screen fits a phone, and each dance is brought into view" {
   tab = open_tab("/?animal=7")
   tab.resize(360, 700)
   expect not tab.overflows_horizontally(css("html"))
-  helpers.watch_the_show(tab)
+  watch_the_show(tab)
   expect not tab.overflows_horizontally(css("html"))
-  helpers.pick_all(tab, helpers.caricature)
+  click_bones(tab, caricature)
   tab.click("Make them dance")
   expect not tab.overflows_horizontally(css("html")) and is_in_window(tab, css("h1"))
   expect tab.bounding_box(css("#yours")).y == tab.bounding_box(css("#original")).y
@@ -89,6 +90,6 @@ test "every screen fits a phone, and each dance is brought into view" {
 
 test "random clicks and keys break nothing, at the bench or after it" {
   set_time_limit(120s)
-  tab = if each(true, false) { helpers.open_workshop() } else { helpers.play(helpers.caricature) }
+  tab = if each(true, false) { open_workshop() } else { open_comparison(caricature) }
   tab.run_random_steps(40)
 }

@@ -1,9 +1,9 @@
 import random
-import ../helpers { drill_deal }
 import ../rules/animal
 import ../rules/chart { Chart }
 import ../rules/deal { Deal }
 import ./layout
+import ../testing/samples { drill_deal }
 
 fn is_in_picture(camera: Camera, point: Point) -> Bool {
   seen = camera.project(point)

@@ -1,8 +1,8 @@
 import json
-import ../helpers { drill_with }
 import ./salvage
 import ./sketchbook { Sketchbook }
 import ./wording
+import ../testing/samples { drill_with }
 
 // Adds a drill, and returns what's said of it.
 fn finish(edit book: Sketchbook, finished: Drill) -> List<Text> {

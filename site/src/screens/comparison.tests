@@ -1,8 +1,7 @@
 import test_tabs { BrowserTab, css, open_blank_tab, open_tab, role, wait }
-import ../helpers {
-  caricature, drawn_length, large_copy, open_workshop, pick_all, play, transform_of, true_bones,
-  watch_the_show,
-}
+import ../testing/animal_7 { caricature, large_copy, open_comparison, open_workshop, true_bones }
+import ../testing/playing { click_bones, watch_the_show }
+import ../testing/reading { drawn_length, transform_of }
 
 with test_tabs
 
@@ -12,7 +11,7 @@ fn angle(tab: BrowserTab, within: Str, place: Str) -> Text {
 
 test "the puppets can't dance until every place is filled" {
   tab = open_workshop()
-  pick_all(tab, true_bones[..7])
+  click_bones(tab, true_bones[..7])
   expect tab.is_disabled("1 bone to go")
   tab.click(true_bones[7])
   expect tab.is_enabled("Make them dance")
@@ -21,7 +20,7 @@ test "the puppets can't dance until every place is filled" {
 }
 
 test "each puppet has its own lengths, and both do the same dance" {
-  tab = play(caricature)
+  tab = open_comparison(caricature)
   var shins = Set<Text>()
   for _ in 0..8 {
     wait(750ms)
@@ -38,7 +37,7 @@ test "each puppet has its own lengths, and both do the same dance" {
 }
 
 test "the bones that slipped are tinted, and only on the player's puppet" {
-  tab = play(caricature)
+  tab = open_comparison(caricature)
   expect tab.count(css("#yours .short [data-place]")) == 1
   expect tab.count(css("#yours .short [data-place=neck]")) == 1
   expect tab.count(css("#yours .long [data-place]")) == 2
@@ -47,7 +46,7 @@ test "the bones that slipped are tinted, and only on the player's puppet" {
 }
 
 test "a large copy lies exactly on the tracing once the sizes are matched" {
-  tab = play(large_copy)
+  tab = open_comparison(large_copy)
   tab.click("Trace the original")
   expect drawn_length(tab, "#yours .marionette", "spine", "neck") == "135"
   expect drawn_length(tab, "#yours .tracing", "spine", "neck") == "117"
@@ -59,7 +58,7 @@ test "a large copy lies exactly on the tracing once the sizes are matched" {
 }
 
 test "Pause holds the dance, and the next animal dances anyway, over a fresh chart" {
-  tab = play(true_bones)
+  tab = open_comparison(true_bones)
   tab.click("Pause")
   held = transform_of(tab, "#yours", "shin")
   wait(1250ms)
@@ -78,7 +77,7 @@ test "with reduced motion, the comparison waits to be played" {
   tab.set_reduced_motion(true)
   tab.visit("/?animal=7")
   watch_the_show(tab)
-  pick_all(tab, true_bones)
+  click_bones(tab, true_bones)
   tab.click("Make them dance")
   held = transform_of(tab, "#yours", "shin")
   wait(1250ms)
@@ -89,7 +88,7 @@ test "with reduced motion, the comparison waits to be played" {
 }
 
 test "the copied link brings a friend the same animal" {
-  tab = play(true_bones)
+  tab = open_comparison(true_bones)
   tab.click("Copy a link to this animal")
   link = tab.copied() else panic("nothing was copied")
   expect link.starts_with("http") and link.ends_with("/?animal=7")
@@ -98,7 +97,7 @@ test "the copied link brings a friend the same animal" {
 }
 
 test "the next animal dances for the time that's chosen after a round" {
-  tab = play(true_bones)
+  tab = open_comparison(true_bones)
   tab.click("Study · 16 s")
   tab.click("Next animal")
   expect tab.is_visible(role(:timer, "16 s left"))
@@ -106,7 +105,7 @@ test "the next animal dances for the time that's chosen after a round" {
 
 test "a double click on Make them dance doesn't skip the comparison" {
   tab = open_workshop()
-  pick_all(tab, true_bones)
+  click_bones(tab, true_bones)
   tab.double_click("Make them dance")
   expect tab.is_visible("Bone for bone, that's the animal.")
 }

@@ -1,19 +1,24 @@
 // Going back from a comparison to correct the puppet, and making them dance again.
 import test_tabs { BrowserTab, css, role, wait }
-import ../helpers {
-  caricature, column, current_place, drawn_length, drills_shown, entries_of, exact_copy,
-  hang_first_lit_bone, heading, hung_grip, large_copy, lift, marks, open_drill, open_sketchbook,
-  open_workshop, pick_all, play, rebuild, transform_of, true_bones, watch_the_show,
+import ../rules/anatomy { Place }
+import ../testing/animal_7 { caricature, large_copy, open_comparison, open_workshop, true_bones }
+import ../testing/playing {
+  click_bones, hang_first_lit_bone, open_drill, play_round_with_bone_moved, watch_the_show,
   watch_to_the_end,
 }
-import ../rules/anatomy { Place }
+import ../testing/pointer { hung_grip, lift }
+import ../testing/reading {
+  column, current_place, drawn_length, drills_shown, heading, marks, transform_of,
+}
+import ../testing/samples { exact_copy }
+import ../testing/saving { entries_of, open_sketchbook, saved_text }
 
 with test_tabs
 
 // Goes back, hangs these bones, and makes them dance again.
 fn correct(tab: BrowserTab, bones: [Text]) {
   tab.click("Correct it")
-  pick_all(tab, bones)
+  click_bones(tab, bones)
   tab.click("Make them dance")
 }
 
@@ -23,7 +28,7 @@ fn first_score(tab: BrowserTab) -> List<Text> { tab.texts(css(".marks > :first-c
 test "going back shows the chart as it was left, and each correction gets its own marks" {
   set_time_limit(120s)
   tab = open_workshop()
-  pick_all(tab, caricature)
+  click_bones(tab, caricature)
   tab.click(role(:tab, "Tail"))
   tab.click("Make them dance")
   expect marks(tab) == ["82 out of 100", "Just right", "Caricature"] and first_score(tab).is_empty()
@@ -53,13 +58,13 @@ test "going back shows the chart as it was left, and each correction gets its ow
 }
 
 test "an exact first puppet has nothing to correct" {
-  tab = play(true_bones)
+  tab = open_comparison(true_bones)
   expect tab.texts(css("button.big")) == ["Next animal"] and first_score(tab).is_empty()
 }
 
 test "a large copy can be corrected, and dances again from the beginning with both switches off" {
   set_time_limit(120s)
-  tab = play(large_copy)
+  tab = open_comparison(large_copy)
   opening = transform_of(tab, "#original", "shin").cut_text("rotate").1
   expect marks(tab) == ["100 out of 100", "15% too large", "Faithful"]
   wait(1250ms)
@@ -78,7 +83,7 @@ test "a large copy can be corrected, and dances again from the beginning with bo
 
 test "a correction may change nothing, or be worse" {
   set_time_limit(120s)
-  tab = play(caricature)
+  tab = open_comparison(caricature)
   correct(tab, [])
   expect marks(tab)[0] == "82 out of 100"
   expect first_score(tab) == ["Your first puppet scored 82."]
@@ -89,7 +94,7 @@ test "a correction may change nothing, or be worse" {
 
 test "a correction can take a bone down, and drag two to each other's places" {
   set_time_limit(120s)
-  tab = play(caricature)
+  tab = open_comparison(caricature)
   tab.click("Correct it")
   tab.click(role(:tab, "Skull"))
   tab.click("Take down")
@@ -105,7 +110,7 @@ test "a correction can take a bone down, and drag two to each other's places" {
 
 test "after a correction, the next animal dances, starts with an empty chart, and is kept" {
   set_time_limit(120s)
-  tab = play(caricature)
+  tab = open_comparison(caricature)
   correct(tab, ["Neck, 42 mm"])
   tab.click("Next animal")
   expect tab.is_visible(role(:timer))
@@ -125,10 +130,10 @@ test "a correction saves nothing, and is called a second try only if its first p
   set_time_limit(120s)
   is_repeat = each(false, true)
   earlier = entries_of([exact_copy(if is_repeat { 7 } else { 8 })])
-  tab = open_sketchbook(helpers.saved_text(earlier), address: "/?animal=7")
+  tab = open_sketchbook(saved_text(earlier), address: "/?animal=7")
   tab.click("Close")
   watch_the_show(tab)
-  pick_all(tab, caricature)
+  click_bones(tab, caricature)
   tab.click("Make them dance")
   saved = tab.stored(:local, "sketchbook")
   correct(tab, ["Neck, 42 mm"])
@@ -140,7 +145,7 @@ test "a correction saves nothing, and is called a second try only if its first p
 
 test "nor is a correction saved once the sketchbook has been erased" {
   set_time_limit(120s)
-  tab = play(caricature)
+  tab = open_comparison(caricature)
   for control in ["Sketchbook", "Tear out every page", "Erase it", "Close"] { tab.click(control) }
   correct(tab, ["Neck, 42 mm"])
   expect first_score(tab) == ["Your first puppet scored 82."]
@@ -153,7 +158,7 @@ test "a drill counts each animal's first puppet, once, however it's corrected" {
   set_time_limit(5m)
   tab = open_drill(:neck)
   for round in 1..=6 {
-    original = rebuild(tab, :neck, 1)
+    original = play_round_with_bone_moved(tab, :neck, 1)
     onward = if round < 6 { "Next animal" } else { "See the summary" }
     expect tab.texts(css("button.big")) == ["Correct it", onward] and first_score(tab).is_empty()
     saved = tab.stored(:local, "sketchbook")
@@ -192,7 +197,7 @@ fn press_by_keys(tab: BrowserTab, control: Str) {
 test "a puppet can be corrected twice by the keyboard alone" {
   set_time_limit(120s)
   tab = open_workshop()
-  pick_all(tab, caricature)
+  click_bones(tab, caricature)
   tab.click(role(:tab, "Tail"))
   tab.click("Make them dance")
   press_by_keys(tab, "Correct it")

@@ -3,8 +3,6 @@ import test_tabs { BrowserTab, css, open_tab, wait }
 import ../art/bones { placement }
 import ../art/outlines
 import ../art/skulls
-import ../helpers { drill_deal, hang_all, open_drill, watch_the_show, watch_to_the_end }
-import ../measuring { Spot, follow, outline_of, transformed }
 import ../motion/collapse
 import ../motion/dance { Routine }
 import ../motion/pose { Lengths, Pose }
@@ -15,6 +13,9 @@ import ../rules/deal { Deal, Heap }
 import ../rules/look { Look }
 import ../rules/picks { Pick, Picks }
 import ../rules/score
+import ../testing/measuring { Spot, follow, outline_of, transformed }
+import ../testing/playing { hang_figure, open_drill, watch_the_show, watch_to_the_end }
+import ../testing/samples { drill_deal }
 
 with test_tabs
 
@@ -85,7 +86,7 @@ test "both snouts and both tails are clear of the curtains all through the compa
   dealt = animal.invent(number).deal
   tab = open_tab("/?animal={number}")
   watch_the_show(tab)
-  hang_all(tab, if is_exact { dealt.original() } else { longest_in(dealt.heap()) })
+  hang_figure(tab, if is_exact { dealt.original() } else { longest_in(dealt.heap()) })
   tab.click("Make them dance")
   expect tab.has_text(css("main"), "Bone for bone") == is_exact
   expect_ends_clear(tab, ["#original", "#yours"])
@@ -105,7 +106,7 @@ test "so are those of a spine drill's puppets on a phone, with the 312 mm spine 
   tab.resize(390, 800)
   var rebuilt = watch_to_the_end(tab)
   rebuilt[2] = 6
-  hang_all(tab, rebuilt)
+  hang_figure(tab, rebuilt)
   tab.click("Make them dance")
   expect tab.name_of(css("#yours .theater")).contains("spine 312 mm")
   expect_ends_clear(tab, ["#original", "#yours"])

@@ -1,9 +1,11 @@
 // What becomes of a sketchbook whose saved text has been damaged.
 import json
 import test_tabs { BrowserTab, css, open_tab }
-import ../helpers { entries_of, exact_copy, open_sketchbook, play_anyhow, saved_text }
 import ../rules/animal { Number }
 import ../rules/sketch { Sketch }
+import ../testing/playing { play_round_with_any_bones }
+import ../testing/samples { exact_copy }
+import ../testing/saving { entries_of, open_sketchbook, saved_text }
 
 with test_tabs
 
@@ -31,7 +33,7 @@ test "one bad page leaves the other 49, and its animal counts as not yet tried" 
   }
 
   tab.click("Close")
-  play_anyhow(tab)
+  play_round_with_any_bones(tab)
   expect not tab.has_text(css("main"), "restrung this animal before")
   for _ in 0..2 {
     tab.click("Sketchbook")
@@ -49,7 +51,7 @@ test "text that isn't a sketchbook is reported until a round is added" {
   expect not tab.has_text(css(".sketchbook"), "It's blank so far.")
   expect tab.stored(:local, "sketchbook") == "not a sketchbook"
   tab.click("Close")
-  play_anyhow(tab)
+  play_round_with_any_bones(tab)
   tab.click("Sketchbook")
   expect names_shown(tab) == names_of([60]) and notices(tab).is_empty()
 }
@@ -152,7 +154,7 @@ test "a second try adds no round, so the notice stays" {
   saved = saved_text(["null", json.encode(exact_copy(7)), "7", seven_lengths])
   tab = open_sketchbook(saved, address: "/?animal=7")
   tab.click("Close")
-  play_anyhow(tab)
+  play_round_with_any_bones(tab)
   tab.click("Sketchbook")
   expect names_shown(tab) == names_of([7]) and notices(tab) == ["3 pages couldn't be read."]
   expect tab.stored(:local, "sketchbook") == saved
@@ -164,7 +166,7 @@ test "a round keeps the good pages of a sketchbook that was damaged behind the p
   tab = open_sketchbook(saved_text(good[1..]), address: "/?animal=7")
   tab.click("Close")
   tab.store(:local, "sketchbook", saved_text([good[0], "7", good[1]]), is_heard: is_heard)
-  play_anyhow(tab)
+  play_round_with_any_bones(tab)
   tab.reload()
   tab.click("Sketchbook")
   expect names_shown(tab) == names_of([7, 1, 2]) and notices(tab).is_empty()

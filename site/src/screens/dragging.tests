@@ -1,8 +1,8 @@
 import test_tabs { BoundingBox, BrowserTab, css, open_tab, role, wait }
-import ../helpers {
-  drawn_length, hung_grip, lift, open_workshop, pick_all, point_at_middle, true_bones,
-  watch_the_show,
-}
+import ../testing/animal_7 { open_workshop, true_bones }
+import ../testing/playing { click_bones, watch_the_show }
+import ../testing/pointer { hung_grip, lift, point_at_middle }
+import ../testing/reading { drawn_length }
 
 with test_tabs
 
@@ -41,7 +41,7 @@ test "a drag that's put back, or canceled by Escape, hangs nothing" {
 
 test "a hung bone can be dragged to the other leg, where it trades places, or back to the heap" {
   tab = open_workshop()
-  pick_all(tab, true_bones)
+  click_bones(tab, true_bones)
   lift(tab, "#chart", hung_grip("thigh"))
   tab.point_at(css("#chart"), 520.0, 380.0)
   tab.pointer_up()
@@ -85,7 +85,7 @@ fn point_at_thigh(tab: BrowserTab, fraction: F64) {
 test "a hung bone that's lifted and put down on itself stays where it is" {
   tab = open_tab("/?animal=33")
   watch_the_show(tab)
-  pick_all(tab, [
+  click_bones(tab, [
     "Skull, 76 mm", "Neck, 74 mm", "Spine, 67 mm", "Tail, 78 mm", "Upper leg bone, 74 mm",
     "Lower leg bone, 42 mm", "Upper leg bone, 97 mm", "Lower leg bone, 64 mm",
   ])
@@ -101,7 +101,7 @@ test "a hung bone that's lifted and put down on itself stays where it is" {
 test "a bone that's dropped on a place's name hangs in that place" {
   tab = open_tab("/?animal=54")
   watch_the_show(tab)
-  pick_all(tab, [
+  click_bones(tab, [
     "Skull, 76 mm", "Neck, 64 mm", "Spine, 67 mm", "Tail, 90 mm", "Upper leg bone, 56 mm",
     "Lower leg bone, 129 mm", "Upper leg bone, 129 mm", "Lower leg bone, 64 mm",
   ])

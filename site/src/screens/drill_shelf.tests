@@ -1,9 +1,10 @@
 import json
 import test_tabs { BrowserTab, css }
-import ../helpers {
-  drill_with, drills_shown, entries_of, exact_copy, open_sketchbook, play_anyhow, saved_with_drills,
-}
 import ../rules/look { Look }
+import ../testing/playing { play_round_with_any_bones }
+import ../testing/reading { drills_shown }
+import ../testing/samples { drill_with, exact_copy }
+import ../testing/saving { entries_of, open_sketchbook, saved_with_drills }
 
 with test_tabs
 
@@ -83,7 +84,7 @@ test "a round keeps the drills of a damaged sketchbook, even one that the page h
   tab.click("Close")
   saved = saved_with_drills(["7"], [entry(:tail, :study, 1), "7"])
   tab.store(:local, "sketchbook", saved, is_heard: false)
-  play_anyhow(tab)
+  play_round_with_any_bones(tab)
   tab.reload()
   tab.click("Sketchbook")
   expect tab.count(css(".sketches li")) == 1 and drills_shown(tab, :tail) == ["15% off · Study"]

@@ -1,9 +1,12 @@
 import json
 import test_tabs { BoundingBox, BrowserTab, css, open_blank_tab, open_tab, role, wait }
-import ../helpers {
-  drill_with, drills_shown, entries_of, exact_copy, hang_all, heading, open_drill, open_sketchbook,
-  play_anyhow, rebuild_each, saved_text, saved_with_drills, start_drill, watch_to_the_end,
+import ../testing/playing {
+  hang_figure, open_drill, play_drill_rounds, play_round_with_any_bones, start_drill,
+  watch_to_the_end,
 }
+import ../testing/reading { drills_shown, heading }
+import ../testing/samples { drill_with, exact_copy }
+import ../testing/saving { entries_of, open_sketchbook, saved_text, saved_with_drills }
 
 with test_tabs
 
@@ -32,7 +35,7 @@ test "each round says where it is, and has the one look, all thirteen necks and 
     }
 
     expect tab.texts(css("#chart .note")) == ["Stringing chart"]
-    hang_all(tab, original)
+    hang_figure(tab, original)
     expect heading(tab) == "Neck drill, {round} of 6" and tab.stored_keys(:local).is_empty()
     tab.click("Make them dance")
     expect heading(tab) == "Neck drill, {round} of 6"
@@ -73,7 +76,7 @@ test "a drill leaves fifty rounds as they were, and a later round leaves the dri
   tab = open_sketchbook(saved_text(entries_of(List.filled_by(50, at => exact_copy(1 + at)))))
   (before, names) = (of_the_rounds(tab), tab.texts(css(".sketches strong")))
   start_drill(tab, :neck, :glance)
-  _ = rebuild_each(tab, :neck, [1; 6])
+  _ = play_drill_rounds(tab, :neck, [1; 6])
   tab.click("Sketchbook")
   expect of_the_rounds(tab) == before and before.size == 52
   expect drills_shown(tab, :neck) == ["15% off · Glance"]
@@ -85,7 +88,7 @@ test "a drill leaves fifty rounds as they were, and a later round leaves the dri
   tab.click("Raise the curtain")
   original = watch_to_the_end(tab)
   expect tab.count(css(".piece")) == 40
-  hang_all(tab, original)
+  hang_figure(tab, original)
   tab.click("Make them dance")
   expect tab.is_visible("Copy a link to this animal")
   tab.click("Sketchbook")
@@ -102,12 +105,12 @@ test "a drill leaves fifty rounds as they were, and a later round leaves the dri
 test "a drill keeps what other tabs saved while it was under way" {
   set_time_limit(5m)
   (drilling, playing) = (open_drill(:neck), open_tab("/?animal=7"))
-  _ = rebuild_each(drilling, :neck, [0; 5])
+  _ = play_drill_rounds(drilling, :neck, [0; 5])
   drilling.click("Next animal")
-  hang_all(drilling, watch_to_the_end(drilling))
+  hang_figure(drilling, watch_to_the_end(drilling))
   earlier = json.encode(drill_with(:neck, :look, [1; 6]))
   playing.store(:local, "sketchbook", saved_with_drills([], [earlier]), is_heard: false)
-  play_anyhow(playing)
+  play_round_with_any_bones(playing)
   drilling.click("Make them dance")
   playing.click("Sketchbook")
   expect playing.texts(css(".sketches strong")) == ["Moorland Plodinger"]
@@ -119,7 +122,7 @@ test "a drill keeps the rounds that the page still shows, if what's saved has be
   tab = open_sketchbook(saved_text(entries_of([exact_copy(7)])))
   start_drill(tab, :neck, :glance)
   tab.store(:local, "sketchbook", "damaged")
-  _ = rebuild_each(tab, :neck, [0; 6])
+  _ = play_drill_rounds(tab, :neck, [0; 6])
   tab.reload()
   tab.click("Sketchbook")
   expect tab.texts(css(".sketches strong")) == ["Moorland Plodinger"]
@@ -163,12 +166,12 @@ test "a spine drill can be played on a phone, and saving it clears the sketchboo
 
   rebuilt[2] = 6
   tab.tap(role(:tab, "Skull"))
-  hang_all(tab, rebuilt)
+  hang_figure(tab, rebuilt)
   chart = tab.bounding_box(css("#chart"))
   expect tab.bounding_boxes(css("#chart :is(.bone, .hoof)")).all(bone => is_inside(bone, chart))
   tab.click("Make them dance")
   tab.click("Next animal")
-  _ = rebuild_each(tab, :spine, [0; 5])
+  _ = play_drill_rounds(tab, :spine, [0; 5])
   tab.click("Sketchbook")
   expect tab.count(css(".damage")) == 0 and tab.count(css(".sketches li")) == 3
   expect drills_shown(tab, :neck) == ["15% off · Look"] and drills_shown(tab, :spine).size == 1
@@ -177,6 +180,6 @@ test "a spine drill can be played on a phone, and saving it clears the sketchboo
 test "random clicks and keys break nothing in a drill" {
   set_time_limit(120s)
   tab = open_drill(:shin)
-  _ = rebuild_each(tab, :shin, [0])
+  _ = play_drill_rounds(tab, :shin, [0])
   tab.run_random_steps(40)
 }

@@ -1,9 +1,9 @@
 // What's left in the browser once the sketchbook has been erased.
 import json
 import test_tabs { BrowserTab, TabStorageArea, css, open_tab }
-import ../helpers {
-  drill_with, exact_copy, open_sketchbook, play_anyhow, saved_text, saved_with_drills,
-}
+import ../testing/playing { play_round_with_any_bones }
+import ../testing/samples { drill_with, exact_copy }
+import ../testing/saving { open_sketchbook, saved_text, saved_with_drills }
 
 with test_tabs
 
@@ -27,7 +27,7 @@ test "a sketchbook that was damaged leaves no round in the browser once it's era
   is_cut_short = each(false, true)
   tab = open_sketchbook(if is_cut_short { cut_short(saved) } else { saved }, address: "/?animal=7")
   tab.click("Close")
-  play_anyhow(tab)
+  play_round_with_any_bones(tab)
   for control in ["Sketchbook", "Tear out every page", "Cancel"] { tab.click(control) }
   expect tab.count(css(".sketches li")) == if is_cut_short { 1 } else { 2 }
   expect has_stored_a_round(tab)
@@ -80,7 +80,7 @@ test "nor does it once a round has been saved over the damage, even if the stora
   set_time_limit(120s)
   tab = open_sketchbook(text_with(each(Damage.all)), address: "/?animal=7")
   tab.click("Close")
-  play_anyhow(tab)
+  play_round_with_any_bones(tab)
   tab.click("Sketchbook")
   tab.set_storage_full(true)
   expect_erased_only_once_confirmed(tab)
@@ -101,6 +101,6 @@ test "a tab that was open during the erasing brings no round back" {
   first.store(:local, "sketchbook", text_with(each(Damage.bad_round, :cut_off)))
   second = open_tab("/")
   for control in ["Sketchbook", "Tear out every page", "Erase it"] { second.click(control) }
-  play_anyhow(first)
+  play_round_with_any_bones(first)
   expect everything_stored(first).join(" ").split_text("rebuilt").list().size == 2
 }

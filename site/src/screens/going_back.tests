@@ -1,10 +1,10 @@
 // Going back to correct a puppet moves no bone, on the chart or in the heap.
 import test_tabs { css, role, wait }
-import ../helpers {
-  caricature, current_place, drawn_length, hang_first_lit_bone, large_copy, lift, open_drill,
-  open_workshop, pick_all, play, watch_to_the_end,
-}
 import ../rules/anatomy { Place }
+import ../testing/animal_7 { caricature, large_copy, open_comparison, open_workshop }
+import ../testing/playing { click_bones, hang_first_lit_bone, open_drill, watch_to_the_end }
+import ../testing/pointer { lift }
+import ../testing/reading { column, current_place, drawn_length }
 
 with test_tabs
 
@@ -33,7 +33,7 @@ test "the heap slides into place after the fall, and not on the way back" {
   set_time_limit(120s)
   tab = open_workshop()
   expect tab.count(css(".arriving")) == 1
-  pick_all(tab, caricature)
+  click_bones(tab, caricature)
   tab.click("Make them dance")
   tab.click("Correct it")
   expect tab.count(css(".arriving")) == 0 and tab.count(css(".workshop")) == 1
@@ -42,7 +42,7 @@ test "the heap slides into place after the fall, and not on the way back" {
 test "a bone that was being tried or dragged when the dance began isn't on the chart afterward" {
   set_time_limit(120s)
   tab = open_workshop()
-  pick_all(tab, caricature)
+  click_bones(tab, caricature)
   if each(false, true) {
     lift(tab, "#heap", "Neck, 56 mm")
     tab.point_at(css("#chart"), 400.0, 200.0)
@@ -61,7 +61,7 @@ test "a bone that was being tried or dragged when the dance began isn't on the c
 
 test "in a narrow window, a bone that turns up under the pointer isn't tried until that moves" {
   set_time_limit(120s)
-  tab = play(large_copy)
+  tab = open_comparison(large_copy)
   tab.resize(520, 900)
   tab.click("Correct it")
   wait(1s)
@@ -73,10 +73,10 @@ test "in a narrow window, a bone that turns up under the pointer isn't tried unt
 
 test "nor is it hung by a double click on Correct it" {
   set_time_limit(120s)
-  tab = play(large_copy)
+  tab = open_comparison(large_copy)
   tab.resize(520, 900)
   tab.double_click("Correct it")
   expect tab.name_of(css(".piece:hover")) == "Lower leg bone, 148 mm"
   tab.click("Make them dance")
-  expect helpers.column(tab, 3) == [76, 49, 135, 103, 64, 64, 112, 129].map(length => "{length} mm")
+  expect column(tab, 3) == [76, 49, 135, 103, 64, 64, 112, 129].map(length => "{length} mm")
 }

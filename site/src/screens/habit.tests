@@ -1,9 +1,10 @@
 // When the sketchbook names a habit, and when it doesn't.
 import test_tabs { BrowserTab, css }
-import ../helpers { entries_of, exact_copy, open_sketchbook, saved_text }
 import ../rules/anatomy { Place }
 import ../rules/animal { Number }
 import ../rules/sketch { Sketch }
+import ../testing/samples { exact_copy }
+import ../testing/saving { entries_of, open_sketchbook, saved_text }
 
 with test_tabs
 

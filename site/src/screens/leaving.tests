@@ -1,9 +1,10 @@
 // Abandoning a drill, and abandoning something else to start one.
 import test_tabs { BrowserTab, css }
-import ../helpers {
-  caricature, drills_shown, hang_first_lit_bone, heading, open_drill, open_workshop, play, rebuild,
-  rebuild_each, true_bones, watch_to_the_end,
+import ../testing/animal_7 { caricature, open_comparison, open_workshop, true_bones }
+import ../testing/playing {
+  hang_first_lit_bone, open_drill, play_drill_rounds, play_round_with_bone_moved, watch_to_the_end,
 }
+import ../testing/reading { drills_shown, heading }
 
 with test_tabs
 
@@ -11,7 +12,7 @@ fn questions(tab: BrowserTab) -> List<Text> { tab.texts(css("dialog.confirm h2")
 
 fn at_third_chart() -> BrowserTab {
   tab = open_drill(:neck)
-  _ = rebuild_each(tab, :neck, [0, 0])
+  _ = play_drill_rounds(tab, :neck, [0, 0])
   tab.click("Next animal")
   _ = watch_to_the_end(tab)
   tab
@@ -52,7 +53,7 @@ test "each way out of a drill asks just when a bone has been hung in it" {
   (progress, exit) = (each(Progress.all), each(Exit.all))
   tab = open_drill(:neck)
   if progress == :first_comparison {
-    _ = rebuild_each(tab, :neck, [0])
+    _ = play_drill_rounds(tab, :neck, [0])
   } else {
     _ = watch_to_the_end(tab)
   }
@@ -78,7 +79,7 @@ test "each way out of a drill asks just when a bone has been hung in it" {
 test "a later dance can't be covered by a question, but a reload there is still asked about" {
   set_time_limit(120s)
   tab = open_drill(:neck)
-  _ = rebuild_each(tab, :neck, [0])
+  _ = play_drill_rounds(tab, :neck, [0])
   tab.click("Next animal")
   expect tab.is_disabled("Stop the drill") and tab.is_disabled("Sketchbook")
   tab.reload()
@@ -88,7 +89,7 @@ test "a later dance can't be covered by a question, but a reload there is still 
 test "once the sixth puppet is finished, there's nothing to stop and nothing to ask" {
   set_time_limit(5m)
   tab = open_drill(:neck)
-  _ = rebuild_each(tab, :neck, [0; 6])
+  _ = play_drill_rounds(tab, :neck, [0; 6])
   expect not tab.is_visible("Stop the drill")
   tab.click("Sketchbook")
   tab.click("Drill the tail")
@@ -119,7 +120,7 @@ test "starting a drill asks if a bone is hung in an ordinary round" {
 
 test "it doesn't ask at an ordinary round's empty chart, or at its comparison" {
   set_time_limit(120s)
-  tab = if each(true, false) { open_workshop() } else { play(true_bones) }
+  tab = if each(true, false) { open_workshop() } else { open_comparison(true_bones) }
   tab.click("Sketchbook")
   tab.click("Drill the neck")
   expect questions(tab).is_empty() and heading(tab) == "Neck drill, 1 of 6"
@@ -127,7 +128,7 @@ test "it doesn't ask at an ordinary round's empty chart, or at its comparison" {
 
 test "leaving a correction asks, and keeps the round that was saved before it" {
   set_time_limit(120s)
-  tab = play(caricature)
+  tab = open_comparison(caricature)
   tab.click("Correct it")
   tab.click("Neck, 42 mm")
   if each(false, true) {
@@ -140,7 +141,7 @@ test "leaving a correction asks, and keeps the round that was saved before it" {
     expect tab.is_visible("Your sketchbook stays as it is.")
     tab.click("Abandon it")
     tab.click("Raise the curtain")
-    _ = rebuild(tab, :neck, 1)
+    _ = play_round_with_bone_moved(tab, :neck, 1)
     expect heading(tab) == "Neck drill, 1 of 6" and tab.count(css(".first-score")) == 0
   }
 
@@ -152,7 +153,7 @@ test "leaving a drill's correction abandons the drill, unless its sixth puppet h
   set_time_limit(5m)
   is_sixth = each(false, true)
   tab = open_drill(:neck)
-  _ = rebuild_each(tab, :neck, List.filled(if is_sixth { 6 } else { 1 }, 1))
+  _ = play_drill_rounds(tab, :neck, List.filled(if is_sixth { 6 } else { 1 }, 1))
   tab.click("Correct it")
   expect tab.is_visible("Stop the drill") == not is_sixth
   tab.click("Sketchbook")

@@ -1,6 +1,7 @@
 // A link has to give a friend the heap that it gave when it was sent.
 import test_tabs { open_tab }
-import ../helpers { heap_camera, watch_the_show }
+import ../testing/playing { watch_the_show }
+import ../testing/pointer { heap_camera }
 
 with test_tabs
 

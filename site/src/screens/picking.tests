@@ -1,11 +1,10 @@
 // Which bone of the heap the pointer or a finger takes.
 import test_tabs { BrowserTab, css, open_blank_tab, role, wait }
-import ../helpers {
-  current_place, first_piece, marks, heap_camera, spot_on, start_drill, watch_the_show,
-  watch_to_the_end,
-}
-import ../measuring { Spot, follow, lines_drawn, reaches, transformed }
 import ../rules/anatomy { Place }
+import ../testing/measuring { Spot, follow, lines_drawn, reaches, transformed }
+import ../testing/playing { first_piece, start_drill, watch_the_show, watch_to_the_end }
+import ../testing/pointer { heap_camera, spot_on }
+import ../testing/reading { current_place, marks }
 
 with test_tabs
 

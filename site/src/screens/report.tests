@@ -1,20 +1,20 @@
 import test_tabs { css, open_tab }
-import ../helpers {
-  caricature, column, large_copy, marks, open_workshop, pick_all, play, point_at_middle, true_bones,
-  watch_the_show,
-}
+import ../testing/animal_7 { caricature, large_copy, open_comparison, open_workshop, true_bones }
+import ../testing/playing { click_bones, watch_the_show }
+import ../testing/pointer { point_at_middle }
+import ../testing/reading { column, marks }
 
 with test_tabs
 
 test "the true bones get full marks" {
-  tab = play(true_bones)
+  tab = open_comparison(true_bones)
   expect tab.texts(css(".report h2")) == ["Bone for bone, that's the animal."]
   expect marks(tab) == ["100 out of 100", "Just right", "Faithful"]
   expect column(tab, 4) == List.filled(8, "In proportion")
 }
 
 test "a large copy is wrong only in size" {
-  tab = play(large_copy)
+  tab = open_comparison(large_copy)
   expect tab.texts(css(".report h2")) == ["The very same animal, at another size."]
   expect marks(tab) == ["100 out of 100", "15% too large", "Faithful"]
   expect column(tab, 4) == List.filled(8, "In proportion")
@@ -22,7 +22,7 @@ test "a large copy is wrong only in size" {
 
 // Three steps are added to the animal's eleven steps of oddness, and each costs six points.
 test "a shorter neck and a longer shin are a caricature" {
-  tab = play(caricature)
+  tab = open_comparison(caricature)
   expect tab.texts(css(".report h2")) == ["You made a caricature of it."]
   expect marks(tab) == ["82 out of 100", "Just right", "Caricature"]
   expect tab.has_text(css(".marks"), "Its odd features came out 27% odder.")
@@ -52,7 +52,7 @@ test "a shorter neck and a longer shin are a caricature" {
 
 test "the table sorts by the errors, then the other way, and then goes back to its first order" {
   set_time_limit(120s)
-  tab = play(caricature)
+  tab = open_comparison(caricature)
   for order in [
     "Neck, Skull, Spine, Tail, Upper arm, Forearm, Thigh, Shin",
     "Shin, Skull, Spine, Tail, Upper arm, Forearm, Thigh, Neck",
@@ -70,13 +70,13 @@ const true_among_small: List<Text> = [
 ]
 
 test "right bones among small ones are out of proportion" {
-  tab = play(true_among_small)
+  tab = open_comparison(true_among_small)
   expect marks(tab) == ["88 out of 100", "13% too small", "Both ways"]
   expect tab.texts(css(".slip.long")) == ["15% too long", "15% too long"]
 }
 
 test "a bone that's the original's own isn't said to have been made longer" {
-  tab = play(true_among_small)
+  tab = open_comparison(true_among_small)
   expect column(tab, 2)[6] == "97 mm" and column(tab, 3)[6] == "97 mm"
   expect tab.texts(css(".remarks li")) == [
     "Its neck was short, and for your puppet's size you made it more ordinary.",
@@ -90,7 +90,7 @@ test "a bone that's the original's own isn't said to have been made longer" {
 test "a pull past ordinary costs all of its points, but counts for character only as far as that" {
   tab = open_tab("/?animal=300")
   watch_the_show(tab)
-  pick_all(tab, [
+  click_bones(tab, [
     "Skull, 76 mm", "Neck, 74 mm", "Spine, 155 mm", "Tail, 208 mm", "Upper leg bone, 42 mm",
     "Lower leg bone, 129 mm", "Upper leg bone, 85 mm", "Lower leg bone, 56 mm",
   ])
@@ -110,7 +110,7 @@ test "it makes no difference which of two equal bones is used" {
   set_time_limit(120s)
   which = each(0, 1)
   tab = open_workshop()
-  pick_all(tab, true_bones[..6])
+  click_bones(tab, true_bones[..6])
   twins = tab.bounding_boxes("Upper leg bone, 85 mm")
   expect twins.size == 2
   point_at_middle(tab, "#heap", twins[which])

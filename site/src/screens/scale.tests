@@ -1,11 +1,11 @@
 // The game is only fair if a bone takes up the same pixels wherever the player sees it.
 import test_tabs { BrowserTab, css, open_tab, wait }
-import ../helpers {
-  dancing_figure, hang_first_lit_bone, open_drill, open_workshop, point_at_middle, watch_to_the_end,
-}
-import ../measuring { measure }
 import ../motion/pose
 import ../rules/anatomy { Place }
+import ../testing/animal_7 { large_copy, open_comparison, open_workshop }
+import ../testing/measuring { measure }
+import ../testing/playing { dancing_figure, hang_first_lit_bone, open_drill, watch_to_the_end }
+import ../testing/pointer { point_at_middle }
 
 with test_tabs
 
@@ -112,12 +112,12 @@ test "so has every bone of a drill" {
 test "the puppets that dance side by side have all their own lengths, at one scale in pixels" {
   set_time_limit(120s)
   (width, height) = each((1280, 800), (360, 700))
-  tab = helpers.play(helpers.large_copy)
+  tab = open_comparison(large_copy)
   tab.resize(width, height)
   wait(750ms)
   scale = measure(tab, part("#original", :spine)).scale
   expect_puppet(tab, "#original", tusked.lengths, scale)
-  expect_puppet(tab, "#yours", helpers.large_copy.map(name => named_length(name)), scale)
+  expect_puppet(tab, "#yours", large_copy.map(name => named_length(name)), scale)
   tab.click("Trace the original")
   tab.click("Match the sizes")
   expect_puppet(tab, "#yours .tracing", tusked.lengths, scale)

@@ -1,15 +1,15 @@
 // Nothing on the restringing screen may tell which bones are the true ones. These tests show one
 // animal several times, with only that changed, and compare the screens.
 import test_tabs { BrowserTab, css, open_tab, role, wait }
-import ../helpers {
-  caricature, hang_first_lit_bone, open_drill, pick_all, play, start_drill, true_bones,
-  watch_the_show, watch_to_the_end,
-}
 import ../menagerie { Invented, Menagerie, Truth }
 import ../rules/anatomy { Place, place_count }
 import ../rules/animal { Number }
 import ../rules/deal { Build }
 import ../rules/picks { Pick }
+import ../testing/animal_7 { caricature, open_comparison, true_bones }
+import ../testing/playing {
+  click_bones, hang_first_lit_bone, open_drill, start_drill, watch_the_show, watch_to_the_end,
+}
 
 // Between them, these make each of a place's three inner lengths the true one.
 const truths: List<[Pick; place_count]> = [
@@ -203,7 +203,7 @@ test "in the heap, bones of one shape differ only in their geometry" {
 test "the true neck looks like the other necks in a correction, and in a second try"
     with Menagerie = Invented {} {
   set_time_limit(5m)
-  tab = play(caricature)
+  tab = open_comparison(caricature)
   tab.click("Correct it")
   tab.click(role(:tab, "Neck"))
   expect tab.count(css(".fits[aria-label='Neck, 42 mm']")) == 1
@@ -223,7 +223,7 @@ test "on the chart, so do all the bones that can hang in one place" {
   set_time_limit(5m)
   tab = open_tab("/?animal=7")
   watch_the_show(tab)
-  pick_all(tab, true_bones)
+  click_bones(tab, true_bones)
   for place in Place.all {
     tab.click(role(:tab, place.label))
     while tab.is_enabled("Shorter") { tab.click("Shorter") }

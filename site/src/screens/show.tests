@@ -1,5 +1,6 @@
 import test_tabs { BrowserTab, css, open_tab, wait }
-import ../helpers { drawn_length, open_workshop }
+import ../testing/animal_7 { open_workshop }
+import ../testing/reading { drawn_length }
 
 with test_tabs
 

@@ -1,8 +1,8 @@
 import test_tabs { BrowserTab, css, open_tab }
-import ../helpers {
-  caricature, drawn_length, open_sketchbook, open_workshop, pick_all, play, true_bones,
-  watch_the_show,
-}
+import ../testing/animal_7 { caricature, open_comparison, open_workshop, true_bones }
+import ../testing/playing { click_bones, watch_the_show }
+import ../testing/reading { drawn_length }
+import ../testing/saving { open_sketchbook }
 
 with test_tabs
 
@@ -53,11 +53,11 @@ test "a damaged page is left out of the averages" {
 
 test "a round is kept over a reload, and a second try at the same animal isn't" {
   set_time_limit(120s)
-  tab = play(caricature)
+  tab = open_comparison(caricature)
   expect not tab.has_text(css("main"), "restrung this animal before")
   tab.reload()
   watch_the_show(tab)
-  pick_all(tab, true_bones)
+  click_bones(tab, true_bones)
   tab.click("Make them dance")
   expect tab.has_text(css("main"), "restrung this animal before")
   tab.click("Sketchbook")
@@ -68,7 +68,7 @@ test "two tabs that play at the same time both add to it" {
   set_time_limit(120s)
   (first, second) = (open_tab("/?animal=7"), open_tab("/?animal=1"))
   for tab in [first, second] { watch_the_show(tab) }
-  pick_all(first, true_bones)
+  click_bones(first, true_bones)
   for _ in 0..8 {
     second.press("tab")
     second.press("enter")
@@ -84,7 +84,7 @@ const first_try = `{"sketches": [{"number": 7, "original": [0,-4,-1,0,-1,-1,3,4]
 fn play_a_second_try() -> BrowserTab {
   tab = open_workshop()
   tab.store(:local, "sketchbook", first_try)
-  pick_all(tab, true_bones)
+  click_bones(tab, true_bones)
   tab.click("Make them dance")
   tab
 }

@@ -1,6 +1,7 @@
 // What moves by itself for a player who has asked for reduced motion.
 import test_tabs { BrowserTab, css, open_blank_tab, wait }
-import ../helpers { rebuild_each, transform_of }
+import ../testing/playing { play_drill_rounds }
+import ../testing/reading { transform_of }
 
 with test_tabs
 
@@ -33,7 +34,7 @@ test "the first screen's puppet dances before and after a drill only if motion i
   }
 
   for _ in 0..6 { expect is_dancing(tab) }
-  _ = rebuild_each(tab, :neck, [0; 6])
+  _ = play_drill_rounds(tab, :neck, [0; 6])
   for control in ["See the summary", "Back to ordinary rounds"] { tab.click(control) }
   expect is_dancing(tab) != is_reduced
 }

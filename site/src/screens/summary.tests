@@ -1,15 +1,17 @@
 import json
 import test_tabs { BrowserTab, css, role }
-import ../helpers {
-  drill_with, drills_shown, hang_all, open_drill, open_sketchbook, rebuild_each, saved_with_drills,
-  start_drill, watch_to_the_end,
-}
-import ../measuring { measure }
 import ../rules/look { Look }
+import ../testing/measuring { measure }
+import ../testing/playing {
+  hang_figure, open_drill, play_drill_rounds, start_drill, watch_to_the_end,
+}
+import ../testing/reading { drills_shown }
+import ../testing/samples { drill_with }
+import ../testing/saving { open_sketchbook, saved_with_drills }
 
 with test_tabs
 
-fn marks(tab: BrowserTab) -> List<Text> { tab.texts(css(".summary :is(.mark, .progress)")) }
+fn summary_marks(tab: BrowserTab) -> List<Text> { tab.texts(css(".summary :is(.mark, .progress)")) }
 fn errors(tab: BrowserTab) -> List<Text> { tab.texts(css(".pairs p")) }
 
 table worded(change: Int) -> Text {
@@ -36,9 +38,9 @@ test "the summary draws each true bone beside mine at one scale, with the errors
   set_time_limit(5m)
   tab = open_drill(:neck)
   moves: List<Int> = [1, 0, -4, 0, 1, 0]
-  truths = rebuild_each(tab, :neck, moves).map(original => original[1])
+  truths = play_drill_rounds(tab, :neck, moves).map(original => original[1])
   tab.click("See the summary")
-  expect marks(tab) == ["15% off", "2 exaggerated, 1 toned down"]
+  expect summary_marks(tab) == ["15% off", "2 exaggerated, 1 toned down"]
   expect not tab.has_text(css("main"), "last time")
 
   changes = List.filled_by(6, at => if truths[at] > 0 { moves[at] } else { -moves[at] })
@@ -75,23 +77,24 @@ test "it's compared with the latest drill of its bone and look, until the sketch
     )
   )
   start_drill(tab, :neck, :glance)
-  _ = rebuild_each(tab, :neck, [-1, -1, 0, 0, 0, -1])
+  _ = play_drill_rounds(tab, :neck, [-1, -1, 0, 0, 0, -1])
   tab.click("See the summary")
-  expect marks(tab) == ["7% off", "Closer than last time (15%)", "0 exaggerated, 3 toned down"]
+  expect summary_marks(tab)
+    == ["7% off", "Closer than last time (15%)", "0 exaggerated, 3 toned down"]
   tab.click("Sketchbook")
   tab.click("Tear out every page")
   tab.click("Erase it")
   tab.click("Close")
-  expect marks(tab) == ["7% off", "0 exaggerated, 3 toned down"]
+  expect summary_marks(tab) == ["7% off", "0 exaggerated, 3 toned down"]
 }
 
 test "drilling again may have another look, and a puppet that's merely large isn't off" {
   set_time_limit(5m)
   tab = open_sketchbook(saved_with_drills([], [entry(:neck, :glance, 0)]))
   start_drill(tab, :neck, :glance)
-  _ = rebuild_each(tab, :neck, [1, 1, 0, 1, 1, 0])
+  _ = play_drill_rounds(tab, :neck, [1, 1, 0, 1, 1, 0])
   tab.click("See the summary")
-  expect marks(tab)[..2] == ["10% off", "Further off than last time (0%)"]
+  expect summary_marks(tab)[..2] == ["10% off", "Further off than last time (0%)"]
 
   tab.click("Drill again")
   tab.click("Study · 16 s")
@@ -100,12 +103,12 @@ test "drilling again may have another look, and a puppet that's merely large isn
     expect tab.is_visible("Neck drill, {round} of 6") and tab.is_visible(role(:timer, "16 s left"))
     var large = watch_to_the_end(tab)
     for edit step in large { step += 1 }
-    hang_all(tab, large)
+    hang_figure(tab, large)
     tab.click("Make them dance")
     tab.click(if round < 6 { "Next animal" } else { "See the summary" })
   }
 
-  expect marks(tab) == ["0% off", "0 exaggerated, 0 toned down"]
+  expect summary_marks(tab) == ["0% off", "0 exaggerated, 0 toned down"]
   expect errors(tab) == List<Text>.filled(6, "In proportion for your puppet's size")
   tab.click("Sketchbook")
   expect drills_shown(tab, :neck) == ["0% off · Glance", "10% off · Glance", "0% off · Study"]

@@ -1,10 +1,10 @@
 // When the chart shows a bone that isn't hung, and what a finger that rests on a bone does.
 import test_tabs { BrowserTab, css, open_blank_tab, open_tab, role, wait }
-import ../helpers {
-  caricature, column, current_place, drawn_length, hung_grip, lift, marks, open_workshop, pick_all,
-  spot_on, watch_the_show,
-}
-import ../measuring { Spot }
+import ../testing/animal_7 { caricature, open_workshop }
+import ../testing/measuring { Spot }
+import ../testing/playing { click_bones, watch_the_show }
+import ../testing/pointer { hung_grip, lift, spot_on }
+import ../testing/reading { column, current_place, drawn_length, marks }
 
 with test_tabs
 
@@ -21,7 +21,7 @@ fn open_phone() -> BrowserTab {
 
 // Goes from the empty chart to correcting a puppet whose neck is 32 mm, with the neck selected.
 fn correct_the_neck(tab: BrowserTab) {
-  pick_all(tab, caricature)
+  click_bones(tab, caricature)
   tab.click("Make them dance")
   tab.click("Correct it")
   tab.click(role(:tab, "Neck"))

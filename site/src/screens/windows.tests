@@ -1,9 +1,11 @@
 // The dance doesn't wait for the player to scroll, so all of it has to be in the window.
 import test_tabs { BoundingBox, BrowserTab, css, open_blank_tab, open_tab, wait }
-import ../helpers {
-  caricature, hang_all, large_copy, pick_all, play, start_drill, true_bones, watch_the_show,
+import ../testing/animal_7 { caricature, large_copy, open_comparison, open_workshop, true_bones }
+import ../testing/playing {
+  click_bones, hang_figure, open_drill, play_drill_rounds, start_drill, watch_the_show,
   watch_to_the_end,
 }
+import ../testing/reading { marks }
 
 with test_tabs
 
@@ -59,7 +61,7 @@ test "in a window of any shape, each stage and the chart are wholly in sight, at
   dancing = widths_in_sight(tab, ".theater, .fuse")
   wait(13s)
   expect_bench_in_every_window(tab, dancing)
-  pick_all(tab, true_bones)
+  click_bones(tab, true_bones)
   tab.click("Make them dance")
   _ = widths_in_sight(tab, ".theater")
 }
@@ -78,7 +80,7 @@ test "so is each stage of a drill, with its heading and its buttons" {
     expect not tab.overflows_horizontally(css("#masthead")) and tab.is_visible("Stop the drill")
   }
 
-  hang_all(tab, original)
+  hang_figure(tab, original)
   tab.click("Make them dance")
   _ = widths_in_sight(tab, ".theater")
 }
@@ -86,12 +88,12 @@ test "so is each stage of a drill, with its heading and its buttons" {
 // By then the drill is saved, so the header has lost its button for stopping.
 test "the heap is where it was when a drill's sixth puppet is corrected" {
   set_time_limit(5m)
-  tab = helpers.open_drill(:upper_arm)
-  _ = helpers.rebuild_each(tab, :upper_arm, [0; 5])
+  tab = open_drill(:upper_arm)
+  _ = play_drill_rounds(tab, :upper_arm, [0; 5])
   tab.click("Next animal")
   var rebuilt = watch_to_the_end(tab)
   rebuilt[4] = 0
-  hang_all(tab, rebuilt)
+  hang_figure(tab, rebuilt)
   before = heap_at_each_width(tab)
   tab.click("Make them dance")
   tab.click("Correct it")
@@ -130,13 +132,13 @@ test "a phone shows both stages and both buttons, and then the heap and the char
   expect is_on_phone_screen(tab, css("#heap")) and is_on_phone_screen(tab, css("#chart"))
   tab.tap("Neck, 42 mm")
   tab.tap("Make them dance")
-  expect helpers.marks(tab)[0] == "94 out of 100"
+  expect marks(tab)[0] == "94 out of 100"
 }
 
 // A large copy has one more switch, so its controls are the first to need another row.
 test "at any width, Correct it is just before the button that goes on, and is smaller" {
   set_time_limit(120s)
-  tab = play(large_copy)
+  tab = open_comparison(large_copy)
   for width in widths {
     tab.resize(width, 667)
     (back, onward) = (tab.bounding_box("Correct it"), tab.bounding_box("Next animal"))
@@ -170,7 +172,7 @@ test "a narrow, upright window shows the heap and the chart together, after Corr
   var rebuilt = watch_to_the_end(tab)
   expect_bench_in_sight(tab, width, height, dancing)
   rebuilt[1] += 1
-  hang_all(tab, rebuilt)
+  hang_figure(tab, rebuilt)
   tab.click("Make them dance")
   tab.click("Correct it")
   expect_bench_in_sight(tab, width, height, dancing)
@@ -178,7 +180,7 @@ test "a narrow, upright window shows the heap and the chart together, after Corr
 
 // These leave 15 pixels for a scrollbar.
 test "where both have room, they're as wide as the page allows" {
-  tab = helpers.open_workshop()
+  tab = open_workshop()
   expect tab.bounding_boxes(css("#heap, #chart")).map(box => (box.x, box.y, box.width))
     == [(24.0, 68.0, 598.5), (642.5, 68.0, 598.5)]
 

@@ -1,5 +1,7 @@
 import test_tabs { css, role, wait }
-import ../helpers { current_place, drawn_length, open_workshop, pick_all, true_bones }
+import ../testing/animal_7 { open_workshop, true_bones }
+import ../testing/playing { click_bones }
+import ../testing/reading { current_place, drawn_length }
 
 with test_tabs
 
@@ -16,7 +18,7 @@ test "each bone that's picked leaves the heap, and hangs at its own length" {
   tab = open_workshop()
   tab.click("Skull, 66 mm")
   expect current_place(tab) == ["Neck"] and not tab.is_visible("Skull, 66 mm")
-  pick_all(tab, true_bones[1..])
+  click_bones(tab, true_bones[1..])
   expect tab.count(css(".piece")) == 32 and tab.count(css("#chart .gap")) == 0
   expect tab.count(css(".knot.tied")) == 8
   expect drawn_length(tab, "#chart", "neck", "skull") == "42"
@@ -36,7 +38,7 @@ test "a bone of another shape goes to its own place, and sends back the one that
 test "Shorter and Longer go through the heap's lengths, and stop at the ends" {
   tab = open_workshop()
   expect tab.is_disabled("Shorter") and tab.is_disabled("Longer") and tab.is_disabled("Take down")
-  pick_all(tab, ["Skull, 66 mm", "Neck, 42 mm"])
+  click_bones(tab, ["Skull, 66 mm", "Neck, 42 mm"])
   tab.click(css("#chart .tag", text: "Neck"))
   tab.click("Longer")
   expect drawn_length(tab, "#chart", "neck", "skull") == "49"
@@ -89,7 +91,7 @@ test "Space hangs a bone without scrolling, and a screen reader hears of hanging
 
 test "the browser asks before a reload throws away a half-strung puppet" {
   tab = open_workshop()
-  pick_all(tab, true_bones[..7])
+  click_bones(tab, true_bones[..7])
   tab.reload()
   expect tab.browser_messages() == ["Leave site?"]
 }
@@ -103,7 +105,7 @@ test "leaving is asked about just when there's a hung bone that hasn't been scor
   match progress {
     :empty => {}
     :one_bone | :emptied => tab.click("Skull, 66 mm")
-    :full | :finished | :next_round => pick_all(tab, true_bones)
+    :full | :finished | :next_round => click_bones(tab, true_bones)
   }
 
   if progress == :emptied {

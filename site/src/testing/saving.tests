@@ -1,0 +1,21 @@
+// Writes a sketchbook's saved text, and opens the page with it.
+import json
+import test_tabs { BrowserTab, open_tab }
+import ../rules/sketch { Sketch }
+
+pub fn entries_of(sketches: [Sketch]) -> List<Text> { sketches.map(sketch => json.encode(sketch)) }
+
+// The text that's saved for a sketchbook with these entries.
+pub fn saved_text(entries: [Text]) -> Text { "\{\"sketches\": [{entries.join(", ")}]\}" }
+
+pub fn saved_with_drills(entries: [Text], drills: [Text]) -> Text {
+  "\{\"sketches\": [{entries.join(", ")}], \"drills\": [{drills.join(", ")}]\}"
+}
+
+pub fn open_sketchbook(saved: Str, address: Str = "/") -> BrowserTab {
+  tab = open_tab(address)
+  tab.store(:local, "sketchbook", saved)
+  tab.reload()
+  tab.click("Sketchbook")
+  tab
+}
