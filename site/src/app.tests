@@ -1,5 +1,6 @@
-import test_tabs { BrowserTab, css, open_tab, role, wait }
+import test_tabs { css, open_tab, role, wait }
 import ./testing/animal_7 { caricature, open_comparison, open_workshop }
+import ./testing/devices { Device, is_in_sight, open_on }
 import ./testing/playing { click_bones, watch_the_show }
 
 with test_tabs
@@ -64,28 +65,23 @@ test "the music is off until it's asked for, and plays through a show without a 
   expect tab.attribute("Music", "aria-pressed") == "true" and tab.is_visible("8 bones to go")
 }
 
-fn is_in_window(tab: BrowserTab, target: Str) -> Bool {
-  box = tab.bounding_box(target)
-  box.y >= 0.0 and box.y + box.height <= 700.0
-}
-
 test "every screen fits a phone, and each dance is brought into view" {
   set_time_limit(120s)
-  tab = open_tab("/?animal=7")
-  tab.resize(360, 700)
+  small = Device { width: 360, height: 700 }
+  tab = open_on(small, "/?animal=7")
   expect not tab.overflows_horizontally(css("html"))
   watch_the_show(tab)
   expect not tab.overflows_horizontally(css("html"))
   click_bones(tab, caricature)
   tab.click("Make them dance")
-  expect not tab.overflows_horizontally(css("html")) and is_in_window(tab, css("h1"))
+  expect not tab.overflows_horizontally(css("html")) and is_in_sight(tab, css("h1"), small)
   expect tab.bounding_box(css("#yours")).y == tab.bounding_box(css("#original")).y
   tab.click("Sketchbook")
   expect not tab.overflows_horizontally(css(".sketchbook"))
   tab.click("Close")
   tab.click("Glance · 4 s")
   tab.click("Next animal")
-  expect is_in_window(tab, css(".theater"))
+  expect is_in_sight(tab, css(".theater"), small)
 }
 
 test "random clicks and keys break nothing, at the bench or after it" {

@@ -1,6 +1,7 @@
-import test_tabs { BrowserTab, css, open_blank_tab, open_tab, role, wait }
+import test_tabs { BrowserTab, css, open_tab, role, wait }
 import ../testing/animal_7 { caricature, large_copy, open_comparison, open_workshop, true_bones }
-import ../testing/playing { click_bones, watch_the_show }
+import ../testing/devices { Device }
+import ../testing/playing { click_bones }
 import ../testing/reading { drawn_length, transform_of }
 
 with test_tabs
@@ -73,10 +74,7 @@ test "Pause holds the dance, and the next animal dances anyway, over a fresh cha
 }
 
 test "with reduced motion, the comparison waits to be played" {
-  tab = open_blank_tab()
-  tab.set_reduced_motion(true)
-  tab.visit("/?animal=7")
-  watch_the_show(tab)
+  tab = open_workshop(device: Device { reduces_motion: true })
   click_bones(tab, true_bones)
   tab.click("Make them dance")
   held = transform_of(tab, "#yours", "shin")

@@ -4,6 +4,7 @@ import test_tabs { BrowserTab, css, open_tab }
 import ../rules/animal { Number }
 import ../rules/sketch { Sketch }
 import ../testing/playing { play_round_with_any_bones }
+import ../testing/reading { notices }
 import ../testing/samples { exact_copy }
 import ../testing/saving { entries_of, open_sketchbook, saved_text }
 
@@ -11,7 +12,6 @@ with test_tabs
 
 fn names_shown(tab: BrowserTab) -> List<Text> { tab.texts(css(".sketches strong")) }
 fn names_of(numbers: [Number]) -> List<Text> { numbers.map(number => animal.invent(number).name) }
-fn notices(tab: BrowserTab) -> List<Text> { tab.texts(css(".sketchbook .damage")) }
 
 const seven_lengths =
   `{"number": 60, "original": [0,-4,-1,0,-1,-1,3,4], "rebuilt": [0,-4,-1,0,-1,-1,3]}`

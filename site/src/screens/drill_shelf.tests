@@ -1,22 +1,17 @@
-import json
 import test_tabs { BrowserTab, css }
-import ../rules/look { Look }
 import ../testing/playing { play_round_with_any_bones }
-import ../testing/reading { drills_shown }
-import ../testing/samples { drill_with, exact_copy }
-import ../testing/saving { entries_of, open_sketchbook, saved_with_drills }
+import ../testing/reading { drills_shown, notices }
+import ../testing/samples { exact_copy }
+import ../testing/saving { drill_entry, entries_of, open_sketchbook, saved_with_drills }
 
 with test_tabs
 
-fn entry(place: Place, look: Look, steps: Int) -> Text {
-  json.encode(drill_with(place, look, [steps; 6]))
-}
-
 fn three_rounds() -> List<Text> { entries_of([exact_copy(1), exact_copy(2), exact_copy(3)]) }
-fn notices(tab: BrowserTab) -> List<Text> { tab.texts(css(".sketchbook .damage")) }
 
 test "each bone shows its own drills, oldest first" {
-  drills = [entry(:neck, :glance, 2), entry(:shin, :look, 0), entry(:neck, :study, -1)]
+  drills = [
+    drill_entry(:neck, :glance, 2), drill_entry(:shin, :look, 0), drill_entry(:neck, :study, -1),
+  ]
   tab = open_sketchbook(saved_with_drills([], drills))
   expect drills_shown(tab, :neck) == ["32% off · Glance", "15% off · Study"]
   expect drills_shown(tab, :shin) == ["0% off · Look"] and tab.count(css(".drills ol li")) == 3
@@ -25,7 +20,7 @@ test "each bone shows its own drills, oldest first" {
 }
 
 test "a sketchbook that has only drills can be erased" {
-  tab = open_sketchbook(saved_with_drills([], [entry(:neck, :glance, 1)]))
+  tab = open_sketchbook(saved_with_drills([], [drill_entry(:neck, :glance, 1)]))
   tab.click("Tear out every page")
   tab.click("Erase it")
   for _ in 0..2 {
@@ -39,7 +34,7 @@ test "a sketchbook that has only drills can be erased" {
 type Flaw = no_such_bone | no_such_look | round_missing | round_spoiled | deeply_nested | null
 
 fn spoiled(flaw: Flaw) -> Text {
-  good = entry(:neck, :glance, 2)
+  good = drill_entry(:neck, :glance, 2)
   match flaw {
     :no_such_bone => good.replace("neck", "wing")
     :no_such_look => good.replace("glance", "stare")
@@ -51,7 +46,7 @@ fn spoiled(flaw: Flaw) -> Text {
 }
 
 test "a drill that can't be read is one page, and costs nothing else" {
-  saved = saved_with_drills(three_rounds(), [spoiled(each(Flaw.all)), entry(:neck, :look, 1)])
+  saved = saved_with_drills(three_rounds(), [spoiled(each(Flaw.all)), drill_entry(:neck, :look, 1)])
   tab = open_sketchbook(saved)
   expect tab.count(css(".sketches li")) == 3 and drills_shown(tab, :neck) == ["15% off · Look"]
   expect notices(tab) == ["1 page couldn't be read."]
@@ -59,7 +54,7 @@ test "a drill that can't be read is one page, and costs nothing else" {
 }
 
 test "bad rounds and bad drills are counted together" {
-  tab = open_sketchbook(saved_with_drills(["7"], ["7", entry(:neck, :look, 1), "null"]))
+  tab = open_sketchbook(saved_with_drills(["7"], ["7", drill_entry(:neck, :look, 1), "null"]))
   expect drills_shown(tab, :neck) == ["15% off · Look"]
   expect notices(tab) == ["3 pages couldn't be read."]
 }
@@ -70,7 +65,8 @@ test "a list that's no longer a list doesn't take the other one with it" {
   expect no_drills.count(css(".sketches li")) == 3
   expect notices(no_drills) == ["1 page couldn't be read."]
 
-  no_rounds = open_sketchbook(saved_with_drills([], [entry(:neck, :look, 1)]).replace("[]", bad))
+  no_rounds =
+    open_sketchbook(saved_with_drills([], [drill_entry(:neck, :look, 1)]).replace("[]", bad))
   expect drills_shown(no_rounds, :neck) == ["15% off · Look"]
   expect notices(no_rounds) == ["1 page couldn't be read."]
 
@@ -82,7 +78,7 @@ test "a round keeps the drills of a damaged sketchbook, even one that the page h
   set_time_limit(120s)
   tab = open_sketchbook(saved_with_drills([], []), address: "/?animal=7")
   tab.click("Close")
-  saved = saved_with_drills(["7"], [entry(:tail, :study, 1), "7"])
+  saved = saved_with_drills(["7"], [drill_entry(:tail, :study, 1), "7"])
   tab.store(:local, "sketchbook", saved, is_heard: false)
   play_round_with_any_bones(tab)
   tab.reload()
@@ -94,7 +90,7 @@ test "a round keeps the drills of a damaged sketchbook, even one that the page h
 test "the fullest sketchbook shows all of its rounds and drills, and fits a small phone" {
   set_time_limit(120s)
   rounds = entries_of(List.filled_by(50, at => exact_copy(1 + at)))
-  drills = Place.all.flat_map(place => List.filled(5, entry(place, :glance, -9)))
+  drills = Place.all.flat_map(place => List.filled(5, drill_entry(place, :glance, -9)))
   tab = open_sketchbook(saved_with_drills(rounds, drills))
   expect tab.count(css(".sketches li")) == 50
   expect tab.texts(css(".drills ol li")) == List<Text>.filled(40, "252% off · Glance")

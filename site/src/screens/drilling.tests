@@ -1,12 +1,12 @@
-import json
-import test_tabs { BoundingBox, BrowserTab, css, open_blank_tab, open_tab, role, wait }
+import test_tabs { BrowserTab, css, open_tab, role, wait }
+import ../testing/devices { Device, is_in_sight, is_inside, open_on, phone }
 import ../testing/playing {
   hang_figure, open_drill, play_drill_rounds, play_round_with_any_bones, start_drill,
   watch_to_the_end,
 }
 import ../testing/reading { drills_shown, heading }
-import ../testing/samples { drill_with, exact_copy }
-import ../testing/saving { entries_of, open_sketchbook, saved_text, saved_with_drills }
+import ../testing/samples { exact_copy }
+import ../testing/saving { drill_entry, entries_of, open_sketchbook, saved_text, saved_with_drills }
 
 with test_tabs
 
@@ -108,7 +108,7 @@ test "a drill keeps what other tabs saved while it was under way" {
   _ = play_drill_rounds(drilling, :neck, [0; 5])
   drilling.click("Next animal")
   hang_figure(drilling, watch_to_the_end(drilling))
-  earlier = json.encode(drill_with(:neck, :look, [1; 6]))
+  earlier = drill_entry(:neck, :look, 1)
   playing.store(:local, "sketchbook", saved_with_drills([], [earlier]), is_heard: false)
   play_round_with_any_bones(playing)
   drilling.click("Make them dance")
@@ -129,22 +129,11 @@ test "a drill keeps the rounds that the page still shows, if what's saved has be
   expect drills_shown(tab, :neck) == ["0% off · Glance"] and tab.count(css(".damage")) == 0
 }
 
-fn is_inside(box: BoundingBox, frame: BoundingBox) -> Bool {
-  frame.x <= box.x
-    and box.x + box.width <= frame.x + frame.width
-    and frame.y <= box.y
-    and box.y + box.height <= frame.y + frame.height
-}
-
 test "a spine drill can be played on a phone, and saving it clears the sketchbook's notice" {
   set_time_limit(5m)
   rounds = entries_of([exact_copy(1), exact_copy(2), exact_copy(3)])
-  good = json.encode(drill_with(:neck, :look, [1; 6]))
-  tab = open_blank_tab()
-  tab.add_touch_screen()
-  tab.set_reduced_motion(true)
-  tab.resize(390, 800)
-  tab.visit("/")
+  good = drill_entry(:neck, :look, 1)
+  tab = open_on(Device { ..phone, reduces_motion: true }, "/")
   tab.store(:local, "sketchbook", saved_with_drills(rounds, [good.replace("neck", "wing"), good]))
   tab.click("Sketchbook")
   expect tab.texts(css(".damage")) == ["1 page couldn't be read."]
@@ -154,7 +143,7 @@ test "a spine drill can be played on a phone, and saving it clears the sketchboo
   var rebuilt = watch_to_the_end(tab)
   (heap, grips) = (tab.bounding_box(css("#heap")), tab.bounding_boxes(css(".piece .grip")))
   expect grips.size == 48 and grips.all(grip => is_inside(grip, heap))
-  expect is_inside(heap, BoundingBox { x: 0.0, y: 0.0, width: 390.0, height: 800.0 })
+  expect is_in_sight(tab, css("#heap"), phone)
   for position in 1..=48 {
     placed =
       tab.attribute(css(".piece:nth-child({position})"), "transform") else panic("it isn't placed")

@@ -2,8 +2,8 @@
 import json
 import test_tabs { BrowserTab, TabStorageArea, css, open_tab }
 import ../testing/playing { play_round_with_any_bones }
-import ../testing/samples { drill_with, exact_copy }
-import ../testing/saving { open_sketchbook, saved_text, saved_with_drills }
+import ../testing/samples { exact_copy }
+import ../testing/saving { drill_entry, open_sketchbook, saved_text, saved_with_drills }
 
 with test_tabs
 
@@ -40,7 +40,7 @@ test "a sketchbook that was damaged leaves no round in the browser once it's era
 type Damage = undamaged | bad_round | bad_drill | drills_not_a_list | unknown_field | cut_off
 
 fn text_with(damage: Damage) -> Text {
-  (round, drill) = (json.encode(exact_copy(1)), json.encode(drill_with(:neck, :look, [1; 6])))
+  (round, drill) = (json.encode(exact_copy(1)), drill_entry(:neck, :look, 1))
   whole = saved_with_drills([round], [drill])
   match damage {
     :undamaged => whole

@@ -1,6 +1,7 @@
 // Which bone of the heap the pointer or a finger takes.
-import test_tabs { BrowserTab, css, open_blank_tab, role, wait }
+import test_tabs { BrowserTab, css, open_tab, role, wait }
 import ../rules/anatomy { Place }
+import ../testing/devices { laptop, open_on, phone }
 import ../testing/measuring { Spot, follow, lines_drawn, reaches, transformed }
 import ../testing/playing { first_piece, start_drill, watch_the_show, watch_to_the_end }
 import ../testing/pointer { heap_camera, spot_on }
@@ -19,21 +20,10 @@ const animal_10: List<Text> = [
   "Lower leg bone, 64 mm", "Upper leg bone, 74 mm", "Lower leg bone, 42 mm",
 ]
 
-fn open_screen(is_phone: Bool, address: Str) -> BrowserTab {
-  tab = open_blank_tab()
-  if is_phone {
-    tab.add_touch_screen()
-    tab.resize(390, 800)
-  }
-
-  tab.visit(address)
-  tab
-}
-
 test "a click or a tap on the middle of a long tail hangs that tail" {
   set_time_limit(120s)
   ((number, bones), is_phone) = (each((64, animal_64), (10, animal_10)), each(false, true))
-  tab = open_screen(is_phone, "/?animal={number}")
+  tab = open_on(if is_phone { phone } else { laptop }, "/?animal={number}")
   watch_the_show(tab)
   for bone in bones { tab.press_in(first_piece(bone), "enter") }
   tab.click("Make them dance")
@@ -58,7 +48,7 @@ test "a click or a tap on the middle of a long tail hangs that tail" {
 }
 
 test "a double click there doesn't go on to hang the spine whose grip lies over that tail" {
-  tab = open_screen(false, "/?animal=64")
+  tab = open_tab("/?animal=64")
   watch_the_show(tab)
   middle = spot_on(tab, "Tail, 181 mm", 90.5, -10.9)
   tab.point_at(css("#heap"), middle.x, middle.y)
@@ -68,7 +58,7 @@ test "a double click there doesn't go on to hang the spine whose grip lies over 
 
 test "a click just below a long tail, where nothing is drawn, goes to the grip that's there" {
   set_time_limit(120s)
-  tab = open_screen(false, "/?animal=64")
+  tab = open_tab("/?animal=64")
   watch_the_show(tab)
   expect not is_drawn_by(read_heap(tab), Spot { x: 373.0, y: 225.0 }, 1.0)
   tab.point_at(css("#heap"), 373.0, 225.0)
@@ -149,7 +139,7 @@ test "pointing, clicking, tapping and dragging all take the top bone that's draw
     (7, :tail, true),
   )
 
-  tab = open_screen(is_phone, "/?animal={number}")
+  tab = open_on(if is_phone { phone } else { laptop }, "/?animal={number}")
   if drilled is some(place) {
     tab.click("Sketchbook")
     start_drill(tab, place, :glance)

@@ -1,8 +1,9 @@
 // The game is only fair if a bone takes up the same pixels wherever the player sees it.
-import test_tabs { BrowserTab, css, open_tab, wait }
+import test_tabs { BrowserTab, css, wait }
 import ../motion/pose
 import ../rules/anatomy { Place }
 import ../testing/animal_7 { large_copy, open_comparison, open_workshop }
+import ../testing/devices { Device, open_on }
 import ../testing/measuring { measure }
 import ../testing/playing { dancing_figure, hang_first_lit_bone, open_drill, watch_to_the_end }
 import ../testing/pointer { point_at_middle }
@@ -74,8 +75,7 @@ test "every bone has its length, at one scale in pixels, in the dance, the heap 
     (toothed, 1920, 1080),
   )
 
-  tab = open_tab("/?animal={beast.number}")
-  tab.resize(width, height)
+  tab = open_on(Device { width, height }, "/?animal={beast.number}")
   tab.set_frame_rate(4)
   tab.click("Raise the curtain")
   wait(2s)
@@ -138,8 +138,7 @@ test "a bone keeps its size in pixels while it's dragged" {
 // In this window the bench scrolls and the dance doesn't. The tests' browser hides its scrollbars,
 // so all that shows here is whether the dance leaves room for one.
 test "a scrollbar that appears at the bench can't shrink the bones" {
-  tab = open_tab("/?animal=7")
-  tab.resize(700, 900)
+  tab = open_on(Device { width: 700, height: 900 }, "/?animal=7")
   tab.set_frame_rate(4)
   tab.click("Raise the curtain")
   dancing = tab.bounding_box(css("body"))

@@ -1,17 +1,10 @@
 // What moves by itself for a player who has asked for reduced motion.
-import test_tabs { BrowserTab, css, open_blank_tab, wait }
+import test_tabs { BrowserTab, css, wait }
+import ../testing/devices { Device, open_on }
 import ../testing/playing { play_drill_rounds }
 import ../testing/reading { transform_of }
 
 with test_tabs
-
-fn open_page(is_reduced: Bool) -> BrowserTab {
-  tab = open_blank_tab()
-  tab.set_reduced_motion(is_reduced)
-  tab.visit("/")
-  tab.set_frame_rate(4)
-  tab
-}
 
 fn is_dancing(tab: BrowserTab) -> Bool {
   before = transform_of(tab, ".theater", "shin")
@@ -22,7 +15,8 @@ fn is_dancing(tab: BrowserTab) -> Bool {
 test "the first screen's puppet dances before and after a drill only if motion is wanted" {
   set_time_limit(5m)
   is_reduced = each(true, false)
-  tab = open_page(is_reduced)
+  tab = open_on(Device { reduces_motion: is_reduced }, "/")
+  tab.set_frame_rate(4)
   expect is_dancing(tab) != is_reduced
   for control in ["Sketchbook", "Drill the neck"] { tab.click(control) }
   expect is_dancing(tab) != is_reduced

@@ -1,13 +1,10 @@
-import json
 import test_tabs { BrowserTab, css, role }
-import ../rules/look { Look }
 import ../testing/measuring { measure }
 import ../testing/playing {
   hang_figure, open_drill, play_drill_rounds, start_drill, watch_to_the_end,
 }
 import ../testing/reading { drills_shown }
-import ../testing/samples { drill_with }
-import ../testing/saving { open_sketchbook, saved_with_drills }
+import ../testing/saving { drill_entry, open_sketchbook, saved_with_drills }
 
 with test_tabs
 
@@ -61,18 +58,14 @@ test "the summary draws each true bone beside mine at one scale, with the errors
   expect tab.count(css(".sketches li")) == 0 and drills_shown(tab, :neck) == ["15% off · Glance"]
 }
 
-fn entry(place: Place, look: Look, steps: Int) -> Text {
-  json.encode(drill_with(place, look, [steps; 6]))
-}
-
 test "it's compared with the latest drill of its bone and look, until the sketchbook is erased" {
   set_time_limit(5m)
   tab = open_sketchbook(
     saved_with_drills(
       [],
       [
-        entry(:neck, :glance, 0), entry(:neck, :glance, 1), entry(:neck, :study, 2),
-        entry(:tail, :glance, 2),
+        drill_entry(:neck, :glance, 0), drill_entry(:neck, :glance, 1),
+        drill_entry(:neck, :study, 2), drill_entry(:tail, :glance, 2),
       ],
     )
   )
@@ -90,7 +83,7 @@ test "it's compared with the latest drill of its bone and look, until the sketch
 
 test "drilling again may have another look, and a puppet that's merely large isn't off" {
   set_time_limit(5m)
-  tab = open_sketchbook(saved_with_drills([], [entry(:neck, :glance, 0)]))
+  tab = open_sketchbook(saved_with_drills([], [drill_entry(:neck, :glance, 0)]))
   start_drill(tab, :neck, :glance)
   _ = play_drill_rounds(tab, :neck, [1, 1, 0, 1, 1, 0])
   tab.click("See the summary")

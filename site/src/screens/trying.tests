@@ -1,6 +1,7 @@
 // When the chart shows a bone that isn't hung, and what a finger that rests on a bone does.
-import test_tabs { BrowserTab, css, open_blank_tab, open_tab, role, wait }
+import test_tabs { BrowserTab, css, open_tab, role, wait }
 import ../testing/animal_7 { caricature, open_workshop }
+import ../testing/devices { Device, phone }
 import ../testing/measuring { Spot }
 import ../testing/playing { click_bones, watch_the_show }
 import ../testing/pointer { hung_grip, lift, spot_on }
@@ -9,15 +10,6 @@ import ../testing/reading { column, current_place, drawn_length, marks }
 with test_tabs
 
 const neck = "Neck, 42 mm"
-
-fn open_phone() -> BrowserTab {
-  tab = open_blank_tab()
-  tab.add_touch_screen()
-  tab.resize(390, 800)
-  tab.visit("/?animal=7")
-  watch_the_show(tab)
-  tab
-}
 
 // Goes from the empty chart to correcting a puppet whose neck is 32 mm, with the neck selected.
 fn correct_the_neck(tab: BrowserTab) {
@@ -68,7 +60,7 @@ fn expect_neck_unchanged(tab: BrowserTab) {
 
 test "a touch that doesn't move hangs its bone, however long it rests" {
   set_time_limit(120s)
-  tab = open_phone()
+  tab = open_workshop(device: phone)
   correct_the_neck(tab)
   touch(tab, each(100ms, 300ms, 1500ms))
   tab.finger_up()
@@ -78,7 +70,7 @@ test "a touch that doesn't move hangs its bone, however long it rests" {
 
 test "on an empty chart, it hangs that bone and no other" {
   set_time_limit(120s)
-  tab = open_phone()
+  tab = open_workshop(device: phone)
   touch(tab, each(100ms, 300ms, 1500ms))
   tab.finger_up()
   expect tab.is_disabled("7 bones to go") and not tab.is_visible(neck)
@@ -86,7 +78,7 @@ test "on an empty chart, it hangs that bone and no other" {
 
 test "a finger that drags a bone and brings it back, or is interrupted, hangs nothing" {
   set_time_limit(120s)
-  tab = open_phone()
+  tab = open_workshop(device: phone)
   correct_the_neck(tab)
   touch(tab, 500ms, offsets: [40.0, 0.0])
   if each(false, true) { tab.cancel_touch() } else { tab.finger_up() }
@@ -95,8 +87,7 @@ test "a finger that drags a bone and brings it back, or is interrupted, hangs no
 
 test "a finger that swipes from a bone at once scrolls the page, and hangs and tries nothing" {
   set_time_limit(120s)
-  tab = open_phone()
-  tab.resize(390, 640)
+  tab = open_workshop(device: Device { ..phone, height: 640 })
   correct_the_neck(tab)
   tab.scroll_by(css("html"), 0.0, -1000.0)
   expect tab.bounding_box(css("body")).y == 0.0
@@ -178,7 +169,7 @@ test "Longer shows the bone that it hung, even if the mouse is resting on anothe
 
 test "a finger that has rested is a tap just if it never strays over 10 pixels" {
   set_time_limit(5m)
-  tab = open_phone()
+  tab = open_workshop(device: phone)
   correct_the_neck(tab)
   paths: List<List<F64>> = [[], [5.0], [-9.9, 9.9], [10.5], [12.0, 0.0], [-40.0, 3.0]]
   for time in [300ms, 700ms, 5s] {

@@ -1,5 +1,6 @@
 // Animal 7, whose lengths are worked out here by hand, and the screens of a round with it.
-import test_tabs { BrowserTab, open_tab }
+import test_tabs { BrowserTab }
+import ./devices { Device, laptop, open_on }
 import ./playing { click_bones, watch_the_show }
 
 // Its steps are 0, -4, -1, 0, -1, -1, 3 and 4, so it has a short neck and long hind legs.
@@ -20,8 +21,8 @@ pub const large_copy: List<Text> = [
   "Lower leg bone, 64 mm", "Upper leg bone, 112 mm", "Lower leg bone, 129 mm",
 ]
 
-pub fn open_workshop() -> BrowserTab {
-  tab = open_tab("/?animal=7")
+pub fn open_workshop(device: Device = laptop) -> BrowserTab {
+  tab = open_on(device, "/?animal=7")
   watch_the_show(tab)
   tab
 }

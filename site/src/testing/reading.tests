@@ -19,6 +19,9 @@ pub fn drills_shown(tab: BrowserTab, place: Place) -> List<Text> {
   tab.texts(css("[data-drill={place.name}] li"))
 }
 
+// What the open sketchbook says of any damage.
+pub fn notices(tab: BrowserTab) -> List<Text> { tab.texts(css(".sketchbook .damage")) }
+
 // Measures a drawn bone, as the distance between the pin that it hangs from and the next one's.
 pub fn drawn_length(tab: BrowserTab, within: Str, place: Str, next: Str) -> Text {
   (from, to) = (joint(tab, within, place), joint(tab, within, next))

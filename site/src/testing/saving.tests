@@ -1,9 +1,17 @@
 // Writes a sketchbook's saved text, and opens the page with it.
 import json
 import test_tabs { BrowserTab, open_tab }
+import ../rules/anatomy { Place }
+import ../rules/look { Look }
 import ../rules/sketch { Sketch }
+import ./samples { drill_with }
 
 pub fn entries_of(sketches: [Sketch]) -> List<Text> { sketches.map(sketch => json.encode(sketch)) }
+
+// The entry for a drill whose bone was this many steps too long in every round.
+pub fn drill_entry(place: Place, look: Look, steps: Int) -> Text {
+  json.encode(drill_with(place, look, [steps; 6]))
+}
 
 // The text that's saved for a sketchbook with these entries.
 pub fn saved_text(entries: [Text]) -> Text { "\{\"sketches\": [{entries.join(", ")}]\}" }
