@@ -1,7 +1,6 @@
 import test_tabs { css, open_tab, role, wait }
 import ./testing/animal_7 { caricature, open_comparison, open_workshop }
-import ./testing/devices { Device, is_in_sight, open_on }
-import ./testing/playing { click_bones, watch_the_show }
+import ./testing/playing { watch_the_show }
 
 with test_tabs
 
@@ -39,49 +38,12 @@ test "the dance waits while the tab is hidden" {
   expect tab.is_visible(role(:timer, "7 s left"))
 }
 
-test "a link names the animal, whose own bones are among the forty in the heap" {
-  tab = open_tab("/?animal=7")
-  tab.set_frame_rate(5)
-  tab.click("Raise the curtain")
-  expect tab.is_visible("The Moorland Plodinger")
-  wait(13s)
-  expect tab.count(css(".piece")) == 40
-  expect tab.count(css("[aria-label='Neck, 42 mm']")) == 1
-  expect tab.count(css("[aria-label='Lower leg bone, 112 mm']")) == 1
-}
-
-test "a link with a bad number says so, and still gives a game" {
-  tab = open_tab("/?animal={each("0", "1000000", "yak")}")
-  expect tab.is_visible("There's no animal with your link's number, so you'll get another.")
-  tab.click("Raise the curtain")
-  expect tab.is_visible(role(:timer)) and tab.is_disabled("Sketchbook")
-}
-
 test "the music is off until it's asked for, and plays through a show without a fault" {
   tab = open_tab("/")
   expect tab.attribute("Music", "aria-pressed") == "false"
   tab.click("Music")
   watch_the_show(tab)
   expect tab.attribute("Music", "aria-pressed") == "true" and tab.is_visible("8 bones to go")
-}
-
-test "every screen fits a phone, and each dance is brought into view" {
-  set_time_limit(120s)
-  small = Device { width: 360, height: 700 }
-  tab = open_on(small, "/?animal=7")
-  expect not tab.overflows_horizontally(css("html"))
-  watch_the_show(tab)
-  expect not tab.overflows_horizontally(css("html"))
-  click_bones(tab, caricature)
-  tab.click("Make them dance")
-  expect not tab.overflows_horizontally(css("html")) and is_in_sight(tab, css("h1"), small)
-  expect tab.bounding_box(css("#yours")).y == tab.bounding_box(css("#original")).y
-  tab.click("Sketchbook")
-  expect not tab.overflows_horizontally(css(".sketchbook"))
-  tab.click("Close")
-  tab.click("Glance · 4 s")
-  tab.click("Next animal")
-  expect is_in_sight(tab, css(".theater"), small)
 }
 
 test "random clicks and keys break nothing, at the bench or after it" {

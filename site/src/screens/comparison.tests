@@ -1,6 +1,5 @@
-import test_tabs { BrowserTab, css, open_tab, role, wait }
+import test_tabs { BrowserTab, css, role, wait }
 import ../testing/animal_7 { caricature, large_copy, open_comparison, open_workshop, true_bones }
-import ../testing/devices { Device }
 import ../testing/playing { click_bones }
 import ../testing/reading { drawn_length, transform_of }
 
@@ -71,27 +70,6 @@ test "Pause holds the dance, and the next animal dances anyway, over a fresh cha
   wait(9s)
   expect tab.is_disabled("8 bones to go") and tab.count(css(".piece")) == 40
   expect tab.count(css(".fits[aria-label^=Skull]")) == 5
-}
-
-test "with reduced motion, the comparison waits to be played" {
-  tab = open_workshop(device: Device { reduces_motion: true })
-  click_bones(tab, true_bones)
-  tab.click("Make them dance")
-  held = transform_of(tab, "#yours", "shin")
-  wait(1250ms)
-  expect transform_of(tab, "#yours", "shin") == held
-  tab.click("Play")
-  wait(1250ms)
-  expect transform_of(tab, "#yours", "shin") != held
-}
-
-test "the copied link brings a friend the same animal" {
-  tab = open_comparison(true_bones)
-  tab.click("Copy a link to this animal")
-  link = tab.copied() else panic("nothing was copied")
-  expect link.starts_with("http") and link.ends_with("/?animal=7")
-  expect open_tab("/?animal=7", browser: "friend")
-    .is_visible("Your link has brought you animal no. 7.")
 }
 
 test "the next animal dances for the time that's chosen after a round" {

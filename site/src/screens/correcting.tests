@@ -3,27 +3,17 @@ import test_tabs { BrowserTab, css, role, wait }
 import ../rules/anatomy { Place }
 import ../testing/animal_7 { caricature, large_copy, open_comparison, open_workshop, true_bones }
 import ../testing/playing {
-  click_bones, hang_first_lit_bone, open_drill, play_round_with_bone_moved, watch_the_show,
+  click_bones, correct, hang_first_lit_bone, open_drill, play_round_with_bone_moved, watch_the_show,
   watch_to_the_end,
 }
 import ../testing/pointer { hung_grip, lift }
 import ../testing/reading {
-  column, current_place, drawn_length, drills_shown, heading, marks, transform_of,
+  column, current_place, drawn_length, drills_shown, first_score, heading, marks, transform_of,
 }
 import ../testing/samples { exact_copy }
 import ../testing/saving { entries_of, open_sketchbook, saved_text }
 
 with test_tabs
-
-// Goes back, hangs these bones, and makes them dance again.
-fn correct(tab: BrowserTab, bones: [Text]) {
-  tab.click("Correct it")
-  click_bones(tab, bones)
-  tab.click("Make them dance")
-}
-
-// Whatever the Proportion card says after its mark and its explanation.
-fn first_score(tab: BrowserTab) -> List<Text> { tab.texts(css(".marks > :first-child dd"))[2..] }
 
 test "going back shows the chart as it was left, and each correction gets its own marks" {
   set_time_limit(120s)
@@ -141,16 +131,6 @@ test "a correction saves nothing, and is called a second try only if its first p
 
   // The sketchbook's own try at this animal, if it has one from before, scored 100.
   expect first_score(tab) == ["Your first puppet scored 82."]
-}
-
-test "nor is a correction saved once the sketchbook has been erased" {
-  set_time_limit(120s)
-  tab = open_comparison(caricature)
-  for control in ["Sketchbook", "Tear out every page", "Erase it", "Close"] { tab.click(control) }
-  correct(tab, ["Neck, 42 mm"])
-  expect first_score(tab) == ["Your first puppet scored 82."]
-  tab.click("Sketchbook")
-  expect tab.count(css(".sketches li")) == 0
 }
 
 // Each first puppet's neck is a step too far from ordinary, and each correction makes it true.

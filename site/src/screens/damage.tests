@@ -3,10 +3,12 @@ import json
 import test_tabs { BrowserTab, css, open_tab }
 import ../rules/animal { Number }
 import ../rules/sketch { Sketch }
-import ../testing/playing { play_round_with_any_bones }
-import ../testing/reading { notices }
+import ../testing/playing { play_drill_rounds, play_round_with_any_bones, start_drill }
+import ../testing/reading { drills_shown, notices }
 import ../testing/samples { exact_copy }
-import ../testing/saving { entries_of, open_sketchbook, saved_text }
+import ../testing/saving {
+  drill_entry, entries_of, open_sketchbook, saved_text, saved_with_drills, two_sketches,
+}
 
 with test_tabs
 
@@ -41,6 +43,11 @@ test "one bad page leaves the other 49, and its animal counts as not yet tried" 
     expect notices(tab).is_empty()
     tab.reload()
   }
+}
+
+test "a damaged page is left out of the averages" {
+  tab = open_sketchbook(two_sketches.replace("6", "60"))
+  expect tab.texts(css(".sketchbook .mark")) == ["94 out of 100", "15% too large", "Faithful"]
 }
 
 test "text that isn't a sketchbook is reported until a round is added" {
@@ -134,21 +141,6 @@ test "whatever isn't a list of entries is reported, and left as it is" {
   expect tab.stored(:local, "sketchbook") == saved
 }
 
-test "a damaged sketchbook can be erased, even if none of it can be read" {
-  good = json.encode(exact_copy(1))
-  tab = open_sketchbook(each("damaged", saved_text(["7"]), saved_text([good, "7"])))
-  tab.click("Tear out every page")
-  tab.click("Cancel")
-  expect notices(tab).size == 1
-  tab.click("Tear out every page")
-  tab.click("Erase it")
-  for _ in 0..2 {
-    expect tab.has_text(css(".sketchbook"), "It's blank so far.") and notices(tab).is_empty()
-    tab.reload()
-    tab.click("Sketchbook")
-  }
-}
-
 test "a second try adds no round, so the notice stays" {
   set_time_limit(120s)
   saved = saved_text(["null", json.encode(exact_copy(7)), "7", seven_lengths])
@@ -170,4 +162,77 @@ test "a round keeps the good pages of a sketchbook that was damaged behind the p
   tab.reload()
   tab.click("Sketchbook")
   expect names_shown(tab) == names_of([7, 1, 2]) and notices(tab).is_empty()
+}
+
+fn three_rounds() -> List<Text> { entries_of([exact_copy(1), exact_copy(2), exact_copy(3)]) }
+
+type DrillFlaw = no_such_bone | no_such_look | round_missing | round_spoiled | deeply_nested | null
+
+fn spoiled_drill(flaw: DrillFlaw) -> Text {
+  good = drill_entry(:neck, :glance, 2)
+  match flaw {
+    :no_such_bone => good.replace("neck", "wing")
+    :no_such_look => good.replace("glance", "stare")
+    :round_missing => good.cut_text(`,{"number":106`).0 + "]\}"
+    :round_spoiled => good.replace("103", "-103")
+    :deeply_nested => "[".repeat(500) + good + "]".repeat(500)
+    :null => "null"
+  }
+}
+
+test "a drill that can't be read is one page, and costs nothing else" {
+  saved = saved_with_drills(three_rounds(), [
+    spoiled_drill(each(DrillFlaw.all)),
+    drill_entry(:neck, :look, 1),
+  ])
+  tab = open_sketchbook(saved)
+  expect tab.count(css(".sketches li")) == 3 and drills_shown(tab, :neck) == ["15% off · Look"]
+  expect notices(tab) == ["1 page couldn't be read."]
+  expect tab.stored(:local, "sketchbook") == saved
+}
+
+test "bad rounds and bad drills are counted together" {
+  tab = open_sketchbook(saved_with_drills(["7"], ["7", drill_entry(:neck, :look, 1), "null"]))
+  expect drills_shown(tab, :neck) == ["15% off · Look"]
+  expect notices(tab) == ["3 pages couldn't be read."]
+}
+
+test "a list that's no longer a list doesn't take the other one with it" {
+  bad = each("7", "null", "\{\}")
+  no_drills = open_sketchbook(saved_with_drills(three_rounds(), []).replace("[]", bad))
+  expect no_drills.count(css(".sketches li")) == 3
+  expect notices(no_drills) == ["1 page couldn't be read."]
+
+  no_rounds =
+    open_sketchbook(saved_with_drills([], [drill_entry(:neck, :look, 1)]).replace("[]", bad))
+  expect drills_shown(no_rounds, :neck) == ["15% off · Look"]
+  expect notices(no_rounds) == ["1 page couldn't be read."]
+
+  neither = open_sketchbook(saved_with_drills([], []).replace("[]", bad))
+  expect notices(neither) == ["Your sketchbook couldn't be read."]
+}
+
+test "a round keeps the drills of a damaged sketchbook, even one that the page hasn't heard of" {
+  set_time_limit(120s)
+  tab = open_sketchbook(saved_with_drills([], []), address: "/?animal=7")
+  tab.click("Close")
+  saved = saved_with_drills(["7"], [drill_entry(:tail, :study, 1), "7"])
+  tab.store(:local, "sketchbook", saved, is_heard: false)
+  play_round_with_any_bones(tab)
+  tab.reload()
+  tab.click("Sketchbook")
+  expect tab.count(css(".sketches li")) == 1 and drills_shown(tab, :tail) == ["15% off · Study"]
+  expect notices(tab).is_empty()
+}
+
+test "a drill keeps the rounds that the page still shows, if what's saved has become unreadable" {
+  set_time_limit(5m)
+  tab = open_sketchbook(saved_text(entries_of([exact_copy(7)])))
+  start_drill(tab, :neck, :glance)
+  tab.store(:local, "sketchbook", "damaged")
+  _ = play_drill_rounds(tab, :neck, [0; 6])
+  tab.reload()
+  tab.click("Sketchbook")
+  expect tab.texts(css(".sketches strong")) == ["Moorland Plodinger"]
+  expect drills_shown(tab, :neck) == ["0% off · Glance"] and tab.count(css(".damage")) == 0
 }

@@ -117,18 +117,6 @@ test "a drill keeps what other tabs saved while it was under way" {
   expect drills_shown(playing, :neck) == ["15% off · Look", "0% off · Glance"]
 }
 
-test "a drill keeps the rounds that the page still shows, if what's saved has become unreadable" {
-  set_time_limit(5m)
-  tab = open_sketchbook(saved_text(entries_of([exact_copy(7)])))
-  start_drill(tab, :neck, :glance)
-  tab.store(:local, "sketchbook", "damaged")
-  _ = play_drill_rounds(tab, :neck, [0; 6])
-  tab.reload()
-  tab.click("Sketchbook")
-  expect tab.texts(css(".sketches strong")) == ["Moorland Plodinger"]
-  expect drills_shown(tab, :neck) == ["0% off · Glance"] and tab.count(css(".damage")) == 0
-}
-
 test "a spine drill can be played on a phone, and saving it clears the sketchbook's notice" {
   set_time_limit(5m)
   rounds = entries_of([exact_copy(1), exact_copy(2), exact_copy(3)])

@@ -1,11 +1,74 @@
-// What's left in the browser once the sketchbook has been erased.
+// Erasing the sketchbook: what the page then shows, and what's left in the browser.
 import json
 import test_tabs { BrowserTab, TabStorageArea, css, open_tab }
-import ../testing/playing { play_round_with_any_bones }
+import ../testing/animal_7 { caricature, open_comparison, play_a_second_try }
+import ../testing/playing { correct, play_round_with_any_bones }
+import ../testing/reading { drills_shown, first_score, notices, says_it_keeps_the_first_try }
 import ../testing/samples { exact_copy }
-import ../testing/saving { drill_entry, open_sketchbook, saved_text, saved_with_drills }
+import ../testing/saving {
+  drill_entry, open_sketchbook, saved_text, saved_with_drills, two_sketches,
+}
 
 with test_tabs
+
+test "it's erased only if the player confirms" {
+  tab = open_sketchbook(two_sketches)
+  tab.click("Tear out every page")
+  tab.click("Cancel")
+  expect tab.count(css(".sketches li")) == 2
+  tab.click("Tear out every page")
+  tab.click("Erase it")
+  tab.reload()
+  tab.click("Sketchbook")
+  expect tab.has_text(css(".sketchbook"), "It's blank so far.")
+}
+
+test "a sketchbook that's been erased isn't said to keep the first try" {
+  tab = play_a_second_try()
+  expect says_it_keeps_the_first_try(tab)
+  tab.click("Sketchbook")
+  tab.click("Tear out every page")
+  tab.click("Erase it")
+  tab.click("Close")
+  expect not says_it_keeps_the_first_try(tab)
+}
+
+test "a sketchbook that has only drills can be erased" {
+  tab = open_sketchbook(saved_with_drills([], [drill_entry(:neck, :glance, 1)]))
+  tab.click("Tear out every page")
+  tab.click("Erase it")
+  for _ in 0..2 {
+    expect drills_shown(tab, :neck).is_empty()
+    expect tab.has_text(css(".sketchbook"), "It's blank so far.")
+    tab.reload()
+    tab.click("Sketchbook")
+  }
+}
+
+test "a damaged sketchbook can be erased, even if none of it can be read" {
+  good = json.encode(exact_copy(1))
+  tab = open_sketchbook(each("damaged", saved_text(["7"]), saved_text([good, "7"])))
+  tab.click("Tear out every page")
+  tab.click("Cancel")
+  expect notices(tab).size == 1
+  tab.click("Tear out every page")
+  tab.click("Erase it")
+  for _ in 0..2 {
+    expect tab.has_text(css(".sketchbook"), "It's blank so far.") and notices(tab).is_empty()
+    tab.reload()
+    tab.click("Sketchbook")
+  }
+}
+
+test "nor is a correction saved once the sketchbook has been erased" {
+  set_time_limit(120s)
+  tab = open_comparison(caricature)
+  for control in ["Sketchbook", "Tear out every page", "Erase it", "Close"] { tab.click(control) }
+  correct(tab, ["Neck, 42 mm"])
+  expect first_score(tab) == ["Your first puppet scored 82."]
+  tab.click("Sketchbook")
+  expect tab.count(css(".sketches li")) == 0
+}
 
 // Every text that the site has stored, each after its key. With no accounts, there are no other
 // areas.

@@ -1,8 +1,11 @@
 // Going back to correct a puppet moves no bone, on the chart or in the heap.
-import test_tabs { css, role, wait }
+import test_tabs { BoundingBox, BrowserTab, css, role, wait }
 import ../rules/anatomy { Place }
 import ../testing/animal_7 { caricature, large_copy, open_comparison, open_workshop }
-import ../testing/playing { click_bones, hang_first_lit_bone, open_drill, watch_to_the_end }
+import ../testing/devices { widths }
+import ../testing/playing {
+  click_bones, hang_figure, hang_first_lit_bone, open_drill, play_drill_rounds, watch_to_the_end,
+}
 import ../testing/pointer { lift }
 import ../testing/reading { column, current_place, drawn_length }
 
@@ -26,6 +29,28 @@ test "every bone is on the same pixels as before, in a drill too" {
     tab.press_in("Correct it", "enter")
     expect tab.bounding_boxes(css(everything)) == before and current_place(tab) == ["Tail"]
   }
+}
+
+fn heap_at_each_width(tab: BrowserTab) -> List<BoundingBox> {
+  widths.map(width => {
+    tab.resize(width, 760)
+    tab.bounding_box(css("#heap"))
+  })
+}
+
+// By then the drill is saved, so the header has lost its button for stopping.
+test "the heap is where it was when a drill's sixth puppet is corrected" {
+  set_time_limit(5m)
+  tab = open_drill(:upper_arm)
+  _ = play_drill_rounds(tab, :upper_arm, [0; 5])
+  tab.click("Next animal")
+  var rebuilt = watch_to_the_end(tab)
+  rebuilt[4] = 0
+  hang_figure(tab, rebuilt)
+  before = heap_at_each_width(tab)
+  tab.click("Make them dance")
+  tab.click("Correct it")
+  expect heap_at_each_width(tab) == before
 }
 
 // The tests' browser skips a style sheet's animations, so this reads the class that starts them.

@@ -1,14 +1,45 @@
-// Abandoning a drill, and abandoning something else to start one.
-import test_tabs { BrowserTab, css }
+// Abandoning a round, a correction or a drill, by a reload or by starting or stopping a drill.
+import test_tabs { BrowserTab, css, role }
 import ../testing/animal_7 { caricature, open_comparison, open_workshop, true_bones }
 import ../testing/playing {
-  hang_first_lit_bone, open_drill, play_drill_rounds, play_round_with_bone_moved, watch_to_the_end,
+  click_bones, hang_first_lit_bone, open_drill, play_drill_rounds, play_round_with_bone_moved,
+  watch_to_the_end,
 }
 import ../testing/reading { drills_shown, heading }
 
 with test_tabs
 
 fn questions(tab: BrowserTab) -> List<Text> { tab.texts(css("dialog.confirm h2")) }
+
+test "the browser asks before a reload throws away a half-strung puppet" {
+  tab = open_workshop()
+  click_bones(tab, true_bones[..7])
+  tab.reload()
+  expect tab.browser_messages() == ["Leave site?"]
+}
+
+type RoundProgress = empty | one_bone | full | emptied | finished | next_round
+
+test "leaving is asked about just when there's a hung bone that hasn't been scored" {
+  set_time_limit(120s)
+  progress = each(RoundProgress.all)
+  tab = open_workshop()
+  match progress {
+    :empty => {}
+    :one_bone | :emptied => tab.click("Skull, 66 mm")
+    :full | :finished | :next_round => click_bones(tab, true_bones)
+  }
+
+  if progress == :emptied {
+    tab.click(role(:tab, "Skull"))
+    tab.click("Take down")
+  }
+
+  if progress is :finished | :next_round { tab.click("Make them dance") }
+  if progress == :next_round { tab.click("Next animal") }
+  tab.reload()
+  expect tab.browser_messages().size == if progress is :one_bone | :full { 1 } else { 0 }
+}
 
 fn at_third_chart() -> BrowserTab {
   tab = open_drill(:neck)
@@ -45,12 +76,12 @@ test "a reload at the third chart has the browser ask, and saves nothing" {
   expect heading(tab) == "Put the Bones Back" and tab.stored_keys(:local).is_empty()
 }
 
-type Progress = empty_chart | one_bone | first_comparison
+type DrillProgress = empty_chart | one_bone | first_comparison
 type Exit = stop | reload | other_drill
 
 test "each way out of a drill asks just when a bone has been hung in it" {
   set_time_limit(120s)
-  (progress, exit) = (each(Progress.all), each(Exit.all))
+  (progress, exit) = (each(DrillProgress.all), each(Exit.all))
   tab = open_drill(:neck)
   if progress == :first_comparison {
     _ = play_drill_rounds(tab, :neck, [0])

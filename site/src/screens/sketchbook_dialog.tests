@@ -1,17 +1,10 @@
 import test_tabs { BrowserTab, css, open_tab }
-import ../testing/animal_7 { caricature, open_comparison, open_workshop, true_bones }
+import ../testing/animal_7 { caricature, first_try, open_comparison, play_a_second_try, true_bones }
 import ../testing/playing { click_bones, watch_the_show }
-import ../testing/reading { drawn_length }
-import ../testing/saving { open_sketchbook }
+import ../testing/reading { drawn_length, says_it_keeps_the_first_try }
+import ../testing/saving { open_sketchbook, two_sketches }
 
 with test_tabs
-
-// Animal 2 has a neck that's two steps too long, and animal 1 is a step too large but for its tail.
-const two_sketches = """
-  \{"sketches": [
-    \{"number": 2, "original": [-3,4,0,1,3,0,0,-1], "rebuilt": [-3,6,0,1,3,0,0,-1]},
-    \{"number": 1, "original": [-3,4,0,1,3,0,0,-1], "rebuilt": [-2,5,1,1,4,1,1,0]}]}
-  """
 
 test "the sketchbook shows the averages, and an animal that's bent by them" {
   tab = open_sketchbook(two_sketches)
@@ -32,23 +25,6 @@ test "rounds that lean opposite ways are weighed together" {
   expect tab.texts(css(".sketches span")) == ["88 · Caricature", "64 · Toned down"]
   expect tab.texts(css(".sketchbook .mark")) == ["76 out of 100", "Just right", "No clear habit"]
   expect tab.attribute(css(".sketchbook .dial span"), "style") == "left: 45%;"
-}
-
-test "it's erased only if the player confirms" {
-  tab = open_sketchbook(two_sketches)
-  tab.click("Tear out every page")
-  tab.click("Cancel")
-  expect tab.count(css(".sketches li")) == 2
-  tab.click("Tear out every page")
-  tab.click("Erase it")
-  tab.reload()
-  tab.click("Sketchbook")
-  expect tab.has_text(css(".sketchbook"), "It's blank so far.")
-}
-
-test "a damaged page is left out of the averages" {
-  tab = open_sketchbook(two_sketches.replace("6", "60"))
-  expect tab.texts(css(".sketchbook .mark")) == ["94 out of 100", "15% too large", "Faithful"]
 }
 
 test "a round is kept over a reload, and a second try at the same animal isn't" {
@@ -77,30 +53,6 @@ test "two tabs that play at the same time both add to it" {
   for tab in [first, second] { tab.click("Make them dance") }
   first.click("Sketchbook")
   expect first.texts(css(".sketches strong")) == ["Moorland Clabadillo", "Moorland Plodinger"]
-}
-
-const first_try = `{"sketches": [{"number": 7, "original": [0,-4,-1,0,-1,-1,3,4], "rebuilt": [0,-6,-1,0,-1,-1,3,5]}]}`
-
-fn play_a_second_try() -> BrowserTab {
-  tab = open_workshop()
-  tab.store(:local, "sketchbook", first_try)
-  click_bones(tab, true_bones)
-  tab.click("Make them dance")
-  tab
-}
-
-fn says_it_keeps_the_first_try(tab: BrowserTab) -> Bool {
-  tab.has_text(css(".encore"), "your sketchbook keeps your first try")
-}
-
-test "a sketchbook that's been erased isn't said to keep the first try" {
-  tab = play_a_second_try()
-  expect says_it_keeps_the_first_try(tab)
-  tab.click("Sketchbook")
-  tab.click("Tear out every page")
-  tab.click("Erase it")
-  tab.click("Close")
-  expect not says_it_keeps_the_first_try(tab)
 }
 
 test "whatever another tab makes of the sketchbook, the first try is said to be kept only if it is" {

@@ -1,7 +1,8 @@
 // What moves by itself for a player who has asked for reduced motion.
 import test_tabs { BrowserTab, css, wait }
+import ../testing/animal_7 { open_workshop, true_bones }
 import ../testing/devices { Device, open_on }
-import ../testing/playing { play_drill_rounds }
+import ../testing/playing { click_bones, play_drill_rounds }
 import ../testing/reading { transform_of }
 
 with test_tabs
@@ -31,4 +32,16 @@ test "the first screen's puppet dances before and after a drill only if motion i
   _ = play_drill_rounds(tab, :neck, [0; 6])
   for control in ["See the summary", "Back to ordinary rounds"] { tab.click(control) }
   expect is_dancing(tab) != is_reduced
+}
+
+test "with reduced motion, the comparison waits to be played" {
+  tab = open_workshop(device: Device { reduces_motion: true })
+  click_bones(tab, true_bones)
+  tab.click("Make them dance")
+  held = transform_of(tab, "#yours", "shin")
+  wait(1250ms)
+  expect transform_of(tab, "#yours", "shin") == held
+  tab.click("Play")
+  wait(1250ms)
+  expect transform_of(tab, "#yours", "shin") != held
 }

@@ -1,4 +1,4 @@
-// When the chart shows a bone that isn't hung, and what a finger that rests on a bone does.
+// When the chart shows a bone that isn't hung, and which presses and touches hang one.
 import test_tabs { BrowserTab, css, open_tab, role, wait }
 import ../testing/animal_7 { caricature, open_workshop }
 import ../testing/devices { Device, phone }

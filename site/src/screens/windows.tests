@@ -1,9 +1,9 @@
 // The dance doesn't wait for the player to scroll, so all of it has to be in the window.
-import test_tabs { BoundingBox, BrowserTab, css, wait }
+import test_tabs { BrowserTab, css, wait }
 import ../testing/animal_7 { caricature, large_copy, open_comparison, open_workshop, true_bones }
-import ../testing/devices { Device, is_in_sight, open_on, phone }
+import ../testing/devices { Device, heights, is_in_sight, open_on, phone, widths }
 import ../testing/playing {
-  click_bones, hang_figure, open_drill, play_drill_rounds, start_drill, watch_to_the_end,
+  click_bones, hang_figure, start_drill, watch_the_show, watch_to_the_end,
 }
 import ../testing/reading { marks }
 
@@ -16,10 +16,6 @@ test "the puppet's legs are in sight on a phone that's held sideways" {
   wait(2s)
   for hoof in tab.bounding_boxes(css(".hoof")) { expect hoof.y + hoof.height <= 375.0 }
 }
-
-// These run from a small phone either way up to a desktop, and lie on both sides of 760.
-const widths: List<Int> = [320, 420, 568, 667, 760, 761, 932, 1280, 1920]
-const heights: List<Int> = [280, 340, 420, 568, 667, 760, 1080]
 
 // Expects all that matches to be in the window, and returns how wide the first match is.
 fn width_in_sight(tab: BrowserTab, selector: Str, device: Device) -> F64 {
@@ -78,26 +74,23 @@ test "so is each stage of a drill, with its heading and its buttons" {
   _ = width_in_every_window(tab, ".theater")
 }
 
-// By then the drill is saved, so the header has lost its button for stopping.
-test "the heap is where it was when a drill's sixth puppet is corrected" {
-  set_time_limit(5m)
-  tab = open_drill(:upper_arm)
-  _ = play_drill_rounds(tab, :upper_arm, [0; 5])
-  tab.click("Next animal")
-  var rebuilt = watch_to_the_end(tab)
-  rebuilt[4] = 0
-  hang_figure(tab, rebuilt)
-  before = heap_at_each_width(tab)
+test "every screen fits a phone, and each dance is brought into view" {
+  set_time_limit(120s)
+  small = Device { width: 360, height: 700 }
+  tab = open_on(small, "/?animal=7")
+  expect not tab.overflows_horizontally(css("html"))
+  watch_the_show(tab)
+  expect not tab.overflows_horizontally(css("html"))
+  click_bones(tab, caricature)
   tab.click("Make them dance")
-  tab.click("Correct it")
-  expect heap_at_each_width(tab) == before
-}
-
-fn heap_at_each_width(tab: BrowserTab) -> List<BoundingBox> {
-  widths.map(width => {
-    tab.resize(width, 760)
-    tab.bounding_box(css("#heap"))
-  })
+  expect not tab.overflows_horizontally(css("html")) and is_in_sight(tab, css("h1"), small)
+  expect tab.bounding_box(css("#yours")).y == tab.bounding_box(css("#original")).y
+  tab.click("Sketchbook")
+  expect not tab.overflows_horizontally(css(".sketchbook"))
+  tab.click("Close")
+  tab.click("Glance · 4 s")
+  tab.click("Next animal")
+  expect is_in_sight(tab, css(".theater"), small)
 }
 
 test "a phone shows both stages and both buttons, and then the heap and the chart" {

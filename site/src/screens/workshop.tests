@@ -88,33 +88,3 @@ test "Space hangs a bone without scrolling, and a screen reader hears of hanging
   expect tab.texts(css(".bench [role=status]"))
     == ["Skull taken down. Which skull was it? Pick a lit bone, or drag one to the chart."]
 }
-
-test "the browser asks before a reload throws away a half-strung puppet" {
-  tab = open_workshop()
-  click_bones(tab, true_bones[..7])
-  tab.reload()
-  expect tab.browser_messages() == ["Leave site?"]
-}
-
-type Progress = empty | one_bone | full | emptied | finished | next_round
-
-test "leaving is asked about just when there's a hung bone that hasn't been scored" {
-  set_time_limit(120s)
-  progress = each(Progress.all)
-  tab = open_workshop()
-  match progress {
-    :empty => {}
-    :one_bone | :emptied => tab.click("Skull, 66 mm")
-    :full | :finished | :next_round => click_bones(tab, true_bones)
-  }
-
-  if progress == :emptied {
-    tab.click(role(:tab, "Skull"))
-    tab.click("Take down")
-  }
-
-  if progress is :finished | :next_round { tab.click("Make them dance") }
-  if progress == :next_round { tab.click("Next animal") }
-  tab.reload()
-  expect tab.browser_messages().size == if progress is :one_bone | :full { 1 } else { 0 }
-}

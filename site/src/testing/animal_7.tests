@@ -34,3 +34,14 @@ pub fn open_comparison(bones: [Text]) -> BrowserTab {
   tab.click("Make them dance")
   tab
 }
+
+// A sketchbook that has the caricature.
+pub const first_try = `{"sketches": [{"number": 7, "original": [0,-4,-1,0,-1,-1,3,4], "rebuilt": [0,-6,-1,0,-1,-1,3,5]}]}`
+
+pub fn play_a_second_try() -> BrowserTab {
+  tab = open_workshop()
+  tab.store(:local, "sketchbook", first_try)
+  click_bones(tab, true_bones)
+  tab.click("Make them dance")
+  tab
+}

@@ -12,6 +12,10 @@ pub data Device {
 pub const laptop = Device {}
 pub const phone = Device { width: 390, has_touch_screen: true }
 
+// These run from a small phone either way up to a desktop, and lie on both sides of 760.
+pub const widths: List<Int> = [320, 420, 568, 667, 760, 761, 932, 1280, 1920]
+pub const heights: List<Int> = [280, 340, 420, 568, 667, 760, 1080]
+
 pub fn open_on(device: Device, address: Str) -> BrowserTab {
   tab = open_blank_tab()
   if device.has_touch_screen { tab.add_touch_screen() }

@@ -78,6 +78,13 @@ pub fn play_round_with_bone_moved(tab: BrowserTab, place: Place, steps: Int) -> 
   original
 }
 
+// Goes back, hangs these bones, and makes them dance again.
+pub fn correct(tab: BrowserTab, bones: [Text]) {
+  tab.click("Correct it")
+  click_bones(tab, bones)
+  tab.click("Make them dance")
+}
+
 // Goes from the open sketchbook to a drill's first dance.
 pub fn start_drill(tab: BrowserTab, place: Place, look: Look) {
   tab.set_frame_rate(4)

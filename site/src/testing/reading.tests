@@ -10,8 +10,17 @@ pub fn current_place(tab: BrowserTab) -> List<Text> {
 
 pub fn marks(tab: BrowserTab) -> List<Text> { tab.texts(css(".report .mark")) }
 
+// Whatever the Proportion card says after its mark and its explanation.
+pub fn first_score(tab: BrowserTab) -> List<Text> {
+  tab.texts(css(".marks > :first-child dd"))[2..]
+}
+
 pub fn column(tab: BrowserTab, number: Int) -> List<Text> {
   tab.texts(css(".report tbody tr > :nth-child({number})"))
+}
+
+pub fn says_it_keeps_the_first_try(tab: BrowserTab) -> Bool {
+  tab.has_text(css(".encore"), "your sketchbook keeps your first try")
 }
 
 // What the open sketchbook shows of one bone's drills.

@@ -20,6 +20,13 @@ pub fn saved_with_drills(entries: [Text], drills: [Text]) -> Text {
   "\{\"sketches\": [{entries.join(", ")}], \"drills\": [{drills.join(", ")}]\}"
 }
 
+// Animal 2 has a neck that's two steps too long, and animal 1 is a step too large but for its tail.
+pub const two_sketches = """
+  \{"sketches": [
+    \{"number": 2, "original": [-3,4,0,1,3,0,0,-1], "rebuilt": [-3,6,0,1,3,0,0,-1]},
+    \{"number": 1, "original": [-3,4,0,1,3,0,0,-1], "rebuilt": [-2,5,1,1,4,1,1,0]}]}
+  """
+
 pub fn open_sketchbook(saved: Str, address: Str = "/") -> BrowserTab {
   tab = open_tab(address)
   tab.store(:local, "sketchbook", saved)
