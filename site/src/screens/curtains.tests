@@ -92,7 +92,7 @@ test "both snouts and both tails are clear of the curtains all through the compa
   expect_ends_clear(tab, ["#original", "#yours"])
 }
 
-test "so are the original's, all through the first dance" {
+test "the original's snout and tail are clear of the curtains all through the first dance" {
   set_time_limit(120s)
   tab = open_tab("/?animal={each(39, 49, 155, 504)}")
   tab.click("Study · 16 s")
@@ -100,7 +100,7 @@ test "so are the original's, all through the first dance" {
   expect_ends_clear(tab, [".theater"])
 }
 
-test "so are those of a spine drill's puppets on a phone, with the 312 mm spine hung" {
+test "a drill's puppets are clear of the curtains on a phone, with the 312 mm spine hung" {
   set_time_limit(120s)
   tab = open_drill(:spine)
   tab.resize(390, 800)
@@ -113,7 +113,7 @@ test "so are those of a spine drill's puppets on a phone, with the 312 mm spine 
 }
 
 // Its routine is longer than the others.
-test "the puppet on the first screen keeps its snout and its tail clear too" {
+test "the puppet on the first screen keeps its snout and its tail clear of the curtains" {
   set_time_limit(120s)
   tab = open_tab("/")
   expect_ends_clear(tab, [".theater"])
@@ -198,7 +198,7 @@ test "the first dance and its fall are clear of the curtains, whichever lengths 
 }
 
 // Few drawn animals are as wide as they could be, so these have the longest trunk, on any legs.
-test "so are those of the widest animals that could have left each heap" {
+test "the widest animals that could have left each heap dance and fall clear of the curtains" {
   set_time_limit(120s)
   (curtains, front, hind) = (page_curtains(), each(Pick(1), -1), each(Pick(1), -1))
   for number in 1..=60 {
@@ -207,7 +207,7 @@ test "so are those of the widest animals that could have left each heap" {
   }
 }
 
-test "so are a drill's, whose scale is the same for its longest bone and its shortest" (
+test "a drill's dance and fall are clear of the curtains, with its longest bone or its shortest" (
   number: Number,
   place: Place,
 ) {

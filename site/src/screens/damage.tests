@@ -63,7 +63,7 @@ test "text that isn't a sketchbook is reported until a round is added" {
   expect names_shown(tab) == names_of([60]) and notices(tab).is_empty()
 }
 
-test "with nothing saved, there's no notice" {
+test "with nothing saved, there's no notice of damage" {
   tab = open_tab("/")
   tab.click("Sketchbook")
   expect tab.has_text(css(".sketchbook"), "It's blank so far.") and notices(tab).is_empty()
@@ -141,7 +141,7 @@ test "whatever isn't a list of entries is reported, and left as it is" {
   expect tab.stored(:local, "sketchbook") == saved
 }
 
-test "a second try adds no round, so the notice stays" {
+test "a second try adds no round, so the notice of damage stays" {
   set_time_limit(120s)
   saved = saved_text(["null", json.encode(exact_copy(7)), "7", seven_lengths])
   tab = open_sketchbook(saved, address: "/?animal=7")

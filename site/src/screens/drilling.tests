@@ -20,7 +20,7 @@ test "a blank or a damaged sketchbook offers a drill for each bone" {
   }
 }
 
-test "each round says where it is, and has the one look, all thirteen necks and no link" {
+test "each round of a drill says where it is, and has the one look, thirteen necks and no link" {
   set_time_limit(5m)
   tab = open_drill(:neck, address: "/?animal=7")
   expect not tab.address().contains("animal")

@@ -11,7 +11,7 @@ import ../testing/saving {
 
 with test_tabs
 
-test "it's erased only if the player confirms" {
+test "the sketchbook is erased only if the player confirms" {
   tab = open_sketchbook(two_sketches)
   tab.click("Tear out every page")
   tab.click("Cancel")
@@ -60,7 +60,7 @@ test "a damaged sketchbook can be erased, even if none of it can be read" {
   }
 }
 
-test "nor is a correction saved once the sketchbook has been erased" {
+test "a correction isn't saved even if the sketchbook has been erased since its first puppet" {
   set_time_limit(120s)
   tab = open_comparison(caricature)
   for control in ["Sketchbook", "Tear out every page", "Erase it", "Close"] { tab.click(control) }
@@ -139,7 +139,7 @@ test "whatever the damage, and whether or not the page has heard of it, erasing 
   expect_erased_only_once_confirmed(tab)
 }
 
-test "nor does it once a round has been saved over the damage, even if the storage is then full" {
+test "erasing leaves nothing once a round has been saved over damage, even if the storage is full" {
   set_time_limit(120s)
   tab = open_sketchbook(text_with(each(Damage.all)), address: "/?animal=7")
   tab.click("Close")

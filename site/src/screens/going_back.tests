@@ -13,7 +13,7 @@ with test_tabs
 
 const everything = "#heap, #chart, #heap .piece *, #chart .slot *"
 
-test "every bone is on the same pixels as before, in a drill too" {
+test "after going back, every bone is on the same pixels as before, in a drill too" {
   set_time_limit(5m)
   (is_drill, width) = (each(false, true), each(1280, 390))
   tab = if is_drill { open_drill(:spine) } else { open_workshop() }
@@ -96,7 +96,7 @@ test "in a narrow window, a bone that turns up under the pointer isn't tried unt
   expect tab.count(css(".trial")) == 2
 }
 
-test "nor is it hung by a double click on Correct it" {
+test "a double click on Correct it doesn't hang the bone that turns up under the pointer" {
   set_time_limit(120s)
   tab = open_comparison(large_copy)
   tab.resize(520, 900)

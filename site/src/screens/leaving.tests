@@ -49,7 +49,7 @@ fn at_third_chart() -> BrowserTab {
   tab
 }
 
-test "stopping at the third chart asks, and saves nothing" {
+test "stopping a drill at its third chart asks, and saves nothing" {
   set_time_limit(5m)
   tab = at_third_chart()
   before = tab.screen()
@@ -68,7 +68,7 @@ test "stopping at the third chart asks, and saves nothing" {
   expect tab.browser_messages().is_empty()
 }
 
-test "a reload at the third chart has the browser ask, and saves nothing" {
+test "a reload at a drill's third chart has the browser ask, and saves nothing" {
   set_time_limit(5m)
   tab = at_third_chart()
   tab.reload()
@@ -107,7 +107,7 @@ test "each way out of a drill asks just when a bone has been hung in it" {
   expect tab.stored_keys(:local).is_empty()
 }
 
-test "a later dance can't be covered by a question, but a reload there is still asked about" {
+test "a drill's later dance can't be covered by a question, but a reload there is asked about" {
   set_time_limit(120s)
   tab = open_drill(:neck)
   _ = play_drill_rounds(tab, :neck, [0])
@@ -149,7 +149,7 @@ test "starting a drill asks if a bone is hung in an ordinary round" {
   expect tab.is_visible("8 bones to go") and tab.count(css(".piece")) == 48
 }
 
-test "it doesn't ask at an ordinary round's empty chart, or at its comparison" {
+test "starting a drill doesn't ask at an ordinary round's empty chart, or at its comparison" {
   set_time_limit(120s)
   tab = if each(true, false) { open_workshop() } else { open_comparison(true_bones) }
   tab.click("Sketchbook")

@@ -47,7 +47,7 @@ test "a click or a tap on the middle of a long tail hangs that tail" {
   expect tab.has_text(css(".report"), "Your first puppet scored 94.")
 }
 
-test "a double click there doesn't go on to hang the spine whose grip lies over that tail" {
+test "a double click on a long tail doesn't go on to hang the spine whose grip lies over it" {
   tab = open_tab("/?animal=64")
   watch_the_show(tab)
   middle = spot_on(tab, "Tail, 181 mm", 90.5, -10.9)

@@ -129,7 +129,7 @@ test "every bone has its length, at one scale in pixels, in the dance, the heap 
   expect_puppet(tab, "#chart", hung, scale)
 }
 
-test "so has every bone of a drill" {
+test "every bone of a drill has its length, at one scale in the dance, the heap and the chart" {
   set_time_limit(120s)
   (place, width, height) = each((Place.spine, 390, 800), (Place.thigh, 1280, 800))
   tab = open_drill(place)

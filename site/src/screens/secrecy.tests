@@ -91,7 +91,7 @@ fn expect_same_for_every_truth(number: Number, notice: fn(BrowserTab) -> List<Te
   }
 }
 
-test "the animals that these tests compare do dance at different lengths" {
+test "the truths that the secrecy tests compare do give an animal different lengths" {
   for neck in [37, 42, 49, 37] {
     tab = open_tab("/?animal=7")
     tab.click("Raise the curtain")
@@ -219,7 +219,7 @@ test "the true neck looks like the other necks in a correction, and in a second 
   expect expect_lit_bones_alike(tab) == 5
 }
 
-test "on the chart, so do all the bones that can hang in one place" {
+test "on the chart, the bones that can hang in one place differ only in their geometry" {
   set_time_limit(5m)
   tab = open_tab("/?animal=7")
   watch_the_show(tab)
@@ -238,7 +238,7 @@ test "on the chart, so do all the bones that can hang in one place" {
   }
 }
 
-test "the drills that the next tests compare do have their bone long in some, and short in others" {
+test "the truths that the secrecy tests compare do make a drill's bone both long and short" {
   for neck in [37, 129, 149, 37] {
     expect open_drill(:neck).name_of(css(".theater")).contains("neck {neck} mm")
   }
@@ -258,7 +258,7 @@ test "a drill's heap and chart are the same, scale and all, whether its bone was
   })
 }
 
-test "so are its styles, and its layout in pixels" {
+test "a drill's bench has the same styles and layout, whether its bone was long or short" {
   set_time_limit(5m)
   expect_same_for_every_truth(7, tab => {
     tab.set_reduced_motion(true)

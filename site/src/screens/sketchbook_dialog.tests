@@ -40,7 +40,7 @@ test "a round is kept over a reload, and a second try at the same animal isn't" 
   expect tab.texts(css(".sketches span")) == ["82 · Caricature"]
 }
 
-test "two tabs that play at the same time both add to it" {
+test "two tabs that play at the same time both add to the sketchbook" {
   set_time_limit(120s)
   (first, second) = (open_tab("/?animal=7"), open_tab("/?animal=1"))
   for tab in [first, second] { watch_the_show(tab) }

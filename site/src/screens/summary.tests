@@ -58,7 +58,7 @@ test "the summary draws each true bone beside mine at one scale, with the errors
   expect tab.count(css(".sketches li")) == 0 and drills_shown(tab, :neck) == ["15% off · Glance"]
 }
 
-test "it's compared with the latest drill of its bone and look, until the sketchbook is erased" {
+test "a summary compares with the latest drill of its bone and look, until that's erased" {
   set_time_limit(5m)
   tab = open_sketchbook(
     saved_with_drills(

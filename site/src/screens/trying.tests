@@ -68,7 +68,7 @@ test "a touch that doesn't move hangs its bone, however long it rests" {
   expect marks(tab)[0] == "94 out of 100" and column(tab, 4)[1] == "In proportion"
 }
 
-test "on an empty chart, it hangs that bone and no other" {
+test "on an empty chart, a touch that doesn't move hangs its bone and no other" {
   set_time_limit(120s)
   tab = open_workshop(device: phone)
   touch(tab, each(100ms, 300ms, 1500ms))
@@ -146,7 +146,7 @@ fn tab_to_the_neck(tab: BrowserTab) {
   while not tab.is_focused(neck) { tab.press("tab") }
 }
 
-test "a bone that's reached by the Tab key is marked and tried, after such a visit too" {
+test "a bone that's reached by the Tab key is marked and tried, after a visit to another tab too" {
   set_time_limit(120s)
   tab = open_workshop()
   correct_the_neck(tab)

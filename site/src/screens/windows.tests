@@ -56,7 +56,7 @@ test "in a window of any shape, each stage and the chart are wholly in sight, at
   _ = width_in_every_window(tab, ".theater")
 }
 
-test "so is each stage of a drill, with its heading and its buttons" {
+test "in a window of any shape, a drill's stages are in sight, and its heading and buttons fit" {
   set_time_limit(5m)
   tab = open_on(Device { reduces_motion: true }, "/")
   tab.click("Sketchbook")
@@ -154,7 +154,7 @@ test "a narrow, upright window shows the heap and the chart together, after Corr
 }
 
 // These leave 15 pixels for a scrollbar.
-test "where both have room, they're as wide as the page allows" {
+test "where the heap and the chart both have room, they're as wide as the page allows" {
   tab = open_workshop()
   expect tab.bounding_boxes(css("#heap, #chart")).map(box => (box.x, box.y, box.width))
     == [(24.0, 68.0, 598.5), (642.5, 68.0, 598.5)]
