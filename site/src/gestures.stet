@@ -2,9 +2,9 @@
 // The views only pass their events here. Each gesture runs down this file, in this order:
 //
 //   Pointing, or the Tab key   hover or focus, look_away
-//   A click, or a quick tap    press_bone or press_backdrop, click
-//   A drag                     one of those presses or press_hung_bone, lift, aim, drop
-//   A slow tap                 press_bone or press_backdrop, lift, aim, drop, end_touch
+//   A click, or a quick tap    press_heap, click
+//   A drag                     press_heap or press_hung_bone, lift, aim, drop
+//   A slow tap                 press_heap, lift, aim, drop, end_touch
 import extra/sortable/dragging
 import ./bench
 import ./game
@@ -18,12 +18,7 @@ import ./rules/deal { BoneId }
 
 // What the player is doing with a bone, which is only ever one of these. A slow tap is `released`
 // from when its finger is lifted until the browser says that the touch has ended.
-type Hand =
-  | empty
-  | hovering(BoneId, spot: Point)
-  | focused(BoneId)
-  | holding(Hold)
-  | released(BoneId)
+type Hand = empty | hovering(BoneId) | focused(BoneId) | holding(Hold) | released(BoneId)
 
 // `target` is the place that the bone would go to if it were let go now. A finger that rests on a
 // bone of the heap lifts it, but is still tapping until it strays from where it `landed`.
@@ -34,11 +29,16 @@ const tap_pixels = 10.001
 
 var hand = Hand.empty
 
+// Setting the hand has every bone check whether to be drawn again, which most moves don't call for.
+fn move_hand(moved: Hand) {
+  if moved != @hand { @hand = moved }
+}
+
 pub live held: BoneId? = if @hand is :holding(hold) { hold.id } else { none }
 
 // The bone that the player is on is tried on the chart, where it would be hung.
 pub live trial: (BoneId, Place)? = match @hand {
-  :hovering(id, _) | :focused(id) => (id, bench.place_for(id))
+  :hovering(id) | :focused(id) => (id, bench.place_for(id))
   :holding(hold) => hold.target.map(place => (hold.id, place))
   :empty | :released(_) => none
 }
@@ -52,10 +52,13 @@ fn with_trial(take tried: Chart, offer: (BoneId, Place)?) -> Chart {
 
 // Pointing, and the keyboard.
 
+// Where the mouse last hovered, which is kept out of the hand since it changes at every move.
+var mouse = Point {}
+
 pub fn hover(event: PointerEvent) {
   if event.touch or @held is not none { return }
-  spot = spot_of(event)
-  @hand = if pointing.bone_at(spot) is some(id) { :hovering(id, spot) } else { :empty }
+  @mouse = spot_of(event)
+  move_hand(if pointing.bone_at(@mouse) is some(id) { :hovering(id) } else { :empty })
 }
 
 pub fn focus(id: BoneId) {
@@ -63,18 +66,16 @@ pub fn focus(id: BoneId) {
 }
 
 pub fn look_away() {
-  if @hand is :hovering(_, _) | :focused(_) { @hand = :empty }
+  if @hand is :hovering(_) | :focused(_) { @hand = :empty }
 }
 
 // A bone that scrolls or slides from under the pointer gets no event if another's grip is there.
 task watch_resting_pointer {
-  run while @hand is :hovering(_, _)
+  run while @hand is :hovering(_)
 
-  while @hand is :hovering(id, spot) and pointing.bone_at(spot) == id {
-    _ = await Window.next_frame()
-  }
+  while @hand is :hovering(id) and pointing.bone_at(@mouse) == id { _ = await Window.next_frame() }
 
-  if @hand is :hovering(_, _) { look_away() }
+  if @hand is :hovering(_) { look_away() }
 }
 
 // Hanging a bone ends any trial by pointing, which would hide what has just been hung.
@@ -101,8 +102,6 @@ var last_press: Press? = none
 var last_dragged: BoneId? = none
 var misdirected_click: PointerEvent? = none
 
-pub fn press_bone(sent_to: BoneId, event: PointerEvent) { press_heap(sent_to, event) }
-
 // The whole picture hears a press, since a touch on a thin bone may be sent to the backdrop.
 pub fn press_backdrop(event: PointerEvent) {
   if not pointing.was_sent_to_a_bone(event.handle) { press_heap(none, event) }
@@ -112,7 +111,7 @@ pub fn press_backdrop(event: PointerEvent) {
 // each mousedown, and not as a finger is, since a second button sends no pointerdown.
 pub fn press_mouse_button(event: PointerEvent) { event.prevent_default() }
 
-fn press_heap(sent_to: BoneId?, event: PointerEvent) {
+pub fn press_heap(sent_to: BoneId?, event: PointerEvent) {
   if event.touch { event.prevent_default() }
   pointing.focus_heap()
 
@@ -187,7 +186,7 @@ fn aim() {
   :holding(hold) = @hand else return
   has_strayed = hold.landed is some(spot) and (drag_spot() - spot).length() > tap_pixels
   landed = if has_strayed { none } else { hold.landed }
-  @hand = :holding(Hold { ..hold, landed, target: target_for(hold.id) })
+  move_hand(:holding(Hold { ..hold, landed, target: target_for(hold.id) }))
 }
 
 fn target_for(id: BoneId) -> Place? {

@@ -42,7 +42,7 @@ view HeapPiece(piece: Piece, order: Int) {
     aria-label={bench.name_of(@bone)}
     data-order={order}
     transform={placement(piece.rod)}
-    on.pointerdown={gestures.press_bone(piece.id, event)}
+    on.pointerdown={gestures.press_heap(piece.id, event)}
     on.click={gestures.click(piece.id, event)}
     on.keydown.enter.prevent={gestures.pick(piece.id)}
     on.keydown.space.prevent={gestures.pick(piece.id)}
