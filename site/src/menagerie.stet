@@ -28,13 +28,13 @@ pub fn fetch(number: Number) -> Animal {
   beast
 }
 
-pub fn fetch_for(drill: Practice, book: Sketchbook) -> Animal {
-  if Menagerie.other_drill_truth(drill.place) is some(truth) {
+pub fn fetch_for(practice: Practice, book: Sketchbook) -> Animal {
+  if Menagerie.other_drill_truth(practice.place) is some(truth) {
     var dealt = Deal(truth.builds, Picks(truth.rungs))
-    dealt.drilled = drill.place
+    dealt.drilled = practice.place
     return Animal { ..animal.invent(truth.number), deal: dealt }
   }
 
   var rng = random.new(Random.bytes(8).load_le64(0))
-  drill.draw(book, edit rng)
+  practice.draw(book, edit rng)
 }

@@ -40,12 +40,12 @@ test "the luck that brought an animal doesn't bring it again, once it's been see
 fn neck_drills(count: Int) -> List<List<Step>> {
   var rng = random.new(1), drills = List<List<Step>>()
   for _ in 0..count {
-    var drill = Practice { place: :neck }
+    var practice = Practice { place: :neck }
     for _ in 0..6 {
-      drill.done.push(sketch_of(drill.draw(Sketchbook {}, edit rng)))
+      practice.done.push(sketch_of(practice.draw(Sketchbook {}, edit rng)))
     }
 
-    drills.push(drill.done.map(sketch => sketch.original[1]))
+    drills.push(practice.done.map(sketch => sketch.original[1]))
   }
 
   drills
