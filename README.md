@@ -64,7 +64,8 @@ steps from ordinary. A leg bone and its twin on the far side count as one.
   over all the animals' unusual bones agrees. It's Faithful if no unusual bone ever moved, and
   otherwise "No clear habit". The gauge is the percentage over all those bones.
 - **A bone's habit** counts the rounds in which that bone was unusual and you moved it each way. It
-  needs six times the counts in place of four, since eight bones give eight chances of a false alarm.
+  needs six times the counts in place of four, since eight bones give eight chances of a false
+  alarm.
 
 ## The sketchbook and its drills
 
@@ -109,12 +110,12 @@ These hold for every input, and their claims are in site/src/rules/.
 - **Character and both kinds of habit are as above.** You're never given a lean in which you moved
   no unusual bone, and a copy at another size is Faithful. Your habit needs a lead of at least five
   rounds, and a bone's needs seven.
-- **The sketchbook keeps what it should.** Adding a round keeps the latest 50 first tries, and adding
-  a drill keeps its bone's latest five and finds the one to compare with. Neither loses anything
-  else. Every page that's found readable in damaged text is kept, and the rest are counted.
-- **A drill's animal suits it.** It isn't in that drill or among the sketchbook's rounds. Its drilled
-  bone is unusual, another is long, and another is short. That's checked on every draw, which goes
-  on until it's so.
+- **The sketchbook keeps what it should.** Adding a round keeps the latest 50 first tries, and
+  adding a drill keeps its bone's latest five and finds the one to compare with. Neither loses
+  anything else. Every page that's found readable in damaged text is kept, and the rest are counted.
+- **A drill's animal suits it.** It isn't in that drill or among the sketchbook's rounds. Its
+  drilled bone is unusual, another is long, and another is short. That's checked on every draw,
+  which goes on until it's so.
 
 These are claimed in app.stet and game.stet, and rest on Stet's experimental model of pages.
 
@@ -124,8 +125,8 @@ These are claimed in app.stet and game.stet, and rest on Stet's experimental mod
   remembered until the next animal. Going back keeps the chart and the selected place.
 - **The chart is what dances.** It's emptied as each animal's dance begins, and "Make them dance"
   compares the bones that hang on it.
-- **The dance to remember never starts paused.** At a change of screen, any other dance starts paused
-  just if the page finds that you want reduced motion.
+- **The dance to remember never starts paused.** At a change of screen, any other dance starts
+  paused just if the page finds that you want reduced motion.
 - **The restringing screen never asks the animal which lengths are true.** Only a drill's draw, the
   first dance with its fall, the scoring and the comparison may ask. That doesn't stop the screen
   from learning the answer another way, as from the sketchbook.
@@ -138,7 +139,8 @@ No proof covers what the page draws or says, or how it takes a pointer.
   work, asking at a reload, noticing reduced motion, saving a first puppet as a round or in a drill,
   and keeping what other tabs saved.
 - **Chance is even.** The three inner lengths are true about equally often, and so are a drilled
-  bone's six. A bone's place in the pile gives no hint, and a player with no lean seldom gets a habit.
+  bone's six. A bone's place in the pile gives no hint, and a player with no lean seldom gets a
+  habit.
 - **Nothing marks a true bone,** in the falling heap, at the bench, in a correction or in a second
   try. The tests read the markup and the layout, and not the colors on the screen.
 - **Bones are drawn at their lengths.** The dance, the heap, the chart and a dragged bone share one
